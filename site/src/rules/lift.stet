@@ -1,0 +1,58 @@
+// What the magic yarn does for a cloth: it lifts wherever it shows on top.
+import ./cloth { Cloth }
+import ./thread { Spot, Thread, all_spots, all_threads, columns, rows }
+
+// The leverage that tips the carpet by one degree. It takes more along its length.
+const roll_per_degree = 100
+const pitch_per_degree = 150
+
+// Roll is positive when the right edge is the higher one, and pitch when the front is. Both are in
+// whole degrees.
+pub data Trim { lift: Int, roll: Int, pitch: Int }
+
+pub fn Trim.tilt(self) -> Int { max(@roll.abs(), @pitch.abs()) }
+
+// The thread that's seen from above. Where the top one has gone, the other shows through.
+pub fn showing(cloth: Cloth, spot: Spot) -> Thread? {
+  top = cloth.top_at(spot)
+  (upper, lower) = (spot.thread(top), spot.thread(if top == :warp { :weft } else { :warp }))
+  if cloth.has(upper) { upper } else if cloth.has(lower) { lower } else { none }
+}
+
+// The rule again, from each magic thread's side: it shows unless another thread covers it.
+spec fn glows(cloth: Cloth, spot: Spot) -> Bool {
+  (has_warp, has_weft) = (cloth.has(:warp(spot.column)), cloth.has(:weft(spot.row)))
+  (warp, weft) = (cloth.pattern.warp(spot.column), cloth.pattern.weft(spot.row))
+  is_raised = weft.raises[warp.frame]
+  (has_warp and warp.yarn == :magic and (is_raised or not has_weft))
+    or (has_weft and weft.yarn == :magic and (not is_raised or not has_warp))
+}
+
+// How far a spot is from the middle of the carpet, in half threads.
+fn rightward(spot: Spot) -> Int { 2 * spot.column + 1 - columns }
+fn forward(spot: Spot) -> Int { rows - 1 - 2 * spot.row }
+
+pub fn trim(cloth: Cloth) -> Trim {
+  spec glowing = all_spots().filter(spot => glows(cloth, spot))
+  claim result.lift == glowing.size
+  claim result.roll == glowing.sum(rightward) / roll_per_degree
+  claim result.pitch == glowing.sum(forward) / pitch_per_degree
+
+  lit = all_spots().filter(spot => showing(cloth, spot) is some(top) and cloth.yarn(top) == :magic)
+  Trim {
+    lift: lit.size,
+    roll: lit.sum(rightward) / roll_per_degree,
+    pitch: lit.sum(forward) / pitch_per_degree,
+  }
+}
+
+// Wool, and magic yarn that has blown away, neither lift a carpet nor tip it.
+pub proof fn no_lift_without_magic(cloth: Cloth) {
+  require every thread: Thread { not cloth.has(thread) or cloth.yarn(thread) != :magic }
+  claim trim(cloth) == Trim { lift: 0, roll: 0, pitch: 0 }
+}
+
+// The length of magic yarn that was woven in, in crossings, whether it shows or not.
+pub fn magic_used(cloth: Cloth) -> Int {
+  all_threads().filter(thread => cloth.yarn(thread) == :magic).sum(thread => thread.length())
+}
