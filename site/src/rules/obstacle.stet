@@ -1,0 +1,75 @@
+// The things that a carpet meets, what each takes hold of, and what brings a carpet down.
+import ./cloth { Cloth }
+import ./lift { Trim }
+import ./stretch { Edge, Face, Stretch }
+import ./thread { Spot }
+
+// A carpet needs this much to stay in the air at all.
+pub const min_lift = 150
+pub const max_tilt = 20
+
+// A part of the carpet. `right` and `back` are the first column and row that aren't in it.
+pub data Patch { left: Int, right: Int, front: Int, back: Int }
+
+pub fn Patch.has(self, spot: Spot) -> Bool {
+  @left <= spot.column < @right and @front <= spot.row < @back
+}
+
+// `reach` is the shortest stretch that the obstacle can take hold of.
+pub type Obstacle =
+  | take_off
+  | crows(reach: Int, patch: Patch)
+  | thorns(reach: Int, patch: Patch)
+  | gust(reach: Int, edge: Edge)
+  | wall(lift: Int)
+  | gate(tilt: Int)
+  | star(lift: Int)
+  | home
+
+// A gust comes in puffs, and each finds the edge where the one before left it.
+pub fn Obstacle.strikes(self) -> Size {
+  if self is :gust(_, _) { 3 } else { 1 }
+}
+
+pub fn Obstacle.snags(self, cloth: Cloth) -> List<Stretch> {
+  // A stretch that's short enough is safe.
+  claim every it in result {
+    match self {
+      :crows(reach, _) | :thorns(reach, _) | :gust(reach, _) => it.length() >= reach
+      else => false
+    }
+  }
+
+  match self {
+    :crows(reach, patch) => in_patch(cloth, :top, patch).filter(it => it.length() >= reach)
+    :thorns(reach, patch) => in_patch(cloth, :underside, patch).filter(it => it.length() >= reach)
+    :gust(reach, edge) => stretch.on_edge(cloth, edge).filter(it => it.length() >= reach)
+    else => []
+  }
+}
+
+fn in_patch(cloth: Cloth, face: Face, patch: Patch) -> List<Stretch> {
+  stretch.on_face(cloth, face).filter(it => it.spots().any(spot => patch.has(spot)))
+}
+
+pub type Fall = sank | overturned | hit_wall | clipped_gate
+
+// Why a carpet comes down here, or none if it flies on.
+pub fn Obstacle.fall(self, trim: Trim) -> Fall? {
+  spec can_fly = trim.lift >= min_lift and trim.tilt() <= max_tilt
+  spec fits = match self {
+    :wall(lift) => trim.lift >= lift
+    :gate(tilt) => -tilt <= trim.roll <= tilt and -tilt <= trim.pitch <= tilt
+    else => true
+  }
+
+  claim (result is none) == (can_fly and fits)
+
+  if trim.lift < min_lift { return :sank }
+  if trim.tilt() > max_tilt { return :overturned }
+  match self {
+    :wall(lift) if trim.lift < lift => :hit_wall
+    :gate(tilt) if trim.tilt() > tilt => :clipped_gate
+    else => none
+  }
+}
