@@ -1,0 +1,60 @@
+// A whole flight. Nobody steers and nothing is random, so it's worked out before it's shown.
+import ./cloth { Cloth }
+import ./lift
+import ./logbook { Logbook, Step }
+import ./obstacle { Fall, Obstacle }
+import ./pattern { Pattern }
+
+pub type Flight { pub readonly route: List<Obstacle>, pub readonly log: Logbook }
+
+pub fn fly(pattern: Pattern, route: [Obstacle]) -> Flight {
+  claim result.route == route and result.woven().pattern == pattern
+
+  // A carpet that comes home has skipped nothing.
+  claim if result.is_home() {
+    every stop in 0..route.size {
+      result.log.steps.any(step => is_pass(step, stop, route[stop]))
+    }
+  }
+
+  var log = Logbook(pattern)
+  for stop, obstacle in route {
+    if not log.meet(stop, obstacle) { break }
+  }
+
+  Flight { route, log }
+}
+
+spec fn is_pass(step: Step, stop: Int, obstacle: Obstacle) -> Bool {
+  step.stop == stop and step.event == :passed(obstacle)
+}
+
+pub fn Flight.woven(self) -> read Cloth { @log.steps[0].cloth }
+pub fn Flight.remains(self) -> read Cloth { @log.last().cloth }
+
+pub fn Flight.fall(self) -> Fall? {
+  if @log.last().event is :fell(_, fall) { fall } else { none }
+}
+
+pub fn Flight.is_home(self) -> Bool { @fall() is none }
+
+// Whether the carpet passes a star at this step, and is high enough to pick it.
+pub fn picks_star(step: Step) -> Bool {
+  step.event is :passed(:star(height)) and lift.trim(step.cloth).lift >= height
+}
+
+pub table Award | label: Str {
+  home          | "Come home"
+  whole         | "Lose no thread"
+  star          | "Bring back the star"
+}
+
+// A carpet that doesn't come home wins nothing.
+pub fn Flight.awards(self) -> List<Award> {
+  if not @is_home() { return [] }
+  Award.all.filter(award => match award {
+    :home => true
+    :whole => @remains().lost_threads().is_empty()
+    :star => @log.steps.any(picks_star)
+  })
+}
