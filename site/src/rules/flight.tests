@@ -1,4 +1,3 @@
-import ./logbook { Event }
 import ./notation { known }
 import ./obstacle { Patch }
 import ./thread { Thread }

@@ -9,7 +9,7 @@ table letter(yarn: Yarn) -> Char {
   :madder => 'r'
   :indigo => 'b'
   :jade   => 'j'
-  :ivory  => 'w'
+  :ash    => 'w'
 }
 
 data Word { yarn: Yarn, frames: List<Frame> = [] }

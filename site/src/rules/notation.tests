@@ -7,7 +7,7 @@ test "frames count from 1, and a weft may raise none" {
   expect pattern.warps == [Warp { frame: 0, yarn: :magic }, Warp { frame: 5, yarn: :madder }]
   expect pattern.wefts[0]
     == Weft { raises: [false, true, false, false, false, true], yarn: :indigo }
-  expect pattern.wefts[1] == Weft { raises: [false; 6], yarn: :ivory }
+  expect pattern.wefts[1] == Weft { raises: [false; 6], yarn: :ash }
 }
 
 test "text that doesn't fit the loom is refused" {

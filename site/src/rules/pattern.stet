@@ -10,7 +10,7 @@ pub const max_repeat = 12
 pub type Frame = Int where 0 <= it < frame_count
 
 // Only magic yarn gives lift. The others are wool, and differ in nothing but their dye.
-pub type Yarn = magic | madder | indigo | jade | ivory
+pub type Yarn = magic | madder | indigo | jade | ash
 
 pub type Way = warp | weft
 
