@@ -1,4 +1,5 @@
 import ./views/carpet { Carpet }
+import ./views/loom { Loom }
 
 view Page() {
   <main class="dark">
@@ -9,6 +10,7 @@ view Page() {
       </hgroup>
     </header>
     <div class="bench">
+      <Loom/>
       <Carpet/>
     </div>
   </main>

@@ -1,0 +1,67 @@
+.paper {
+  --side: min(28px, 100cqw / (var(--warps) + 8));
+  --wide: calc(var(--side) + 6px);
+  display: grid;
+  grid-template-columns: var(--wide) repeat(var(--warps), var(--side)) var(--wide) repeat(5, var(--side));
+  grid-template-rows: var(--wide) repeat(6, 18px) var(--wide);
+  grid-auto-rows: var(--side);
+  place-content: start center;
+  place-items: end;
+}
+
+.square {
+  position: relative;
+  display: grid;
+  place-items: center;
+  width: var(--side);
+  height: var(--side);
+  min-height: 0;
+  padding: 0;
+  border-radius: 0;
+  font-size: 0.72rem;
+  font-weight: 700;
+  line-height: 1;
+  cursor: pointer;
+}
+
+.square:hover, .square:focus-visible { z-index: 2; outline: 2px solid white; outline-offset: -1px; }
+
+.spool { justify-self: start; border: 1px solid var(--card); border-radius: 50%; background: var(--dye); color: white; }
+.spool.warp { align-self: start; }
+.spool.pale { color: #2a1c05; }
+
+.tie, .raise { background: var(--well); box-shadow: inset 0 0 0 0.5px var(--border); }
+.tie { height: 18px; }
+.tie[aria-pressed=true]::before, .raise[aria-pressed=true]::before { content: ""; }
+.tie::before { width: 14px; height: 14px; border: 4px solid var(--sheen); border-radius: 50%; box-sizing: border-box; }
+.raise::before { width: calc(var(--side) * 0.55); aspect-ratio: 8 / 7; background: var(--foreground); clip-path: polygon(50% 0, 100% 100%, 0 100%); }
+
+/* A crossing is striped along whichever thread is on top. */
+.crossing {
+  --across: 180deg;
+  background: linear-gradient(var(--across), #1a0f22 8%, var(--dye) 8% 22%, var(--sheen) 22% 34%, var(--dye) 34% 92%, #1a0f22 92%);
+}
+
+.crossing[aria-pressed=true] { --across: 90deg; }
+
+.caption { grid-row: 1; place-self: center; font-size: 0.78rem; color: var(--muted-foreground); }
+
+.cord {
+  position: relative;
+  place-self: stretch;
+  margin: 9px calc(var(--side) / 2) -6px 0;
+  border: solid #574d86;
+  border-width: 1px 1px 0 0;
+}
+
+.cord b {
+  position: absolute;
+  z-index: 1;
+  inset: -9px -9px auto auto;
+  width: 17px;
+  border-radius: 50%;
+  background: var(--accent);
+  font-size: 0.72rem;
+  line-height: 17px;
+  text-align: center;
+}

@@ -1,0 +1,127 @@
+// The squared paper on which the pattern is set.
+import ../paint/dye
+import ../rules/draft { Place, Square }
+import ../rules/pattern { Pattern, frame_count }
+import ../workshop
+
+const first_place = Place { x: 1, y: 0 }
+
+// The paper is one stop for the Tab key, and the arrow keys move about on it.
+var cursor = first_place
+
+live tab_stop = if draft.square_at(workshop.pattern, @cursor) is none {
+  first_place
+} else {
+  @cursor
+}
+
+fn move_cursor(event: KeyEvent) {
+  (dx, dy) = match event.key {
+    "ArrowLeft" => (-1, 0)
+    "ArrowRight" => (1, 0)
+    "ArrowUp" => (0, -1)
+    "ArrowDown" => (0, 1)
+    else => return
+  }
+
+  event.prevent_default()
+  next = Place { x: @tab_stop.x + dx, y: @tab_stop.y + dy }
+  if draft.square_at(workshop.pattern, next) is not none {
+    Window.focus("square-{next.x}-{next.y}")
+  }
+}
+
+pub view Draft() {
+  live pattern = workshop.pattern
+
+  <div
+    class="paper"
+    role="group"
+    aria-label="Pattern"
+    style.--warps="{@pattern.warps.size}"
+    style.--wefts="{@pattern.wefts.size}"
+    on.keydown={move_cursor(event)}
+  >
+    <FrameCords first_x={1 + @pattern.warps.size}/>
+    for y in 0..draft.height(@pattern) {
+      for x in 0..draft.width(@pattern) {
+        if draft.square_at(@pattern, Place { x, y }) is some(square) {
+          <SquareButton place={Place { x, y }} square={square}/>
+        }
+      }
+    }
+  </div>
+}
+
+// Each cord leads from a frame's line of ties, round a corner, to its column of raises.
+view FrameCords(first_x: Int) {
+  <span class="caption" style.grid-column="{first_x + 1} / -1">"Frames"</span>
+  for frame in 0..frame_count {
+    <span
+      class="cord"
+      aria-hidden="true"
+      style.grid-column="{first_x + 1} / span {frame + 1}"
+      style.grid-row="{frame + 2} / {draft.first_row_y + 1}"
+    >
+      <b>"{frame + 1}"</b>
+    </span>
+  }
+}
+
+view SquareButton(place: Place, square: Square) {
+  live look = look_of(workshop.pattern, square)
+
+  <button
+    id="square-{place.x}-{place.y}"
+    class="plain square {@look.kind}"
+    class.warp={square is :warp_yarn(_)}
+    style.grid-column="{place.x + 1}"
+    style.grid-row="{place.y + 1}"
+    style.--dye={@look.dye?.color}
+    style.--sheen={@look.dye?.sheen}
+    aria-label={@look.label}
+    aria-pressed={@look.is_on}
+    tabindex={if place == @tab_stop { 0 } else { -1 }}
+    on.focus={@cursor = place}
+    on.click={workshop.click(place)}
+  >
+    if square is :warp_yarn(index) | :weft_yarn(index) { "{index + 1}" }
+  </button>
+}
+
+data Look { kind: Literal, label: Text, dye: dye.Dye? = none, is_on: Bool? = none }
+
+fn look_of(pattern: Pattern, square: Square) -> Look {
+  match square {
+    :warp_yarn(column) => spool_look("Thread {column + 1}", pattern.warp(column).yarn)
+    :weft_yarn(row) => spool_look("Row {row + 1}", pattern.weft(row).yarn)
+    :tie(column, frame) => Look {
+      kind: "tie",
+      label: "Thread {column + 1} on frame {frame + 1}",
+      dye: dye.of(pattern.warp(column).yarn),
+      is_on: pattern.warp(column).frame == frame,
+    }
+    :raise(row, frame) => Look {
+      kind: "raise",
+      label: "Row {row + 1} raises frame {frame + 1}",
+      is_on: pattern.weft(row).raises[frame],
+    }
+    :crossing(column, row) => {
+      is_over = pattern.top_at(column, row) == :warp
+      Look {
+        kind: "crossing",
+        label: "Thread {column + 1} over row {row + 1}",
+        dye: dye.of(if is_over { pattern.warp(column).yarn } else { pattern.weft(row).yarn }),
+        is_on: is_over,
+      }
+    }
+  }
+}
+
+fn spool_look(name: Str, yarn: pattern.Yarn) -> Look {
+  Look {
+    kind: if yarn is :magic | :ash { "spool pale" } else { "spool" },
+    label: "{name}: {dye.of(yarn).label}",
+    dye: dye.of(yarn),
+  }
+}

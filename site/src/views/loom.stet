@@ -1,0 +1,95 @@
+// The draft, with the tools for changing it.
+import icons { Icon }
+import widgets/menus
+import ../paint/dye
+import ../rules/book { Weave }
+import ../rules/pattern { Way, Yarn, max_repeat, min_repeat }
+import ../workshop
+import ./draft { Draft }
+
+pub view Loom() {
+  <section class="loom card" aria-labelledby="loom-title">
+    <header>
+      <h2 id="loom-title">"The loom"</h2>
+      <PatternBook/>
+      <button
+        class="ghost icon small"
+        aria-label="Undo"
+        disabled={not workshop.can_undo}
+        on.click={workshop.undo()}
+      >
+        <Icon name={icons.undo_2}/>
+      </button>
+      <button
+        class="ghost icon small"
+        aria-label="Redo"
+        disabled={not workshop.can_redo}
+        on.click={workshop.redo()}
+      >
+        <Icon name={icons.redo_2}/>
+      </button>
+    </header>
+    <div class="desk"><Draft/></div>
+    <div class="tools">
+      <Yarns/>
+      <RepeatSize way={:warp} noun="thread"/>
+      <RepeatSize way={:weft} noun="row"/>
+    </div>
+    <p class="hint">
+      "Rings tie each lengthwise thread to a frame. Arrows raise frames over each row. "
+      "Click a numbered spool to load it with the chosen yarn."
+    </p>
+  </section>
+}
+
+view PatternBook() {
+  <menus.Menu class="ghost small">
+    view label() { <Icon name={icons.book_open}/>"Pattern book" }
+    for weave in Weave.all {
+      <menus.MenuItem on.click={workshop.put_on_loom(weave.pattern())}>
+        {weave.title}
+      </menus.MenuItem>
+    }
+  </menus.Menu>
+}
+
+view Yarns() {
+  <div class="yarns" role="group" aria-label="Yarn">
+    for yarn in Yarn.all {
+      <button
+        class="plain yarn"
+        class.magic={yarn == :magic}
+        style.--dye={dye.of(yarn).color}
+        aria-label="{dye.of(yarn).label} yarn"
+        aria-pressed={yarn == workshop.brush}
+        on.click={workshop.pick_up(yarn)}
+      >
+        if yarn == :magic { <Icon name={icons.sparkles}/>"Magic" }
+      </button>
+    }
+  </div>
+}
+
+view RepeatSize(way: Way, noun: Str) {
+  live size = workshop.pattern.size(way)
+
+  <div class="stepper">
+    <button
+      class="ghost icon small"
+      aria-label="Remove a {noun}"
+      disabled={@size == min_repeat}
+      on.click={workshop.shrink(way)}
+    >
+      <Icon name={icons.minus}/>
+    </button>
+    <span>"{@size} {noun}s"</span>
+    <button
+      class="ghost icon small"
+      aria-label="Add a {noun}"
+      disabled={@size == max_repeat}
+      on.click={workshop.grow(way)}
+    >
+      <Icon name={icons.plus}/>
+    </button>
+  </div>
+}
