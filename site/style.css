@@ -35,5 +35,7 @@ h2 { font-size: 1.2rem; }
 .masthead { display: flex; flex-wrap: wrap; gap: 10px 24px; align-items: center; justify-content: space-between; }
 .masthead p { margin: 0; font-size: 0.9rem; color: var(--muted-foreground); }
 
-.bench { display: grid; grid-template-columns: minmax(0, 5fr) minmax(0, 3fr) minmax(0, 4fr); gap: 12px; }
+.bench { display: grid; grid-template-columns: minmax(0, 9fr) minmax(0, 8fr) minmax(0, 7fr); gap: 12px; }
 .bench > .card { display: flex; flex-direction: column; gap: 10px; padding: 14px 16px; }
+
+.stage { overflow: hidden; border: 1px solid var(--border); border-radius: 14px; background: var(--card); }

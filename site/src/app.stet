@@ -1,4 +1,5 @@
 import ./views/carpet { Carpet }
+import ./views/controls { Controls }
 import ./views/loom { Loom }
 
 view Page() {
@@ -9,6 +10,7 @@ view Page() {
         <p>"Set the loom, weave, and find out in the air what was never caught."</p>
       </hgroup>
     </header>
+    <section class="stage" aria-label="The flight"><Controls/></section>
     <div class="bench">
       <Loom/>
       <Carpet/>

@@ -1,4 +1,11 @@
-import test_tabs { BrowserTab, css }
+import test_tabs { BrowserTab, css, open_tab }
+
+// Few frames are drawn, so that a whole flight is quick to play.
+pub fn open_page(address: Str = "/") -> BrowserTab {
+  tab = open_tab(address)
+  tab.set_frame_rate(5)
+  tab
+}
 
 pub fn load(tab: BrowserTab, weave: Str) {
   tab.click("Pattern book")

@@ -1,0 +1,61 @@
+// The latest test flight, and how far through it the viewer is.
+import ./rules/flight { fly }
+import ./rules/lift
+import ./timeline { Timeline }
+import ./workshop
+
+pub var latest: Timeline? = none
+pub var time = 0.0
+var wants_to_play = false
+
+pub live magic_used = lift.magic_used(workshop.cloth)
+pub live can_fly = @magic_used <= workshop.course.spool
+
+// A change to the pattern takes the flight off the screen, and undoing it brings the flight back.
+pub live is_showing = @latest is some(latest) and latest.flight.woven().pattern == workshop.pattern
+pub live is_over = @is_showing and @time >= (@latest?.duration() else 0.0)
+pub live is_playing = @wants_to_play and @is_showing
+pub live step = @latest?.step_at(@time) else 0
+
+// The carpet as it is at this moment of the flight, or else as it would come off the loom.
+pub live cloth = if @is_showing and @latest is some(latest) {
+  latest.flight.log.steps[@step].cloth
+} else {
+  workshop.cloth
+}
+
+pub fn start() {
+  if not @can_fly { return }
+  @latest = Timeline(fly(workshop.pattern, workshop.course.route()))
+  @time = 0.0
+  @wants_to_play = true
+}
+
+pub fn pause() { @wants_to_play = false }
+pub fn resume() { @wants_to_play = true }
+
+pub fn seek(seconds: F64) {
+  pause()
+  go_to(seconds)
+}
+
+pub fn skip() { seek(@latest?.duration() else 0.0) }
+
+fn go_to(seconds: F64) {
+  duration = @latest?.duration() else return
+  @time = seconds.clamp(0.0, duration)
+  if @time == duration { pause() }
+}
+
+task play {
+  run while @is_playing
+
+  var last_frame = await Window.next_frame()
+  loop {
+    now = await Window.next_frame()
+
+    // A hidden tab gets no frames, so a long gap counts as a short one.
+    go_to(@time + min(now - last_frame, 250.0) / 1000.0)
+    last_frame = now
+  }
+}

@@ -1,0 +1,54 @@
+import test_tabs { wait }
+import ../helpers { load, open_page, text_of }
+
+with test_tabs
+
+test "the gauges read the first carpet, with a stretch that runs across two repeats" {
+  tab = open_page()
+  expect text_of(tab, ".gauges dd") == "324 | Level | 432 of 432 | 0 | 6 | 6 | 4 | 4 | 4"
+}
+
+test "a flight plays to its end, and the gauges follow it" {
+  tab = open_page()
+  tab.click("Weave and fly")
+  wait(8s)
+  expect text_of(tab, "#lift, #lost") == "324 | 0"
+  wait(13s)
+  expect text_of(tab, "#lift, #lost") == "216 | 8"
+  expect tab.is_visible("Fly again") and tab.is_disabled("Skip to the end")
+}
+
+test "a flight can be paused, rewound and resumed" {
+  tab = open_page()
+  tab.click("Weave and fly")
+  tab.click("Skip to the end")
+  tab.type("Time in the flight", "5")
+  wait(6s)
+  expect text_of(tab, "#lift") == "324" and tab.value("Time in the flight") == "5"
+  tab.click("Resume")
+  wait(1s)
+  tab.click("Pause")
+  paused_at = tab.value("Time in the flight")
+  wait(1s)
+  expect paused_at != "5" and tab.value("Time in the flight") == paused_at
+}
+
+test "changing the pattern in mid-air ends the flight, and Undo brings it back" {
+  tab = open_page()
+  tab.click("Weave and fly")
+  wait(1s)
+  load(tab, "Plain weave")
+  wait(20s)
+  expect tab.is_visible("Weave and fly") and text_of(tab, "#lift, #lost") == "216 | 0"
+  tab.click("Undo")
+  expect tab.is_visible("Pause") and text_of(tab, "#lift") == "324"
+}
+
+test "a pattern that needs more magic yarn than the spool holds can't be flown" {
+  tab = open_page()
+  tab.click("Row 1: Blue")
+  expect tab.is_disabled("Weave and fly") and text_of(tab, "#spool") == "{432 + 5 * 24} of 432"
+  expect text_of(tab, ".controls p").starts_with("This takes 552 magic yarn")
+  tab.click("Undo")
+  expect tab.is_enabled("Weave and fly")
+}
