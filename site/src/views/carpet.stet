@@ -3,7 +3,11 @@ import browser
 import ../paint/fabric { Fabric }
 import ../rules/stretch
 import ../rules/thread { rows }
+import ../marks
+import ../paint/overlay
+import ../rules/damage
 import ../trial
+import ../workshop
 import ./gauges { Gauges }
 
 pub view Carpet() {
@@ -29,6 +33,12 @@ fn keep_painted(canvas: HTMLCanvasElement) {
     picture.show(trial.cloth, rows)
     pen.clear_rect(0, 0, fabric.width, fabric.height)
     pen.draw_image(picture.image, 0, 0)
+    overlay.damage(pen, trial.cloth)
+    overlay.repeat(pen, workshop.pattern)
+    overlay.highlight(
+      pen,
+      marks.pointed_at.flat_map(source => damage.copies(workshop.pattern, source)),
+    )
     _ = await Window.next_frame()
   }
 }

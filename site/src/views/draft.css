@@ -1,5 +1,5 @@
 .paper {
-  --side: min(28px, 100cqw / (var(--warps) + 8));
+  --side: min(28px, (100cqw - 44px) / (var(--warps) + 7));
   --wide: calc(var(--side) + 6px);
   display: grid;
   grid-template-columns: var(--wide) repeat(var(--warps), var(--side)) var(--wide) repeat(5, var(--side));
@@ -7,6 +7,7 @@
   grid-auto-rows: var(--side);
   place-content: start center;
   place-items: end;
+  padding: 8px 0 0 18px;
 }
 
 .square {
@@ -65,3 +66,20 @@
   line-height: 17px;
   text-align: center;
 }
+
+.spool.lost { border: 2px solid var(--alarm); }
+
+.spool small {
+  position: absolute;
+  inset: 50% calc(100% + 1px) auto auto;
+  translate: 0 -50%;
+  padding: 2px 3px;
+  border-radius: 4px;
+  background: var(--alarm);
+  color: #2b0710;
+  font-size: 0.68rem;
+}
+
+.spool.warp small { inset: auto auto calc(100% + 1px) 50%; translate: -50% 0; }
+
+.weak::after { content: ""; width: 9px; height: 9px; border-radius: 50%; background: var(--alarm); box-shadow: 0 0 0 2px #1a0f22; }

@@ -1,5 +1,7 @@
 // The squared paper on which the pattern is set.
+import ../marks
 import ../paint/dye
+import ../rules/damage { Source }
 import ../rules/draft { Place, Square }
 import ../rules/pattern { Pattern, frame_count }
 import ../workshop
@@ -41,6 +43,7 @@ pub view Draft() {
     style.--warps="{@pattern.warps.size}"
     style.--wefts="{@pattern.wefts.size}"
     on.keydown={move_cursor(event)}
+    on.pointerleave={marks.point_at([])}
   >
     <FrameCords first_x={1 + @pattern.warps.size}/>
     for y in 0..draft.height(@pattern) {
@@ -70,23 +73,55 @@ view FrameCords(first_x: Int) {
 
 view SquareButton(place: Place, square: Square) {
   live look = look_of(workshop.pattern, square)
+  live toll = if spool_of(square) is some(source) { marks.toll(source) } else { none }
+  live is_weak = square is :crossing(column, row) and marks.weak_spots.has((column, row))
+  live note = if @toll is some(toll) {
+    ", {toll.lost} of {toll.woven} pulled free"
+  } else if @is_weak {
+    ", pulled open"
+  } else {
+    ""
+  }
 
   <button
     id="square-{place.x}-{place.y}"
     class="plain square {@look.kind}"
     class.warp={square is :warp_yarn(_)}
+    class.lost={@toll is not none}
+    class.weak={@is_weak}
     style.grid-column="{place.x + 1}"
     style.grid-row="{place.y + 1}"
     style.--dye={@look.dye?.color}
     style.--sheen={@look.dye?.sheen}
-    aria-label={@look.label}
+    aria-label="{@look.label}{@note}"
     aria-pressed={@look.is_on}
     tabindex={if place == @tab_stop { 0 } else { -1 }}
     on.focus={@cursor = place}
+    on.pointerenter={marks.point_at(threads_of(square))}
     on.click={workshop.click(place)}
   >
-    if square is :warp_yarn(index) | :weft_yarn(index) { "{index + 1}" }
+    if spool_of(square) is some(source) { "{source.index + 1}" }
+    if @toll is some(toll) { <small>"−{toll.lost}"</small> }
   </button>
+}
+
+fn spool_of(square: Square) -> Source? {
+  match square {
+    :warp_yarn(index) => Source { way: :warp, index }
+    :weft_yarn(index) => Source { way: :weft, index }
+    else => none
+  }
+}
+
+fn threads_of(square: Square) -> List<Source> {
+  match square {
+    :warp_yarn(index) | :tie(index, _) => [Source { way: :warp, index }]
+    :weft_yarn(index) | :raise(index, _) => [Source { way: :weft, index }]
+    :crossing(column, row) => [
+      Source { way: :warp, index: column },
+      Source { way: :weft, index: row },
+    ]
+  }
 }
 
 data Look { kind: Literal, label: Text, dye: dye.Dye? = none, is_on: Bool? = none }

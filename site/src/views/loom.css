@@ -12,3 +12,8 @@ h2 { margin-inline-end: auto; }
 .yarn { width: 24px; height: 24px; min-height: 0; padding: 0; border-radius: 12px; background: var(--dye); }
 .yarn[aria-pressed=true] { box-shadow: 0 0 0 2px var(--card), 0 0 0 4px var(--foreground); }
 .yarn.magic { display: flex; gap: 3px; align-items: center; width: auto; padding-inline: 8px; color: #2a1c05; font-size: 0.78rem; font-weight: 700; }
+
+.key, .key span { display: flex; flex-wrap: wrap; gap: 2px 5px; align-items: center; color: var(--foreground); }
+.key { column-gap: 14px; }
+.key b { padding-inline: 3px; border-radius: 4px; background: var(--alarm); color: #2b0710; font-size: 0.68rem; }
+.key i { width: 9px; height: 9px; border-radius: 50%; background: var(--alarm); }

@@ -1,6 +1,7 @@
 // The draft, with the tools for changing it.
 import icons { Icon }
 import widgets/menus
+import ../marks
 import ../paint/dye
 import ../rules/book { Weave }
 import ../rules/pattern { Way, Yarn, max_repeat, min_repeat }
@@ -35,6 +36,13 @@ pub view Loom() {
       <RepeatSize way={:warp} noun="thread"/>
       <RepeatSize way={:weft} noun="row"/>
     </div>
+    if marks.has_any {
+      <p class="hint key">
+        <strong>"Last flight:"</strong>
+        <span><b>"−1"</b>"copies pulled free"</span>
+        <span><i></i>"crossing pulled open"</span>
+      </p>
+    }
     <p class="hint">
       "Rings tie each lengthwise thread to a frame. Arrows raise frames over each row. "
       "Click a numbered spool to load it with the chosen yarn."

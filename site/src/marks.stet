@@ -1,0 +1,31 @@
+// What the last flight left on the draft. The marks stay while the pattern is mended.
+import ./rules/cloth { Cloth, weave }
+import ./rules/damage { Source, Toll }
+import ./rules/pattern { Way }
+import ./trial
+import ./workshop
+
+// The marks would point at the wrong threads of a repeat that has another size.
+live damaged: Cloth? = if trial.latest is some(latest) and has_same_size(latest.flight.woven()) {
+  latest.flight.log.steps[trial.step].cloth
+} else {
+  none
+}
+
+fn has_same_size(flown: Cloth) -> Bool {
+  Way.all.all(way => flown.pattern.size(way) == workshop.pattern.size(way))
+}
+
+pub live weak_spots = if @damaged is some(cloth) { damage.weak_spots(cloth) } else { Set() }
+pub live has_any = @damaged is some(cloth) and cloth != weave(cloth.pattern)
+
+// It's none for a thread that lost no copies.
+pub fn toll(source: Source) -> Toll? {
+  found = damage.toll(try @damaged, source)
+  if found.lost > 0 { found } else { none }
+}
+
+// The square of the draft that the pointer is on, whose threads light up in the carpet.
+pub var pointed_at: List<Source> = []
+
+pub fn point_at(sources: [Source]) { @pointed_at = sources }

@@ -1,0 +1,46 @@
+// What's marked on the flat carpet, over its threads.
+import browser
+import ../rules/cloth { Cloth }
+import ../rules/pattern { Pattern }
+import ../rules/thread { Thread, all_spots }
+import ./fabric { cell, center }
+import ./pen { Pen, Point, line, oval }
+
+const alarm = "#ff7d8c"
+
+// A dashed line shows where each lost thread ran, and a dot each crossing that was pulled open.
+pub fn damage(pen: Pen, cloth: Cloth) {
+  pen.set_line_dash([9, 7])
+  for thread in cloth.lost_threads() {
+    (from, to) = ends(thread, cell)
+    line(pen, alarm, 3.0, from, to)
+  }
+
+  pen.set_line_dash(List<F64>())
+  for spot in all_spots() {
+    if not cloth.is_open(spot) { continue }
+    at = center(spot)
+    oval(pen, "#1a0f22", at.x, at.y, 6.5, 6.5)
+    oval(pen, alarm, at.x, at.y, 4.5, 4.5)
+  }
+}
+
+pub fn highlight(pen: Pen, threads: [Thread]) {
+  for thread in threads {
+    (from, to) = ends(thread, cell * 1.4)
+    line(pen, "rgb(255 255 255 / 0.5)", cell, from, to)
+  }
+}
+
+// Outlines the corner of the carpet that the draft shows.
+pub fn repeat(pen: Pen, pattern: Pattern) {
+  (width, height) = (F64(pattern.warps.size) * cell, F64(pattern.wefts.size) * cell)
+  pen.stroke_style = "white"
+  pen.line_width = 3
+  pen.stroke_rect(fabric.side_margin, fabric.end_margin, width, height)
+}
+
+fn ends(thread: Thread, overhang: F64) -> (Point, Point) {
+  beyond = if thread is :warp(_) { Point { y: overhang } } else { Point { x: overhang } }
+  (center(thread.spot(0)) - beyond, center(thread.spot(thread.length() - 1)) + beyond)
+}

@@ -1,0 +1,69 @@
+import test_tabs { BrowserTab, css, wait }
+import ../helpers { fly_to_end, load, open_page }
+
+with test_tabs
+
+fn labels(tab: BrowserTab, selector: Str) -> List<Text> {
+  var found = List<Text>()
+  for y in 0..15 {
+    for x in 0..9 {
+      square = css("#square-{x}-{y}{selector}")
+      if tab.count(square) == 1 { found.push(tab.name_of(square)) }
+    }
+  }
+
+  found
+}
+
+// The crows work over two of the three repeats. Threads 2 and 7 float over six rows, and are pinned
+// at rows 1 and 8. So do threads 3 and 6, which are pinned at rows 4 and 5. No other floats so far.
+test "lost threads and open crossings are marked on the draft" {
+  tab = open_page()
+  fly_to_end(tab)
+  expect labels(tab, ".spool.lost")
+    == ["2: Red", "3: Magic", "6: Magic", "7: Red"].map(it => "Thread {it}, 2 of 3 pulled free")
+  pins = [(2, 1), (7, 1), (3, 4), (6, 4), (3, 5), (6, 5), (2, 8), (7, 8)]
+  expect labels(tab, ".weak") == pins.map(((x, y)) => "Thread {x} over row {y}, pulled open")
+}
+
+test "the marks stay while the pattern is mended, but not on another pattern" {
+  tab = open_page()
+  fly_to_end(tab)
+  marked = tab.count(css(".spool.lost"))
+  expect marked > 0
+  tab.click("Row 1 raises frame 3")
+  expect tab.count(css(".spool.lost")) == marked and tab.is_visible("Last flight:")
+  tab.click("Add a row")
+  expect tab.count(css(".spool.lost, .weak")) == 0
+  tab.click("Undo")
+  expect tab.count(css(".spool.lost")) == marked
+}
+
+// The color that the flat carpet has at the middle of a crossing.
+fn color_at(tab: BrowserTab, column: Int, row: Int) -> (Int, Int, Int) {
+  wait(400ms)
+  carpet = css(".carpet canvas")
+  scale = tab.bounding_box(carpet).width / 26.0
+  color = tab.color_at(carpet, (F64(column) + 1.55) * scale, (F64(row) + 3.55) * scale)
+  (color.r, color.g, color.b)
+}
+
+const gold = (255, 197, 61)
+const red = (179, 41, 58)
+const blue = (47, 63, 151)
+
+test "the carpet is painted as the draft says, in every repeat" {
+  tab = open_page()
+  load(tab, "Plain weave")
+  expect [color_at(tab, 20, 32), color_at(tab, 21, 32), color_at(tab, 22, 32)] == [gold, blue, red]
+  tab.click("Row 1 raises frame 1")
+  tab.hover(css("h1"))
+  expect color_at(tab, 20, 32) == blue and color_at(tab, 20, 34) == gold
+}
+
+test "pointing at a thread of the draft lights up its copies" {
+  tab = open_page()
+  load(tab, "Plain weave")
+  tab.hover("Thread 3: Red")
+  expect color_at(tab, 22, 32) != red and color_at(tab, 20, 32) == gold
+}
