@@ -1,4 +1,5 @@
 import ./views/carpet { Carpet }
+import ./views/log { FlightLog }
 import ./views/controls { Controls }
 import ./views/loom { Loom }
 
@@ -14,6 +15,7 @@ view Page() {
     <div class="bench">
       <Loom/>
       <Carpet/>
+      <FlightLog/>
     </div>
   </main>
 }

@@ -1,6 +1,7 @@
 // The latest test flight, and how far through it the viewer is.
 import ./rules/flight { fly }
 import ./rules/lift
+import ./rules/logbook { Step }
 import ./timeline { Timeline }
 import ./workshop
 
@@ -40,6 +41,22 @@ pub fn seek(seconds: F64) {
 }
 
 pub fn skip() { seek(@latest?.duration() else 0.0) }
+
+pub fn can_watch(stop: Size) -> Bool {
+  @is_showing and @latest is some(latest) and stop <= latest.flight.log.last().stop
+}
+
+// Plays from a moment before the carpet gets to a stop.
+pub fn watch(stop: Size) {
+  arrival = @latest?.arrival(stop) else return
+  go_to(arrival - 1.0)
+  resume()
+}
+
+pub fn steps_seen_at(stop: Size) -> List<Step> {
+  flown = @latest else return []
+  flown.flight.log.steps[..@step + 1].filter(step => step.stop == stop)
+}
 
 fn go_to(seconds: F64) {
   duration = @latest?.duration() else return

@@ -1,0 +1,28 @@
+import ./rules/flight { fly }
+import ./rules/notation { known }
+
+fn told(code: Str, route: [Obstacle]) -> List<Text> {
+  steps = fly(known(code), route).log.steps
+  account(steps.filter(step => step.stop == route.size - 1)).map(line => line.text)
+}
+
+test "threads are named by their places in the repeat, once each and in order" {
+  pattern = known("r1r2r1-b1b2")
+  expect name_sources(pattern, [:weft(3), :warp(5), :warp(0), :warp(2)]) == "threads 1, 3 and row 2"
+  expect name_sources(pattern, [:weft(0), :weft(35)]) == "every row"
+}
+
+test "threads that were never caught are told apart from those that they loosened" {
+  // Thread 3 is never raised, and is all that catches row 3.
+  expect told("g1g2r3-b1b2b12", [:take_off])
+    == ["8 never caught: thread 3.", "That loosened 12 more: row 3."]
+}
+
+test "a fall gives the figure that caused it" {
+  expect told("g1r2r1r2-b1b2", [:take_off]) == ["Sank with 108 lift. It takes 150 to stay up."]
+  expect told("g1g2r1r2-b1b2", [:take_off, :gate(3)]) == ["Clipped the gate at 4° of tilt."]
+
+  // All 360 crossings that show are in the left half of a repeat, 6 half threads from its middle.
+  expect told("g1g1g1g1g1g1r2r3r2r3r2r3-b12b13b12b13b12b3", [:take_off])
+    == ["Tipped over at 21°. A carpet can bear 20°."]
+}

@@ -1,0 +1,57 @@
+// The course, stop by stop, which fills in as the carpet flies it.
+import icons { Icon }
+import ../rules/logbook { Step }
+import ../rules/obstacle { Obstacle }
+import ../story
+import ../trial
+import ../workshop
+
+pub view FlightLog() {
+  <section class="log card" aria-labelledby="log-title">
+    <header>
+      <h2 id="log-title">"The course"</h2>
+      if trial.latest is not none and not trial.is_showing {
+        <small>"Notes from the last flight"</small>
+      }
+    </header>
+    <ol aria-live="polite">
+      for stop, obstacle in workshop.course.route() key stop {
+        <Stop stop={stop} obstacle={obstacle}/>
+      }
+    </ol>
+  </section>
+}
+
+view Stop(stop: Size, obstacle: Obstacle) {
+  live lines = story.account(trial.steps_seen_at(stop))
+
+  <li class={@lines.last()?.tone.name}>
+    <button
+      class="plain icon"
+      aria-label="Watch stop {stop + 1}: {story.name(obstacle)}"
+      disabled={not trial.can_watch(stop)}
+      on.click={trial.watch(stop)}
+    >
+      <StopIcon obstacle={obstacle}/>
+    </button>
+    <div>
+      <p class="demand"><strong>{story.name(obstacle)}</strong>" {story.demand(obstacle)}"</p>
+      for i, line in @lines key i { <p class="note {line.tone.name}">{line.text}</p> }
+    </div>
+  </li>
+}
+
+view StopIcon(obstacle: Obstacle) {
+  <Icon
+    name={match obstacle {
+      :take_off => icons.arrow_up_right
+      :crows(_, _) => icons.bird
+      :thorns(_, _) => icons.sprout
+      :gust(_, _) => icons.wind
+      :wall(_) => icons.brick_wall
+      :gate(_) => icons.door_open
+      :star(_) => icons.star
+      :home => icons.house
+    }}
+  />
+}

@@ -1,0 +1,42 @@
+import test_tabs { css, wait }
+import ../helpers { fly_to_end, open_page, text_of }
+
+with test_tabs
+
+test "the course says what it asks before anything has flown" {
+  tab = open_page()
+  expect tab.texts(css(".demand"))[1..6] == [
+    "Wall needs 230 lift",
+    "Crows snag stretches of 6+ on top, on the left",
+    "Star hangs at 340 lift",
+    "Crows snag stretches of 6+ on top, in the middle",
+    "Wall needs 270 lift",
+  ]
+  expect tab.count(css(".note")) == 0
+}
+
+// Each flock takes two magic threads, of which 27 crossings show.
+test "the log tells the first flight" {
+  tab = open_page()
+  fly_to_end(tab)
+  expect tab.texts(css(".note")) == [
+    "Rose with 324 lift.",
+    "Cleared with 94 to spare.",
+    "Snagged threads 2, 3, 6, 7.",
+    "4 pulled free: threads 2, 3, 6, 7.",
+    "Out of reach by {340 - (324 - 54)}.",
+    "Snagged threads 2, 3, 6, 7.",
+    "4 pulled free: threads 2, 3, 6, 7.",
+    "Hit the wall with only 216 lift.",
+  ]
+}
+
+test "a stop that was reached can be watched again, and the log doesn't run ahead" {
+  tab = open_page()
+  fly_to_end(tab)
+  expect tab.is_disabled("Watch stop 7: Home")
+  tab.click("Watch stop 3: Crows")
+  expect tab.count(css(".note")) == 2 and text_of(tab, "#lost") == "0"
+  wait(2500ms)
+  expect tab.count(css(".note")) == 4 and text_of(tab, "#lost") == "4"
+}
