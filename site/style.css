@@ -10,6 +10,10 @@
   --alarm: #ff7d8c;
   --good: #74dfb8;
   --well: #120e24;
+}
+
+/* It's always dusk here, whatever the device prefers. */
+:root:has(.dark) {
   --background: #151129;
   --foreground: #f3ecdf;
   --card: #201a3a;
@@ -38,4 +42,4 @@ h2 { font-size: 1.2rem; }
 .bench { display: grid; grid-template-columns: minmax(0, 9fr) minmax(0, 8fr) minmax(0, 7fr); gap: 12px; }
 .bench > .card { display: flex; flex-direction: column; gap: 10px; padding: 14px 16px; }
 
-.stage { overflow: hidden; border: 1px solid var(--border); border-radius: 14px; background: var(--card); }
+

@@ -1,6 +1,6 @@
 import ./views/carpet { Carpet }
 import ./views/log { FlightLog }
-import ./views/controls { Controls }
+import ./views/stage { Stage }
 import ./views/loom { Loom }
 
 view Page() {
@@ -11,7 +11,7 @@ view Page() {
         <p>"Set the loom, weave, and find out in the air what was never caught."</p>
       </hgroup>
     </header>
-    <section class="stage" aria-label="The flight"><Controls/></section>
+    <Stage/>
     <div class="bench">
       <Loom/>
       <Carpet/>

@@ -28,7 +28,7 @@ pub fn damage(pen: Pen, cloth: Cloth) {
 pub fn highlight(pen: Pen, threads: [Thread]) {
   for thread in threads {
     (from, to) = ends(thread, cell * 1.4)
-    line(pen, "rgb(255 255 255 / 0.5)", cell, from, to)
+    line(pen, "rgb(255 255 255 / 0.38)", cell, from, to)
   }
 }
 

@@ -43,3 +43,42 @@ pub fn oval(pen: Pen, color: Str, x: F64, y: F64, across: F64, down: F64) {
 pub fn scatter(seed: Int, salt: Int = 0) -> F64 {
   ((F64(seed) * 12.9898 + F64(salt) * 78.233).sin() * 43758.5453).floor_mod(1.0)
 }
+
+pub fn polygon(pen: Pen, color: Str, corners: [Point]) {
+  pen.fill_style = color
+  pen.begin_path()
+  for corner in corners { pen.line_to(corner.x, corner.y) }
+  pen.fill()
+}
+
+pub fn path(pen: Pen, color: Str, width: F64, points: [Point]) {
+  pen.stroke_style = color
+  pen.line_width = width
+  pen.begin_path()
+  for point in points { pen.line_to(point.x, point.y) }
+  pen.stroke()
+}
+
+// A soft light. `rgb` is its color, as in "255 200 80".
+pub fn glow(pen: Pen, rgb: Str, strength: F64, at: Point, radius: F64) {
+  light = pen.create_radial_gradient(at.x, at.y, 0, at.x, at.y, radius)
+  light.add_color_stop(0, "rgb({rgb} / {strength.to_fixed(3)})")
+  light.add_color_stop(1, "rgb({rgb} / 0)")
+  pen.fill_style = light
+  pen.fill_rect(at.x - radius, at.y - radius, radius * 2.0, radius * 2.0)
+}
+
+// An onion dome that stands on the point `base`.
+pub fn dome(pen: Pen, color: Str, base: Point, radius: F64) {
+  (x, y, r) = (base.x, base.y, radius)
+  pen.fill_style = color
+  pen.begin_path()
+  pen.move_to(x - r * 0.8, y)
+  pen.bezier_curve_to(x - r * 1.6, y - r * 1.2, x - r * 0.2, y - r * 1.4, x, y - r * 2.2)
+  pen.bezier_curve_to(x + r * 0.2, y - r * 1.4, x + r * 1.6, y - r * 1.2, x + r * 0.8, y)
+  pen.fill()
+}
+
+pub fn point(x: F64, y: F64) -> Point { Point { x, y } }
+
+pub fn mix(from: F64, to: F64, part: F64) -> F64 { from + (to - from) * part }
