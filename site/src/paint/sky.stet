@@ -1,38 +1,58 @@
 // One frame of the sky: the course, and the carpet on it.
 import browser
-import ../rules/course { Course }
 import ../rules/obstacle { Obstacle }
+import ../rules/thread { columns, rows }
 import ../story
 import ../timeline { Pose }
 import ./buildings
-import ./camera { Camera, ground, height }
+import ./camera { Camera, ground, height, y_of }
+import ./debris
+import ./fabric { Fabric }
+import ./flyer { Sheet }
 import ./landscape
-import ./pen { Pen }
-
-// `clock` is in seconds, and only stirs the scenery.
-pub data Scene { course: Course, width: F64, clock: F64, pose: Pose, zoom: F64 = 0.0 }
+import ./pen { Pen, line, point }
+import ./pilot
+import ./scene { Scene }
 
 // Walls and gates stand where the carpet's front edge is when it gets to their stops.
 const nose = 100.0
 
-pub fn paint(pen: Pen, scene: Scene) {
-  route = scene.course.route()
-  camera = Camera {
-    width: scene.width,
-    stops: route.size,
-    zoom: scene.zoom,
-    distance: scene.pose.distance,
-  }
-
+pub fn paint(pen: Pen, scene: Scene, width: F64, edit picture: Fabric) {
+  (route, pose) = (scene.course.route(), scene.pose())
+  camera = Camera { width, stops: route.size, zoom: scene.zoom(), distance: pose.distance }
+  sheet = flyer.sheet(pose, camera, scene.clock)
   pen.line_cap = :round
   pen.line_join = :round
   landscape.paint(pen, scene.course, camera, scene.clock)
   for stop, obstacle in reverse route { paint_behind(pen, obstacle, x_of(camera, stop, obstacle)) }
+  if scene.timeline is none and pose.resting == 0.0 { paint_height_line(pen, camera, pose.lift) }
+  picture.show(scene.cloth, scene.woven_rows().to_int_clamped(0, rows))
+  paint_carpet(pen, scene, pose, sheet, picture)
   for stop, obstacle in route {
     x = x_of(camera, stop, obstacle)
     if obstacle is :gate(_) { buildings.gate_near_post(pen, x) }
     paint_label(pen, obstacle, x)
   }
+}
+
+fn paint_carpet(pen: Pen, scene: Scene, pose: Pose, sheet: Sheet, picture: Fabric) {
+  woven = scene.woven_rows() / F64(rows)
+  cover = woven * (1.0 - F64(scene.cloth.lost_threads().size) / F64(columns + rows))
+  sheet.paint(pen, picture.image, cover, pose.lift * woven)
+  if woven == 1.0 {
+    debris.sparks(pen, sheet, scene.cloth, scene.zoom() * (1.0 - max(pose.resting, pose.fallen)))
+  }
+
+  pilot.paint(pen, sheet.middle(), sheet.along.y.atan2(sheet.along.x), pose.fallen, scene.clock)
+  if scene.timeline is some(timeline) { debris.paint(pen, sheet, timeline, scene.time) }
+}
+
+// Shows the height at which the carpet would fly the course, if it kept all of its threads.
+fn paint_height_line(pen: Pen, camera: Camera, lift: F64) {
+  pen.set_line_dash([2, 8])
+  y = y_of(lift)
+  line(pen, "#fff3b8", 2.0, point(camera.carpet_x() + 130.0, y), point(camera.width, y))
+  pen.set_line_dash(List<F64>())
 }
 
 fn x_of(camera: Camera, stop: Int, obstacle: Obstacle) -> F64 {

@@ -19,6 +19,10 @@ pub fn showing(cloth: Cloth, spot: Spot) -> Thread? {
   if cloth.has(upper) { upper } else if cloth.has(lower) { lower } else { none }
 }
 
+pub fn is_lit(cloth: Cloth, spot: Spot) -> Bool {
+  showing(cloth, spot) is some(top) and cloth.yarn(top) == :magic
+}
+
 // The rule again, from each magic thread's side: it shows unless another thread covers it.
 spec fn glows(cloth: Cloth, spot: Spot) -> Bool {
   (has_warp, has_weft) = (cloth.has(:warp(spot.column)), cloth.has(:weft(spot.row)))
@@ -38,7 +42,7 @@ pub fn trim(cloth: Cloth) -> Trim {
   claim result.roll == glowing.sum(rightward) / roll_per_degree
   claim result.pitch == glowing.sum(forward) / pitch_per_degree
 
-  lit = all_spots().filter(spot => showing(cloth, spot) is some(top) and cloth.yarn(top) == :magic)
+  lit = all_spots().filter(spot => is_lit(cloth, spot))
   Trim {
     lift: lit.size,
     roll: lit.sum(rightward) / roll_per_degree,
