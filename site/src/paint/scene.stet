@@ -1,6 +1,7 @@
 // What there is to paint in one frame.
 import ../rules/cloth { Cloth }
 import ../rules/course { Course }
+import ../rules/flight
 import ../rules/lift
 import ../rules/obstacle { min_lift }
 import ../rules/thread { rows }
@@ -28,4 +29,18 @@ pub fn Scene.zoom(self) -> F64 {
 
 pub fn Scene.woven_rows(self) -> F64 {
   if @timeline is none { F64(rows) } else { timeline.woven_rows(@time) }
+}
+
+// The seconds since the carpet got to a stop. One that it never gets to is always far in the
+// future.
+pub fn Scene.since(self, stop: Size) -> F64 {
+  if @timeline is some(flown) and stop <= flown.flight.log.last().stop {
+    @time - flown.arrival(stop)
+  } else {
+    -F64.infinity()
+  }
+}
+
+pub fn Scene.picks_star(self) -> Bool {
+  @timeline is some(flown) and flown.flight.log.steps.any(flight.picks_star)
 }

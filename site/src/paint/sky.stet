@@ -9,6 +9,7 @@ import ./camera { Camera, ground, height, y_of }
 import ./debris
 import ./fabric { Fabric }
 import ./flyer { Sheet }
+import ./hazards
 import ./landscape
 import ./pen { Pen, line, point }
 import ./pilot
@@ -17,6 +18,9 @@ import ./scene { Scene }
 // Walls and gates stand where the carpet's front edge is when it gets to their stops.
 const nose = 100.0
 
+// An obstacle in its place, and the seconds since the carpet got to it.
+data Station { obstacle: Obstacle, x: F64, since: F64 }
+
 pub fn paint(pen: Pen, scene: Scene, width: F64, edit picture: Fabric) {
   (route, pose) = (scene.course.route(), scene.pose())
   camera = Camera { width, stops: route.size, zoom: scene.zoom(), distance: pose.distance }
@@ -24,14 +28,17 @@ pub fn paint(pen: Pen, scene: Scene, width: F64, edit picture: Fabric) {
   pen.line_cap = :round
   pen.line_join = :round
   landscape.paint(pen, scene.course, camera, scene.clock)
-  for stop, obstacle in reverse route { paint_behind(pen, obstacle, x_of(camera, stop, obstacle)) }
+  stations = List.filled_by(route.size, stop => {
+    Station { obstacle: route[stop], x: x_of(camera, stop, route[stop]), since: scene.since(stop) }
+  })
+
+  for station in reverse stations { paint_behind(pen, station, sheet) }
   if scene.timeline is none and pose.resting == 0.0 { paint_height_line(pen, camera, pose.lift) }
   picture.show(scene.cloth, scene.woven_rows().to_int_clamped(0, rows))
   paint_carpet(pen, scene, pose, sheet, picture)
-  for stop, obstacle in route {
-    x = x_of(camera, stop, obstacle)
-    if obstacle is :gate(_) { buildings.gate_near_post(pen, x) }
-    paint_label(pen, obstacle, x)
+  for station in stations {
+    paint_in_front(pen, station, sheet, scene.picks_star())
+    paint_label(pen, station.obstacle, station.x)
   }
 }
 
@@ -63,11 +70,24 @@ fn x_of(camera: Camera, stop: Int, obstacle: Obstacle) -> F64 {
   }
 }
 
-fn paint_behind(pen: Pen, obstacle: Obstacle, x: F64) {
+fn paint_behind(pen: Pen, station: Station, sheet: Sheet) {
+  Station { obstacle, x, since } = station
   match obstacle {
     :take_off | :home => buildings.workshop(pen, x)
     :wall(lift) => buildings.wall(pen, x, lift)
     :gate(_) => buildings.gate_far_post(pen, x)
+    :thorns(_, patch) => hazards.thorns(pen, sheet, patch, x, since)
+    else => return
+  }
+}
+
+fn paint_in_front(pen: Pen, station: Station, sheet: Sheet, picks_star: Bool) {
+  Station { obstacle, x, since } = station
+  match obstacle {
+    :gate(_) => buildings.gate_near_post(pen, x)
+    :crows(_, patch) => hazards.crows(pen, sheet, patch, x, since)
+    :gust(_, edge) => hazards.gust(pen, sheet, edge, x, since)
+    :star(lift) => hazards.star(pen, sheet, lift, x, since, picks_star)
     else => return
   }
 }
