@@ -37,9 +37,13 @@ h1 { font-size: 1.7rem; line-height: 1.1; color: var(--gold); }
 h2 { font-size: 1.2rem; }
 
 .masthead { display: flex; flex-wrap: wrap; gap: 10px 24px; align-items: center; justify-content: space-between; }
-.masthead p { margin: 0; font-size: 0.9rem; color: var(--muted-foreground); }
 
-.bench { display: grid; grid-template-columns: minmax(0, 9fr) minmax(0, 8fr) minmax(0, 7fr); gap: 12px; }
-.bench > .card { display: flex; flex-direction: column; gap: 10px; padding: 14px 16px; }
+[role=tablist] { gap: 2px; min-width: 0; overflow-x: auto; border: 0; box-shadow: none; }
+[role=tab] { display: grid; gap: 2px; justify-items: center; height: auto; margin: 0; padding: 6px 12px; border: 0; border-radius: var(--radius); line-height: 1.1; white-space: nowrap; }
+[role=tab][aria-selected=true] { background: var(--muted); box-shadow: none; }
 
-
+.workshop { display: grid; grid-template-columns: minmax(0, 9fr) minmax(0, 8fr) minmax(0, 7fr); gap: 12px; margin: 0; padding: 0; }
+.workshop > * { margin: 0; }
+.workshop > .stage { grid-column: 1 / -1; }
+.workshop > .card { display: flex; flex-direction: column; gap: 8px; padding: 10px 16px 14px; }
+.card > header, .card > h2 { min-height: 30px; align-content: center; }

@@ -1,21 +1,21 @@
+import widgets/tabs
 import ./views/carpet { Carpet }
+import ./views/courses { CourseTabs }
 import ./views/log { FlightLog }
-import ./views/stage { Stage }
 import ./views/loom { Loom }
+import ./views/stage { Stage }
 
 view Page() {
   <main class="dark">
     <header class="masthead">
-      <hgroup>
-        <h1>"Test Flight for a Carpet"</h1>
-        <p>"Set the loom, weave, and find out in the air what was never caught."</p>
-      </hgroup>
+      <h1>"Test Flight for a Carpet"</h1>
+      <CourseTabs/>
     </header>
-    <Stage/>
-    <div class="bench">
+    <tabs.Panel id="courses" class="workshop">
+      <Stage/>
       <Loom/>
       <Carpet/>
       <FlightLog/>
-    </div>
+    </tabs.Panel>
   </main>
 }

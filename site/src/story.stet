@@ -1,5 +1,6 @@
 // A flight in words: what each obstacle asks, and what it did.
 import ./rules/cloth { min_catches }
+import ./rules/course { Course }
 import ./rules/damage
 import ./rules/lift { Trim }
 import ./rules/logbook { Step }
@@ -7,6 +8,14 @@ import ./rules/obstacle { Fall, Obstacle, Patch, max_tilt, min_lift }
 import ./rules/pattern { Pattern, Way }
 import ./rules/stretch { Stretch }
 import ./rules/thread { Thread, columns }
+
+pub table briefing(course: Course) -> Str {
+  :orchard => "Gold yarn lifts wherever it shows on top, but crows snag it if it runs too far uncaught. Fly this one and see."
+  :thicket => "Thorns reach up from below. Keep the underside tight, and the top can still run long."
+  :strait  => "The wind picks at the outermost threads. Give the edges to tightly woven wool."
+  :bazaar  => "The spool is short and the gates are narrow. Balance the magic about the middle of the carpet."
+  :tour    => "Everything at once, with a bigger spool. Rows can be magic too."
+}
 
 pub table name(obstacle: Obstacle) -> Str {
   :take_off     => "Take-off"

@@ -1,4 +1,6 @@
 // The latest test flight, and how far through it the viewer is.
+import ./rules/course { Course }
+import ./rules/pattern { Pattern }
 import ./rules/flight { fly }
 import ./rules/lift
 import ./rules/logbook { Step }
@@ -30,6 +32,19 @@ pub fn start() {
   @latest = Timeline(fly(workshop.pattern, workshop.course.route()))
   @time = 0.0
   @wants_to_play = true
+}
+
+pub fn change_course(course: Course) {
+  if course == workshop.course { return }
+  @latest = none
+  workshop.open(course)
+}
+
+// The last flight's notes and marks say nothing about a pattern from elsewhere.
+pub fn change_pattern(pattern: Pattern) {
+  if pattern == workshop.pattern { return }
+  @latest = none
+  workshop.put_on_loom(pattern)
 }
 
 pub fn pause() { @wants_to_play = false }

@@ -1,19 +1,34 @@
-// The pattern on the loom, and the ways to change it.
+// The course that's open, the pattern on its loom, and the ways to change it.
+import storage
 import extra/undo { History }
 import ./rules/book
 import ./rules/cloth { weave }
 import ./rules/course { Course }
 import ./rules/draft { Place }
+import ./rules/notation
 import ./rules/pattern { Pattern, Way, Yarn }
 
-pub var course = Course.orchard
-pub var pattern = book.starter(:orchard).pattern()
+// Each course has a loom of its own, which is saved in notation under the course's name. When
+// another tab changes one, Undo would only erase that tab's work.
+live looms = storage.slot("looms", Map<Text, Text>(), on.outside_change: @history.clear())
+live last_course = storage.slot("course", "")
+
+pub var course = Course.from_name(@last_course.value) else Course.orchard
 pub var brush = Yarn.magic
 var history = History<Pattern>.new()
+
+pub live pattern =
+  notation.parse(@looms.value.get(@course.name) else "") else book.starter(@course).pattern()
 
 pub live cloth = weave(@pattern)
 pub live can_undo = @history.can_undo()
 pub live can_redo = @history.can_redo()
+
+pub fn open(chosen: Course) {
+  @course = chosen
+  @last_course.set(chosen.name)
+  @history.clear()
+}
 
 pub fn pick_up(yarn: Yarn) { @brush = yarn }
 
@@ -39,8 +54,20 @@ pub fn shrink(way: Way) {
 pub fn put_on_loom(changed: Pattern) {
   if changed == @pattern { return }
   @history.record(@pattern)
-  @pattern = changed
+  save(changed)
 }
 
-pub fn undo() { @history.undo(edit @pattern) }
-pub fn redo() { @history.redo(edit @pattern) }
+pub fn undo() {
+  var restored = copy @pattern
+  if @history.undo(edit restored) { save(restored) }
+}
+
+pub fn redo() {
+  var restored = copy @pattern
+  if @history.redo(edit restored) { save(restored) }
+}
+
+fn save(changed: Pattern) {
+  (name, code) = (@course.name, notation.write(changed))
+  @looms.change(it => it[name] = copy code)
+}

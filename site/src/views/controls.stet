@@ -1,5 +1,6 @@
 // The buttons that start a flight, and move through it.
 import icons { Icon }
+import ../story
 import ../trial
 import ../workshop
 
@@ -27,6 +28,8 @@ pub view Controls() {
         "This takes {trial.magic_used} magic yarn, and the spool holds {workshop.course.spool}. "
         "Change a magic thread to wool."
       </p>
+    } else {
+      <p>{story.briefing(workshop.course)}</p>
     }
   </div>
 }

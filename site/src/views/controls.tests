@@ -37,9 +37,9 @@ test "changing the pattern in mid-air ends the flight, and Undo brings it back" 
   tab = open_page()
   tab.click("Weave and fly")
   wait(1s)
-  load(tab, "Plain weave")
-  wait(20s)
-  expect tab.is_visible("Weave and fly") and text_of(tab, "#lift, #lost") == "216 | 0"
+  tab.click("Row 1 raises frame 3")
+  wait(12s)
+  expect tab.is_visible("Weave and fly") and text_of(tab, "#lift, #lost") == "{324 - 6 * 5} | 0"
   tab.click("Undo")
   expect tab.is_visible("Pause") and text_of(tab, "#lift") == "324"
 }

@@ -37,6 +37,8 @@ test "the marks stay while the pattern is mended, but not on another pattern" {
   expect tab.count(css(".spool.lost, .weak")) == 0
   tab.click("Undo")
   expect tab.count(css(".spool.lost")) == marked
+  load(tab, "Coin chain")
+  expect tab.count(css(".spool.lost, .weak")) == 0
 }
 
 // The color that the flat carpet has at the middle of a crossing.

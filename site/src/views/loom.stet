@@ -5,6 +5,7 @@ import ../marks
 import ../paint/dye
 import ../rules/book { Weave }
 import ../rules/pattern { Way, Yarn, max_repeat, min_repeat }
+import ../trial
 import ../workshop
 import ./draft { Draft }
 
@@ -54,7 +55,7 @@ view PatternBook() {
   <menus.Menu class="ghost small">
     view label() { <Icon name={icons.book_open}/>"Pattern book" }
     for weave in Weave.all {
-      <menus.MenuItem on.click={workshop.put_on_loom(weave.pattern())}>
+      <menus.MenuItem on.click={trial.change_pattern(weave.pattern())}>
         {weave.title}
       </menus.MenuItem>
     }
