@@ -5,6 +5,7 @@ import ./rules/flight { fly }
 import ./rules/lift
 import ./rules/logbook { Step }
 import ./timeline { Timeline }
+import ./trophies
 import ./workshop
 
 pub var latest: Timeline? = none
@@ -74,9 +75,11 @@ pub fn steps_seen_at(stop: Size) -> List<Step> {
 }
 
 fn go_to(seconds: F64) {
-  duration = @latest?.duration() else return
-  @time = seconds.clamp(0.0, duration)
-  if @time == duration { pause() }
+  flown = @latest else return
+  @time = seconds.clamp(0.0, flown.duration())
+  if @time < flown.duration() { return }
+  pause()
+  trophies.record(workshop.course, flown.flight)
 }
 
 task play {

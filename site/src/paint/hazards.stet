@@ -44,9 +44,9 @@ fn crow(pen: Pen, at: Point, dive: F64, beat: F64) {
     tip = point(6.0 - lag * 9.0, -3.0 - (beat + lag).sin() * 16.0)
     polygon(pen, black, [
       point(-5.0, -1.0),
-      tip - point(6.0, 0.0),
-      tip + point(5.0, 0.0),
-      point(6.0, 0.0),
+      point(tip.x - 9.0, tip.y * 0.65),
+      tip + point(6.0, 0.0),
+      point(4.0, 0.0),
     ])
   }
 

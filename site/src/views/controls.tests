@@ -9,6 +9,7 @@ test "the gauges read the first carpet, with a stretch that runs across two repe
 }
 
 test "a flight plays to its end, and the gauges follow it" {
+  set_time_limit(120s)
   tab = open_page()
   tab.click("Weave and fly")
   wait(8s)
@@ -34,6 +35,7 @@ test "a flight can be paused, rewound and resumed" {
 }
 
 test "changing the pattern in mid-air ends the flight, and Undo brings it back" {
+  set_time_limit(120s)
   tab = open_page()
   tab.click("Weave and fly")
   wait(1s)

@@ -1,7 +1,9 @@
 // The choice of course.
 import widgets/tabs
 import ../rules/course { Course }
+import ../rules/flight { Award }
 import ../trial
+import ../trophies
 import ../workshop
 
 pub view CourseTabs() {
@@ -12,6 +14,15 @@ pub view CourseTabs() {
     selected={workshop.course}
     on.select={trial.change_course(value)}
   >
-    view label(course) { {course.title} }
+    view label(course) {
+      {course.title}
+      <Awards won={trophies.awards_won(course)}/>
+    }
   </tabs.Tabs>
+}
+
+view Awards(won: Int) {
+  <span class="awards" role="img" aria-label="{won} of {Award.all.size} awards">
+    for i in 0..Award.all.size { <span class.won={i < won}>"★"</span> }
+  </span>
 }

@@ -6,6 +6,7 @@ import ../paint/dye
 import ../rules/book { Weave }
 import ../rules/pattern { Way, Yarn, max_repeat, min_repeat }
 import ../trial
+import ../trophies
 import ../workshop
 import ./draft { Draft }
 
@@ -54,6 +55,11 @@ pub view Loom() {
 view PatternBook() {
   <menus.Menu class="ghost small">
     view label() { <Icon name={icons.book_open}/>"Pattern book" }
+    if trophies.best_pattern(workshop.course) is some(best) {
+      <menus.MenuItem on.click={trial.change_pattern(best)}>
+        "Your best on this course"
+      </menus.MenuItem>
+    }
     for weave in Weave.all {
       <menus.MenuItem on.click={trial.change_pattern(weave.pattern())}>
         {weave.title}

@@ -1,5 +1,6 @@
 // The sky over the course, with the controls beneath it.
 import browser
+import ./result { ResultCard }
 import ../paint/camera
 import ../paint/fabric { Fabric }
 import ../paint/scene { Scene }
@@ -16,6 +17,9 @@ pub view Stage() {
       on.mount={await keep_painted(element)}
     ></canvas>
     <Controls/>
+    <div role="status">
+      if trial.is_over and trial.latest is some(latest) { <ResultCard flight={latest.flight}/> }
+    </div>
   </section>
 }
 

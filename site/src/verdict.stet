@@ -1,0 +1,48 @@
+// How a flight is summed up, and what to try next.
+import ./rules/cloth { min_catches }
+import ./rules/flight { Flight }
+import ./rules/lift
+import ./story
+
+pub fn title(flight: Flight) -> Str {
+  match flight.awards().size {
+    0 => if flight.log.last().stop == 0 { "It never left the roof" } else { "It fluttered down" }
+    3 => "A masterpiece"
+    else => if flight.remains().lost_threads().is_empty() {
+      "Safely home"
+    } else {
+      "Home in tatters"
+    }
+  }
+}
+
+pub fn summary(flight: Flight) -> Text {
+  trim = lift.trim(flight.remains())
+  ending = if flight.fall() is some(fall) {
+    story.explain(fall, trim)
+  } else {
+    "Landed with {trim.lift} lift."
+  }
+
+  lost = flight.remains().lost_threads().size
+  if lost == 0 { ending } else { "{ending} Lost {lost.with_noun("thread", "threads")}." }
+}
+
+// Points at the first thing that went wrong. It's none if nothing did.
+pub fn advice(flight: Flight) -> Text? {
+  if flight.log.steps.first_where(step => step.event is :unraveled(_)) is some(first_loss) {
+    if first_loss.stop == 0 {
+      return "Each marked thread needs at least {min_catches} catches: places where it goes from over to under, or back."
+    }
+
+    return "Break up the long stretches beside the pink dots on the loom. One click on a crossing turns it over."
+  }
+
+  match flight.fall() {
+    some(:overturned | :clipped_gate) =>
+      "Show more magic toward the side that hangs low, or less toward the other."
+    some(:sank | :hit_wall) => "Keep the magic threads on top for more of their crossings."
+    none if flight.awards().has(:star) => none
+    none => "For the star, keep the magic on top for longer, but not so long that it snags."
+  }
+}

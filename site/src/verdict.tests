@@ -1,0 +1,18 @@
+import ./rules/flight { fly }
+import ./rules/notation { known }
+import ./rules/obstacle { Obstacle }
+
+// The title, and the first words of the advice.
+fn judged(code: Str, obstacle: Obstacle) -> Text {
+  flight = fly(known(code), [:take_off, obstacle, :home])
+  "{title(flight)}: {(advice(flight) else "").first_bytes(15)}"
+}
+
+test "the advice fits what went wrong first" {
+  expect judged("g1g2-b1b2", :star(432)) == "A masterpiece: "
+  expect judged("g1g2-b1b2", :star(433)) == "Safely home: For the star, k"
+  expect judged("g1g2-b1b2", :wall(433)) == "It fluttered down: Keep the magic "
+  expect judged("g1g2r1r2-b1b2", :gate(0)) == "It fluttered down: Show more magic"
+  expect judged("g1g2-b12b12", :star(1)) == "It never left the roof: Each marked thr"
+  expect judged("g1g2g3g4-b123b234b134b124", :gust(3, :front)) == "Home in tatters: Break up the lo"
+}

@@ -1,0 +1,49 @@
+import test_tabs { BrowserTab, css }
+import ../helpers { fly_to_end, load, open_page, text_of }
+
+with test_tabs
+
+fn orchard_awards(tab: BrowserTab) -> Text? {
+  tab.attribute(css("[role=tab]:first-child .awards"), "aria-label")
+}
+
+// Turns over one crossing in the middle of each stretch of six.
+fn mend_first_carpet(tab: BrowserTab) {
+  tab.click("Row 1 raises frame 3")
+  tab.click("Row 4 raises frame 2")
+}
+
+test "the first carpet comes down, and wins nothing" {
+  tab = open_page()
+  fly_to_end(tab)
+  expect text_of(tab, ".result h2, #summary")
+    == "It fluttered down | Hit the wall with only 216 lift. Lost 8 threads."
+  expect tab.count(css(".result .won")) == 0 and orchard_awards(tab) == "0 of 3 awards"
+  expect not tab.is_visible("On to Thorn Valley")
+}
+
+test "following the advice brings the first carpet home" {
+  tab = open_page()
+  mend_first_carpet(tab)
+  tab.click("Weave and fly")
+  expect orchard_awards(tab) == "0 of 3 awards" and tab.count(css(".result")) == 0
+  tab.click("Skip to the end")
+  expect text_of(tab, "#summary") == "Landed with {324 - 6 * 5} lift."
+  expect text_of(tab, ".result .won") == "Won: Come home | Won: Lose no thread"
+  expect orchard_awards(tab) == "2 of 3 awards"
+  tab.click("On to Thorn Valley")
+  expect tab.is_focused("Weave and fly") and tab.is_visible("Star hangs at 370 lift")
+}
+
+test "the best carpet outlasts a worse flight and a reload, and is in the pattern book" {
+  tab = open_page()
+  mend_first_carpet(tab)
+  fly_to_end(tab)
+  tab.click("Row 4 raises frame 2")
+  fly_to_end(tab)
+  expect tab.count(css(".result .won")) == 1
+  tab.reload()
+  expect orchard_awards(tab) == "2 of 3 awards"
+  load(tab, "Your best on this course")
+  expect tab.attribute("Row 4 raises frame 2", "aria-pressed") == "false"
+}
