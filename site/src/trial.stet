@@ -4,6 +4,7 @@ import ./rules/pattern { Pattern }
 import ./rules/flight { fly }
 import ./rules/lift
 import ./rules/logbook { Step }
+import ./rules/thread { rows }
 import ./timeline { Timeline }
 import ./trophies
 import ./workshop
@@ -20,6 +21,16 @@ pub live is_showing = @latest is some(latest) and latest.flight.woven().pattern 
 pub live is_over = @is_showing and @time >= (@latest?.duration() else 0.0)
 pub live is_playing = @wants_to_play and @is_showing
 pub live step = @latest?.step_at(@time) else 0
+
+// How many rows are woven, counting the part of one that the shuttle has crossed.
+pub live woven_rows = if @is_showing { timeline.woven_rows(@time) } else { F64(rows) }
+
+// The row of the repeat that the shuttle is in, while the loom is at work.
+pub live shuttle_row: Size? = if @woven_rows < F64(rows) {
+  @woven_rows.to_int_clamped(0, rows) % workshop.pattern.wefts.size
+} else {
+  none
+}
 
 // The carpet as it is at this moment of the flight, or else as it would come off the loom.
 pub live cloth = if @is_showing and @latest is some(latest) {

@@ -2,7 +2,8 @@
 import browser
 import ../rules/cloth { Cloth }
 import ../rules/pattern { Pattern }
-import ../rules/thread { Thread, all_spots }
+import ../rules/thread { Spot, Thread, all_spots, columns, rows }
+import ./dye
 import ./fabric { cell, center }
 import ./pen { Pen, Point, line, oval }
 
@@ -29,6 +30,30 @@ pub fn highlight(pen: Pen, threads: [Thread]) {
   for thread in threads {
     (from, to) = ends(thread, cell * 1.4)
     line(pen, "rgb(255 255 255 / 0.38)", cell, from, to)
+  }
+}
+
+// The shuttle draws the next weft across, over the threads that are down and under those raised.
+pub fn shuttle(pen: Pen, cloth: Cloth, woven_rows: F64) {
+  row = woven_rows.to_int_clamped(0, rows - 1)
+  (left, right) = ends(:weft(row), cell * 0.5)
+  (from, to) = if row % 2 == 0 { (left, right) } else { (right, left) }
+  at = from + (to - from) * (woven_rows - F64(row))
+  color = dye.of(cloth.yarn(:weft(row))).color
+  line(pen, color, cell * 0.7, from, at)
+  oval(pen, "#c98f5a", at.x, at.y, cell * 2.2, cell * 0.7)
+  oval(pen, color, at.x, at.y, cell, cell * 0.35)
+  for column in 0..columns {
+    spot = Spot { column, row }
+    if cloth.top_at(spot) == :weft { continue }
+    raised = dye.of(cloth.yarn(:warp(column))).sheen
+    line(
+      pen,
+      raised,
+      cell * 0.5,
+      center(spot) - Point { y: cell / 2.0 },
+      center(spot) + Point { y: cell * 2.5 },
+    )
   }
 }
 

@@ -30,15 +30,24 @@ fn keep_painted(canvas: HTMLCanvasElement) {
   pen = canvas.get_context("2d") else return
   var picture = Fabric()
   loop {
-    picture.show(trial.cloth, rows)
-    pen.clear_rect(0, 0, fabric.width, fabric.height)
-    pen.draw_image(picture.image, 0, 0)
-    overlay.damage(pen, trial.cloth)
-    overlay.repeat(pen, workshop.pattern)
-    overlay.highlight(
-      pen,
-      marks.pointed_at.flat_map(source => damage.copies(workshop.pattern, source)),
-    )
-    _ = await Window.next_frame()
+    painted = (copy trial.cloth, trial.woven_rows, copy marks.pointed_at)
+    picture.show(trial.cloth, trial.woven_rows.to_int_clamped(0, rows))
+    paint(pen, picture)
+    await until (trial.cloth, trial.woven_rows, marks.pointed_at) != painted
+  }
+}
+
+fn paint(pen: CanvasRenderingContext2D, picture: Fabric) {
+  pen.clear_rect(0, 0, fabric.width, fabric.height)
+  pen.draw_image(picture.image, 0, 0)
+  if trial.shuttle_row is not none {
+    overlay.shuttle(pen, trial.cloth, trial.woven_rows)
+    return
+  }
+
+  overlay.damage(pen, trial.cloth)
+  overlay.repeat(pen, workshop.pattern)
+  for source in marks.pointed_at {
+    overlay.highlight(pen, damage.copies(workshop.pattern, source))
   }
 }

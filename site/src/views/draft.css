@@ -83,3 +83,7 @@
 .spool.warp small { inset: auto auto calc(100% + 1px) 50%; translate: -50% 0; }
 
 .weak::after { content: ""; width: 9px; height: 9px; border-radius: 50%; background: var(--alarm); box-shadow: 0 0 0 2px #1a0f22; }
+
+/* While the loom works, these show the row that it's on and the frames that it has raised. */
+.shuttle { z-index: 1; grid-column: 1 / -1; place-self: end stretch; height: var(--side); border-radius: 4px; outline: 2px solid var(--gold); pointer-events: none; }
+.cord.raised b { translate: 0 -4px; background: var(--gold); color: #2a1c05; }

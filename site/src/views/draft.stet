@@ -4,6 +4,7 @@ import ../paint/dye
 import ../rules/damage { Source }
 import ../rules/draft { Place, Square }
 import ../rules/pattern { Pattern, frame_count }
+import ../trial
 import ../workshop
 
 const first_place = Place { x: 1, y: 0 }
@@ -46,6 +47,9 @@ pub view Draft() {
     on.pointerleave={marks.point_at([])}
   >
     <FrameCords first_x={1 + @pattern.warps.size}/>
+    if trial.shuttle_row is some(row) {
+      <span class="shuttle" style.grid-row="{draft.first_row_y + row + 1}"></span>
+    }
     for y in 0..draft.height(@pattern) {
       for x in 0..draft.width(@pattern) {
         if draft.square_at(@pattern, Place { x, y }) is some(square) {
@@ -62,6 +66,7 @@ view FrameCords(first_x: Int) {
   for frame in 0..frame_count {
     <span
       class="cord"
+      class.raised={trial.shuttle_row is some(row) and workshop.pattern.weft(row).raises[frame]}
       aria-hidden="true"
       style.grid-column="{first_x + 1} / span {frame + 1}"
       style.grid-row="{frame + 2} / {draft.first_row_y + 1}"

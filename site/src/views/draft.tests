@@ -69,3 +69,15 @@ test "pointing at a thread of the draft lights up its copies" {
   tab.hover("Thread 3: Red")
   expect color_at(tab, 22, 32) != red and color_at(tab, 20, 32) == gold
 }
+
+test "the loom weaves a row at a time, and raises that row's frames" {
+  tab = open_page()
+  tab.click("Weave and fly")
+
+  // Twelve rows are woven a second, from half a second in. Row 11 is the third of its repeat.
+  tab.type("Time in the flight", "1.4")
+  expect tab.texts(css(".cord.raised")) == ["1", "2", "3"]
+  expect color_at(tab, 11, 2) == blue and color_at(tab, 11, 18) == gold
+  tab.type("Time in the flight", "4")
+  expect tab.count(css(".cord.raised")) == 0 and color_at(tab, 11, 18) == blue
+}
