@@ -46,4 +46,5 @@ h2 { font-size: 1.2rem; }
 .workshop > * { margin: 0; }
 .workshop > .stage { grid-column: 1 / -1; }
 .workshop > .card { display: flex; flex-direction: column; gap: 8px; padding: 10px 16px 14px; }
-.card > header, .card > h2 { min-height: 30px; align-content: center; }
+.card > header { display: flex; flex-wrap: wrap; gap: 0 4px; align-items: center; min-height: 30px; }
+.card > header h2 { margin-inline-end: auto; }

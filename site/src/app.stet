@@ -1,4 +1,6 @@
+import ./sharing
 import widgets/tabs
+import widgets/toasts
 import ./views/carpet { Carpet }
 import ./views/courses { CourseTabs }
 import ./views/log { FlightLog }
@@ -6,7 +8,7 @@ import ./views/loom { Loom }
 import ./views/stage { Stage }
 
 view Page() {
-  <main class="dark">
+  <main class="dark" on.mount={sharing.open_link()}>
     <header class="masthead">
       <h1>"Test Flight for a Carpet"</h1>
       <CourseTabs/>
@@ -17,5 +19,6 @@ view Page() {
       <Carpet/>
       <FlightLog/>
     </tabs.Panel>
+    <toasts.ToastList/>
   </main>
 }

@@ -1,5 +1,7 @@
 // The whole carpet, laid flat.
+import ../sharing
 import browser
+import icons { Icon }
 import ../paint/fabric { Fabric }
 import ../rules/stretch
 import ../rules/thread { rows }
@@ -12,7 +14,10 @@ import ./gauges { Gauges }
 
 pub view Carpet() {
   <section class="carpet card" aria-labelledby="carpet-title">
-    <h2 id="carpet-title">"The carpet"</h2>
+    <header>
+      <h2 id="carpet-title">"The carpet"</h2>
+      <button class="ghost small" on.click={sharing.copy_link()}><Icon name={icons.link}/>"Share"</button>
+    </header>
     <div class="table">
       <canvas
         width={fabric.width}

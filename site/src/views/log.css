@@ -1,4 +1,4 @@
-header { display: flex; flex-wrap: wrap; gap: 0 8px; align-items: baseline; justify-content: space-between; }
+small { color: var(--muted-foreground); }
 
 ol { display: grid; gap: 7px; margin: 0; padding: 0; list-style: none; }
 li { display: grid; grid-template-columns: 28px 1fr; gap: 10px; margin: 0; color: var(--foreground); }

@@ -1,6 +1,3 @@
-header { display: flex; gap: 4px; align-items: center; }
-h2 { margin-inline-end: auto; }
-
 .desk { container-type: inline-size; }
 .hint { margin: 0; font-size: 0.82rem; color: var(--muted-foreground); }
 
