@@ -36,7 +36,10 @@ main {
 h1 { font-size: 1.7rem; line-height: 1.1; color: var(--gold); }
 h2 { font-size: 1.2rem; }
 
-.masthead { display: flex; flex-wrap: wrap; gap: 10px 24px; align-items: center; justify-content: space-between; }
+.masthead { display: flex; flex-wrap: wrap; gap: 6px 10px; align-items: center; }
+.masthead > * { margin: 0; }
+.masthead h1 { margin-inline-end: 6px; }
+.masthead [role=tablist] { margin-inline-start: auto; }
 
 [role=tablist] { gap: 2px; min-width: 0; overflow-x: auto; border: 0; box-shadow: none; }
 [role=tab] { display: grid; gap: 2px; justify-items: center; height: auto; margin: 0; padding: 6px 12px; border: 0; border-radius: var(--radius); line-height: 1.1; white-space: nowrap; }
@@ -48,3 +51,19 @@ h2 { font-size: 1.2rem; }
 .workshop > .card { display: flex; flex-direction: column; gap: 8px; padding: 10px 16px 14px; }
 .card > header { display: flex; flex-wrap: wrap; gap: 0 4px; align-items: center; min-height: 30px; }
 .card > header h2 { margin-inline-end: auto; }
+
+dl.shortcuts { display: block; columns: 2 14rem; font-size: 0.88rem; }
+
+@media (max-width: 1120px) {
+  .workshop { grid-template-columns: repeat(2, minmax(0, 1fr)); }
+  .workshop > .log { grid-column: 1 / -1; }
+}
+
+@media (max-width: 760px) {
+  main { padding-inline: 8px; }
+  h1 { flex: 1; font-size: 1.25rem; }
+  .workshop { grid-template-columns: minmax(0, 1fr); }
+  .workshop > .card { padding-inline: 10px; }
+  .masthead [role=tablist] { flex: 1 0 100%; gap: 0; }
+  [role=tab] { flex: 1; padding-inline: 4px; font-size: 0.8rem; white-space: normal; }
+}

@@ -1,16 +1,53 @@
-import ./sharing
+// A page on which to set up a loom, weave a flying carpet, and see how it holds together.
+import icons { Icon }
+import widgets/shortcuts { Command }
 import widgets/tabs
 import widgets/toasts
+import ./sharing
+import ./trial
 import ./views/carpet { Carpet }
+import ./views/controls
 import ./views/courses { CourseTabs }
+import ./views/help { Help }
 import ./views/log { FlightLog }
 import ./views/loom { Loom }
 import ./views/stage { Stage }
+import ./workshop
+
+type Shortcut = fly | skip | undo | redo | help
+
+const commands: List<Command<Shortcut>> = [
+  Command { id: :fly, label: "Fly, or pause", keys: "f" },
+  Command { id: :skip, label: "Skip to the end", keys: "e" },
+  Command { id: :undo, label: "Undo", keys: "mod+z" },
+  Command { id: :redo, label: "Redo", keys: "mod+shift+z" },
+  Command { id: :help, label: "Show these rules", keys: "?" },
+]
+
+var listener = shortcuts.Listener()
+var shows_help = false
+
+fn run(shortcut: Shortcut) {
+  match shortcut {
+    :fly => controls.press_main_button()
+    :skip => if trial.is_showing { trial.skip() }
+    :undo => workshop.undo()
+    :redo => workshop.redo()
+    :help => @shows_help = true
+  }
+}
 
 view Page() {
-  <main class="dark" on.mount={sharing.open_link()}>
+  <main
+    class="dark"
+    on.mount={sharing.open_link()}
+    on.keydown={if @listener.press(event, commands) is some(shortcut) { run(shortcut) }}
+  >
     <header class="masthead">
       <h1>"Test Flight for a Carpet"</h1>
+      <button class="ghost small" on.click={@shows_help = true}>
+        <Icon name={icons.circle_help}/>"How to play"
+      </button>
       <CourseTabs/>
     </header>
     <tabs.Panel id="courses" class="workshop">
@@ -19,6 +56,9 @@ view Page() {
       <Carpet/>
       <FlightLog/>
     </tabs.Panel>
+    if @shows_help {
+      <Help on.close={@shows_help = false}><shortcuts.Sheet commands={commands}/></Help>
+    }
     <toasts.ToastList/>
   </main>
 }

@@ -20,8 +20,13 @@ pub view Controls() {
         value={trial.time}
         on.input={trial.seek(value)}
       />
-      <button class="ghost" disabled={trial.is_over} on.click={trial.skip()}>
-        <Icon name={icons.skip_forward}/>"Skip to the end"
+      <button
+        class="ghost"
+        aria-label="Skip to the end"
+        disabled={trial.is_over}
+        on.click={trial.skip()}
+      >
+        <Icon name={icons.skip_forward}/><span class="wide-only">"Skip to the end"</span>
       </button>
     } else if not trial.can_fly {
       <p class="danger" role="alert">

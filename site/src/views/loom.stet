@@ -35,8 +35,10 @@ pub view Loom() {
     <div class="desk"><Draft/></div>
     <div class="tools">
       <Yarns/>
-      <RepeatSize way={:warp} noun="thread"/>
-      <RepeatSize way={:weft} noun="row"/>
+      <div class="sizes" role="group" aria-label="Size of the repeat">
+        <RepeatSize way={:warp} noun="thread"/>
+        <RepeatSize way={:weft} noun="row"/>
+      </div>
     </div>
     if marks.has_any {
       <p class="hint key">
