@@ -1,4 +1,5 @@
 // The course that's open, the pattern on its loom, and the ways to change it.
+import json { Json }
 import storage
 import extra/undo { History }
 import ./rules/book
@@ -8,17 +9,20 @@ import ./rules/draft { Place }
 import ./rules/notation
 import ./rules/pattern { Pattern, Way, Yarn }
 
-// Each course has a loom of its own, which is saved in notation under the course's name. When
-// another tab changes one, Undo would only erase that tab's work.
-live looms = storage.slot("looms", Map<Text, Text>(), on.outside_change: @history.clear())
+// Each course has a loom of its own, whose pattern is saved in notation under the course's name.
+data Looms { patterns: Map<Text, Text> = Map() }
+Looms is Json
+
+// Once another tab has changed a loom, Undo would only erase that tab's work.
+live looms = storage.slot("looms", Looms {}, on.outside_change: @history.clear())
 live last_course = storage.slot("course", "")
 
 pub var course = Course.from_name(@last_course.value) else Course.orchard
 pub var brush = Yarn.magic
 var history = History<Pattern>.new()
 
-pub live pattern =
-  notation.parse(@looms.value.get(@course.name) else "") else book.starter(@course).pattern()
+pub live pattern = notation.parse(@looms.value.patterns.get(@course.name) else "")
+  else book.starter(@course).pattern()
 
 pub live cloth = weave(@pattern)
 pub live can_undo = @history.can_undo()
@@ -69,5 +73,5 @@ pub fn redo() {
 
 fn save(changed: Pattern) {
   (name, code) = (@course.name, notation.write(changed))
-  @looms.change(it => it[name] = copy code)
+  @looms.change(it => it.patterns[name] = copy code)
 }

@@ -34,7 +34,7 @@ test "another tab's change shows here, and can't be undone from here" {
 
 test "a saved pattern that makes no sense gives way to the starter" {
   tab = open_page()
-  tab.store(:local, "looms", `{"orchard":"g9-b"}`)
+  tab.store(:local, "looms", `{"patterns":{"orchard":"g9-b"}}`)
   tab.store(:local, "course", `"moon"`)
   tab.reload()
   expect text_of(tab, "#lift") == "324"

@@ -1,7 +1,7 @@
 // The whole carpet, laid flat.
-import ../sharing
 import browser
 import icons { Icon }
+import ../sharing
 import ../paint/fabric { Fabric }
 import ../rules/stretch
 import ../rules/thread { rows }
@@ -16,7 +16,9 @@ pub view Carpet() {
   <section class="carpet card" aria-labelledby="carpet-title">
     <header>
       <h2 id="carpet-title">"The carpet"</h2>
-      <button class="ghost small" on.click={sharing.copy_link()}><Icon name={icons.link}/>"Share"</button>
+      <button class="ghost small" on.click={sharing.copy_link()}>
+        <Icon name={icons.link}/>"Share"
+      </button>
     </header>
     <div class="table">
       <canvas

@@ -1,7 +1,7 @@
 // The rules, for whoever asks.
+import widgets/dialog
 import ../rules/cloth { min_catches }
 import ../rules/obstacle { max_tilt, min_lift }
-import widgets/dialog
 
 pub view Help(children: view(), on.close) {
   <dialog.Dialog class="help" aria-labelledby="help-title" on.close={on.close()}>
@@ -16,8 +16,14 @@ pub view Help(children: view(), on.close) {
       "Each crossing where magic yarn shows on top gives 1 lift. If more shows toward one side, the "
       "carpet tilts. It comes down with less than {min_lift} lift, or more than {max_tilt}° of tilt."
     </p>
-    <Sample over={[true, false, true, false, true, false, true, false]} caption="Safe, but only half shows: 4 lift, 7 catches."/>
-    <Sample over={[false, true, true, true, true, true, true, false]} caption="A stretch of 6 that can snag: 6 lift, 2 catches."/>
+    <Sample
+      over={[true, false, true, false, true, false, true, false]}
+      caption="Safe, but only half shows: 4 lift, 7 catches."
+    />
+    <Sample
+      over={[false, true, true, true, true, true, true, false]}
+      caption="A stretch of 6 that can snag: 6 lift, 2 catches."
+    />
     <p>
       <strong>"Snags. "</strong>
       "A thread is caught each time that it goes from over to under, or back. Crows, thorns and gusts "
