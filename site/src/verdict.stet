@@ -2,6 +2,7 @@
 import ./rules/cloth { min_catches }
 import ./rules/flight { Flight }
 import ./rules/lift
+import ./rules/obstacle { Obstacle }
 import ./story
 
 pub fn title(flight: Flight) -> Str {
@@ -31,11 +32,7 @@ pub fn summary(flight: Flight) -> Text {
 // Points at the first thing that went wrong. It's none if nothing did.
 pub fn advice(flight: Flight) -> Text? {
   if flight.log.steps.first_where(step => step.event is :unraveled(_)) is some(first_loss) {
-    if first_loss.stop == 0 {
-      return "Each marked thread needs at least {min_catches} catches: places where it goes from over to under, or back."
-    }
-
-    return "Break up the long stretches beside the pink dots on the loom. One click on a crossing turns it over."
+    return remedy(flight.route[first_loss.stop])
   }
 
   match flight.fall() {
@@ -44,5 +41,26 @@ pub fn advice(flight: Flight) -> Text? {
     some(:sank | :hit_wall) => "Keep the magic threads on top for more of their crossings."
     none if flight.awards().has(:star) => none
     none => "For the star, keep the magic on top for longer, but not so long that it snags."
+  }
+}
+
+fn remedy(obstacle: Obstacle) -> Text {
+  match obstacle {
+    :crows(reach, _) => {
+      "Between the pink dots on the loom, yarn stays on top for {reach} crossings or more. "
+        + "Click a crossing there to tuck it under."
+    }
+    :thorns(reach, _) => {
+      "Thorns take the side that you can't see. Between the pink dots on the loom, yarn stays "
+        + "under for {reach} crossings or more. Bring it up sooner."
+    }
+    :gust(reach, edge) => {
+      "Weave the {edge.name} edge tightly, so that it never stays over or under for {reach} "
+        + "crossings in a row."
+    }
+    else => {
+      "Each thread needs at least {min_catches} catches: places where it goes from over to "
+        + "under, or back. The marked ones had too few."
+    }
   }
 }

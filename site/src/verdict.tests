@@ -1,6 +1,6 @@
 import ./rules/flight { fly }
 import ./rules/notation { known }
-import ./rules/obstacle { Obstacle }
+import ./rules/obstacle { Obstacle, Patch }
 
 // The title, and the first words of the advice.
 fn judged(code: Str, obstacle: Obstacle) -> Text {
@@ -13,6 +13,12 @@ test "the advice fits what went wrong first" {
   expect judged("g1g2-b1b2", :star(433)) == "Safely home: For the star, k"
   expect judged("g1g2-b1b2", :wall(433)) == "It fluttered down: Keep the magic "
   expect judged("g1g2r1r2-b1b2", :gate(0)) == "It fluttered down: Show more magic"
-  expect judged("g1g2-b12b12", :star(1)) == "It never left the roof: Each marked thr"
-  expect judged("g1g2g3g4-b123b234b134b124", :gust(3, :front)) == "Home in tatters: Break up the lo"
+  expect judged("g1g2-b12b12", :star(1)) == "It never left the roof: Each thread nee"
+  expect judged("g1g2g3g4-b123b234b134b124", :gust(3, :front)) == "Home in tatters: Weave the front"
+}
+
+test "the advice tells a snag on top from one underneath" {
+  side = Patch { left: 0, right: 2, front: 0, back: 36 }
+  expect judged("g1g2g3g4-b123b234b134b124", :crows(3, side)).ends_with("Between the pin")
+  expect judged("r1r2r3r4-g1g2g3g4", :thorns(3, side)).ends_with("Thorns take the")
 }

@@ -7,7 +7,7 @@ import ../rules/thread { Spot, Thread, columns, rows }
 import ../timeline { Timeline }
 import ./dye
 import ./flyer { Sheet }
-import ./pen { Pen, curve, oval, path, point, scatter }
+import ./pen { Pen, Point, curve, oval, path, point, scatter }
 
 const seconds_adrift = 3.0
 const seconds_snagged = 0.9
@@ -34,8 +34,11 @@ pub fn paint(pen: Pen, sheet: Sheet, timeline: Timeline, time: F64) {
     age = time - timeline.times[i]
     match step.event {
       :snagged(stretches) if 0.0 <= age < seconds_snagged => {
+        is_from_below = timeline.flight.route[step.stop] is :thorns(_, _)
+        part = age / seconds_snagged
+        tug = point(-10.0, if is_from_below { 34.0 } else { -34.0 }) * (4.0 * part * (1.0 - part))
         for stretch in stretches {
-          paint_loop(pen, sheet, step.cloth, stretch, age / seconds_snagged)
+          paint_loop(pen, sheet, step.cloth, stretch, tug)
         }
       }
       :unraveled(lost) if 0.0 <= age < seconds_adrift => {
@@ -49,10 +52,9 @@ pub fn paint(pen: Pen, sheet: Sheet, timeline: Timeline, time: F64) {
 }
 
 // A snagged stretch is tugged out into a loop, and falls back.
-fn paint_loop(pen: Pen, sheet: Sheet, cloth: Cloth, stretch: Stretch, age: F64) {
+fn paint_loop(pen: Pen, sheet: Sheet, cloth: Cloth, stretch: Stretch, tug: Point) {
   from = sheet.at_spot(stretch.thread.spot(stretch.from))
   to = sheet.at_spot(stretch.thread.spot(stretch.to - 1))
-  tug = point(-10.0, -34.0) * (4.0 * age * (1.0 - age))
   curve(pen, dye.of(cloth.yarn(stretch.thread)).sheen, 1.6, from, (from + to) * 0.5 + tug, to)
 }
 

@@ -5,7 +5,7 @@ import ../rules/pattern { Pattern }
 import ../rules/thread { Spot, Thread, all_spots, columns, rows }
 import ./dye
 import ./fabric { cell, center }
-import ./pen { Pen, Point, line, oval }
+import ./pen { Pen, Point, box, line, oval }
 
 const alarm = "#ff7d8c"
 
@@ -55,6 +55,14 @@ pub fn shuttle(pen: Pen, cloth: Cloth, woven_rows: F64) {
       center(spot) + Point { y: cell * 2.5 },
     )
   }
+}
+
+pub fn front_label(pen: Pen) {
+  pen.font = "600 21px system-ui, sans-serif"
+  pen.text_align = :center
+  box(pen, "#2c254d", fabric.width / 2.0 - 52.0, 0.0, 104.0, 30.0, radius: 15.0)
+  pen.fill_style = "#f3ecdf"
+  pen.fill_text("↑ front", fabric.width / 2.0, 22.0)
 }
 
 // Outlines the corner of the carpet that the draft shows.

@@ -38,7 +38,7 @@ pub fn paint(pen: Pen, scene: Scene, width: F64, edit picture: Fabric) {
   paint_carpet(pen, scene, pose, sheet, picture)
   for station in stations {
     paint_in_front(pen, station, sheet, scene.picks_star())
-    paint_label(pen, station.obstacle, station.x)
+    paint_label(pen, station.obstacle, station.x, camera.zoom)
   }
 }
 
@@ -92,14 +92,14 @@ fn paint_in_front(pen: Pen, station: Station, sheet: Sheet, picks_star: Bool) {
   }
 }
 
-fn paint_label(pen: Pen, obstacle: Obstacle, x: F64) {
+fn paint_label(pen: Pen, obstacle: Obstacle, x: F64, zoom: F64) {
   (figure, shift) = match obstacle {
     :crows(reach, _) | :thorns(reach, _) | :gust(reach, _) => (" {reach}+", 0.0)
     :wall(lift) => (" {lift}", 17.0)
     :star(lift) => (" {lift}", 0.0)
     :gate(tilt) => (" {tilt}°", 0.0)
     :take_off => ("", 0.0)
-    :home => ("", -100.0)
+    :home => ("", -100.0 * (1.0 - zoom))
   }
 
   pen.font = "600 13px system-ui, sans-serif"

@@ -53,6 +53,7 @@ fn paint(pen: CanvasRenderingContext2D, picture: Fabric) {
   }
 
   overlay.damage(pen, trial.cloth)
+  overlay.front_label(pen)
   overlay.repeat(pen, workshop.pattern)
   for source in marks.pointed_at {
     overlay.highlight(pen, damage.copies(workshop.pattern, source))

@@ -1,6 +1,6 @@
-.result { display: grid; gap: 7px; justify-items: start; padding: 14px 18px; background: rgb(21 17 41 / 0.9); animation: appear 0.4s; }
+.result { display: grid; gap: 7px; justify-items: start; padding: 14px 18px; background: rgb(21 17 41 / 0.9); backdrop-filter: blur(12px); animation: appear 0.4s; }
 
-h2 { font-family: var(--font-heading); font-size: 1.5rem; line-height: 1.1; color: var(--alarm); }
+h2 { margin: 0; font-family: var(--font-heading); font-size: 1.5rem; line-height: 1.1; color: var(--alarm); }
 .home h2 { color: var(--gold); }
 
 p { margin: 0; font-size: 0.9rem; line-height: 1.3; }
