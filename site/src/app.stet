@@ -4,6 +4,7 @@ import widgets/shortcuts { Command }
 import widgets/tabs
 import widgets/toasts
 import ./sharing
+import ./sound
 import ./trial
 import ./views/carpet { Carpet }
 import ./views/controls
@@ -45,8 +46,11 @@ view Page() {
   >
     <header class="masthead">
       <h1>"Test Flight for a Carpet"</h1>
-      <button class="ghost small" on.click={@shows_help = true}>
-        <Icon name={icons.circle_help}/>"How to play"
+      <button class="ghost small" aria-label="How to play" on.click={@shows_help = true}>
+        <Icon name={icons.circle_help}/><span class="wide-only">"How to play"</span>
+      </button>
+      <button class="ghost icon small" aria-label="Sound" aria-pressed={sound.is_on} on.click={sound.toggle()}>
+        <Icon name={if sound.is_on { icons.volume_2 } else { icons.volume_x }}/>
       </button>
       <CourseTabs/>
     </header>

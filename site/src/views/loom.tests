@@ -1,5 +1,5 @@
 import test_tabs { css, open_tab }
-import ../helpers { is_on, load, text_of }
+import ../helpers { is_pressed, load, text_of }
 
 with test_tabs
 
@@ -13,8 +13,8 @@ test "a click on a crossing moves every thread on its frame" {
   load(tab, "Plain weave")
   expect text_of(tab, "#lift") == "216"
   tab.click("Thread 4 over row 1")
-  expect is_on(tab, "Row 1 raises frame 2") and is_on(tab, "Thread 2 over row 1")
-  expect not is_on(tab, "Thread 4 over row 3")
+  expect is_pressed(tab, "Row 1 raises frame 2") and is_pressed(tab, "Thread 2 over row 1")
+  expect not is_pressed(tab, "Thread 4 over row 3")
 
   // Thread 4 is magic, and that crossing comes 6 times across and 9 times along.
   expect text_of(tab, "#lift") == "{216 + 6 * 9}"
@@ -24,7 +24,7 @@ test "a thread is on one frame at a time" {
   tab = open_tab("/")
   load(tab, "Plain weave")
   tab.click("Thread 1 on frame 5")
-  expect is_on(tab, "Thread 1 on frame 5") and not is_on(tab, "Thread 1 on frame 1")
+  expect is_pressed(tab, "Thread 1 on frame 5") and not is_pressed(tab, "Thread 1 on frame 1")
   expect text_of(tab, "#lift, #tilt") == "108 | 3°, left low"
 }
 
@@ -63,7 +63,7 @@ test "the arrow keys move about the draft, which keeps a tab stop when it shrink
   tab = open_tab("/")
   tab.focus("Row 8 raises frame 1")
   for key in ["down", "right", "space"] { tab.press(key) }
-  expect tab.is_focused("Row 8 raises frame 2") and is_on(tab, "Row 8 raises frame 2")
+  expect tab.is_focused("Row 8 raises frame 2") and is_pressed(tab, "Row 8 raises frame 2")
   tab.click("Remove a row")
   expect tab.count(css(`.square[tabindex="0"]`)) == 1
 }
