@@ -49,7 +49,12 @@ view Page() {
       <button class="ghost small" aria-label="How to play" on.click={@shows_help = true}>
         <Icon name={icons.circle_help}/><span class="wide-only">"How to play"</span>
       </button>
-      <button class="ghost icon small" aria-label="Sound" aria-pressed={sound.is_on} on.click={sound.toggle()}>
+      <button
+        class="ghost icon small"
+        aria-label="Sound"
+        aria-pressed={sound.is_on}
+        on.click={sound.toggle()}
+      >
         <Icon name={if sound.is_on { icons.volume_2 } else { icons.volume_x }}/>
       </button>
       <CourseTabs/>

@@ -14,7 +14,9 @@ pub fn load(tab: BrowserTab, weave: Str) {
 
 pub fn text_of(tab: BrowserTab, selector: Str) -> Text { tab.texts(css(selector)).join(" | ") }
 
-pub fn is_pressed(tab: BrowserTab, label: Str) -> Bool { tab.attribute(label, "aria-pressed") == "true" }
+pub fn is_pressed(tab: BrowserTab, label: Str) -> Bool {
+  tab.attribute(label, "aria-pressed") == "true"
+}
 
 pub fn fly_to_end(tab: BrowserTab) {
   tab.click("Weave and fly")
