@@ -32,7 +32,11 @@ pub fn Cloth.yarn(self, thread: Thread) -> Yarn {
 }
 
 // The cloth keeps no crossings of its own, so it can't disagree with the loom.
-pub fn Cloth.top_at(self, spot: Spot) -> Way { @pattern.top_at(spot.column, spot.row) }
+pub fn Cloth.top_at(self, spot: Spot) -> Way {
+  claim (result == :warp) == @pattern.weft(spot.row).raises[@pattern.warp(spot.column).frame]
+
+  @pattern.top_at(spot.column, spot.row)
+}
 
 pub fn Cloth.is_open(self, spot: Spot) -> Bool { @opened[spot.row][spot.column] }
 
@@ -72,6 +76,27 @@ pub fn Cloth.catches(self, thread: Thread) -> Size {
   }
 
   count
+}
+
+// Damage never makes a thread more secure, so one that has pulled free was not judged too soon.
+pub proof fn damage_never_tightens(before: Cloth, after: Cloth, thread: Thread) {
+  require before.pattern == after.pattern
+  require every spot: Spot { before.grips(spot) or not after.grips(spot) }
+  claim after.catches(thread) <= before.catches(thread)
+
+  fewer_changes(before, after, thread, thread.length())
+}
+
+proof fn fewer_changes(before: Cloth, after: Cloth, thread: Thread, length: Int) {
+  require 0 <= length <= thread.length() and before.pattern == after.pattern
+  require every spot: Spot { before.grips(spot) or not after.grips(spot) }
+
+  spec all = holds(before, thread, length)
+  spec left = holds(after, thread, length)
+  claim left.size <= all.size and changes(left) <= changes(all)
+  claim if left.size > 0 and left.last() != all.last() { changes(left) < changes(all) }
+
+  if length > 0 { fewer_changes(before, after, thread, length - 1) }
 }
 
 pub fn Cloth.is_loose(self, thread: Thread) -> Bool {

@@ -4,6 +4,7 @@ import ./lift
 import ./logbook { Logbook, Step }
 import ./obstacle { Fall, Obstacle }
 import ./pattern { Pattern }
+import ./thread { Thread }
 
 pub type Flight { pub readonly route: List<Obstacle>, pub readonly log: Logbook }
 
@@ -51,6 +52,9 @@ pub table Award | label: Str {
 
 // A carpet that doesn't come home wins nothing.
 pub fn Flight.awards(self) -> List<Award> {
+  claim result.has(:home) == @is_home() and (@is_home() or result.is_empty())
+  claim result.has(:whole) == (@is_home() and (every thread: Thread { @remains().has(thread) }))
+
   if not @is_home() { return [] }
   Award.all.filter(award => match award {
     :home => true

@@ -17,9 +17,11 @@ pub type Event =
 pub data Step { stop: Size, event: Event, cloth: Cloth }
 
 pub type Logbook { pub readonly steps: List<Step> where it.size > 0 }
+  claim every spot: Spot { @steps[0].cloth.grips(spot) }
   // No crossing is ever turned over.
   claim every step in @steps { step.cloth.pattern == @steps[0].cloth.pattern }
   claim every i in 1..@steps.size { loses_fairly(@steps[i - 1].cloth, @steps[i]) }
+  claim every i in 1..@steps.size { opens_fairly(@steps[i - 1].cloth, @steps[i]) }
   claim every step in @steps { is_judged_fairly(step) }
 
 // A thread goes only if too few catches held it a step before. Each loss is written down, and no
@@ -34,14 +36,26 @@ spec fn loses_fairly(before: Cloth, step: Step) -> Bool {
   }
 }
 
+// A crossing is pulled open only at the end of a stretch that has snagged, and then it stays open.
+spec fn opens_fairly(before: Cloth, step: Step) -> Bool {
+  every spot: Spot {
+    step.cloth.is_open(spot)
+      == (before.is_open(spot)
+        or (step.event is :snagged(it) and it.flat_map(one => one.pins()).has(spot)))
+  }
+}
+
 // A carpet is judged by the magic that shows once every loose thread has gone.
 spec fn is_judged_fairly(step: Step) -> Bool {
-  is_settled = every thread: Thread { not step.cloth.is_loose(thread) }
   match step.event {
-    :passed(obstacle) => is_settled and obstacle.fall(lift.trim(step.cloth)) is none
-    :fell(obstacle, fall) => is_settled and obstacle.fall(lift.trim(step.cloth)) == fall
+    :passed(obstacle) => is_settled(step.cloth) and obstacle.fall(lift.trim(step.cloth)) is none
+    :fell(obstacle, fall) => is_settled(step.cloth) and obstacle.fall(lift.trim(step.cloth)) == fall
     else => true
   }
+}
+
+spec fn is_settled(cloth: Cloth) -> Bool {
+  every thread: Thread { not cloth.is_loose(thread) }
 }
 
 pub fn Logbook.new(take pattern: Pattern) -> Logbook {
@@ -56,7 +70,9 @@ pub fn Logbook.meet(edit self, stop: Size, obstacle: Obstacle) -> Bool {
   claim @last().stop == stop
   claim if result { @last().event == :passed(obstacle) } else { @last().event is :fell(_, _) }
 
-  for _ in 0..obstacle.strikes() {
+  for strike in 0..obstacle.strikes() {
+    invariant strike == 0 or is_settled(@last().cloth)
+
     @snag(stop, obstacle.snags(@last().cloth))
     @unravel(stop)
   }
@@ -69,6 +85,8 @@ pub fn Logbook.meet(edit self, stop: Size, obstacle: Obstacle) -> Bool {
 
 // A snag drags on a stretch, and pulls open the crossing that pins each end.
 fn Logbook.snag(edit self, stop: Size, take stretches: List<Stretch>) {
+  claim @steps.size >= old @steps.size and @steps[..old @steps.size] == old @steps
+
   if stretches.is_empty() { return }
   var pulled = @last().cloth
   pulled.pull_open(stretches.flat_map(it => it.pins()))
@@ -77,6 +95,9 @@ fn Logbook.snag(edit self, stop: Size, take stretches: List<Stretch>) {
 
 // Loose threads go in waves, since each loss takes catches from the threads that it crossed.
 fn Logbook.unravel(edit self, stop: Size) {
+  claim is_settled(@last().cloth)
+  claim @steps.size >= old @steps.size and @steps[..old @steps.size] == old @steps
+
   loop {
     var left = @last().cloth
     lost = left.shed()

@@ -12,6 +12,10 @@ pub data Spot { column: Column, row: Row }
 pub type Thread = warp(Column) | weft(Row)
 
 pub fn all_spots() -> List<Spot> {
+  // Each is there once.
+  claim result.size == columns * rows
+  claim every spot: Spot { result[spot.row * columns + spot.column] == spot }
+
   List.filled_by(columns * rows, i => Spot { column: i % columns, row: i / columns })
 }
 
@@ -54,6 +58,8 @@ pub fn Thread.length(self) -> Size {
 
 pub fn Thread.spot(self, step: Size) -> Spot {
   require step < @length()
+  claim result.thread(@way()) == self
+  claim step == (if @way() == :warp { result.row } else { result.column })
 
   match self {
     :warp(column) => Spot { column, row: step }
