@@ -36,15 +36,16 @@ pub fn paint(pen: Pen, scene: Scene, width: F64, edit picture: Fabric) {
   if scene.timeline is none and pose.resting == 0.0 { paint_height_line(pen, camera, pose.lift) }
   picture.show(scene.cloth, scene.woven_rows().to_int_clamped(0, rows))
   paint_carpet(pen, scene, pose, sheet, picture)
+  picks_star = scene.picks_star()
   for station in stations {
-    paint_in_front(pen, station, sheet, scene.picks_star())
+    paint_in_front(pen, station, sheet, picks_star)
     paint_label(pen, station.obstacle, station.x, camera.zoom)
   }
 }
 
 fn paint_carpet(pen: Pen, scene: Scene, pose: Pose, sheet: Sheet, picture: Fabric) {
   woven = scene.woven_rows() / F64(rows)
-  cover = woven * (1.0 - F64(scene.cloth.lost_threads().size) / F64(columns + rows))
+  cover = woven * F64(scene.cloth.threads_left()) / F64(columns + rows)
   sheet.paint(pen, picture.image, cover, pose.lift * woven)
   if woven == 1.0 {
     debris.sparks(pen, sheet, scene.cloth, scene.zoom() * (1.0 - max(pose.resting, pose.fallen)))

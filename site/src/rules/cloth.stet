@@ -122,10 +122,18 @@ pub fn Cloth.shed(edit self) -> List<Thread> {
   }
 
   claim @pattern == old @pattern and @opened == old @opened
+  claim result.is_empty() or @threads_left() < (old self).threads_left()
 
   loose = all_threads().filter(thread => @is_loose(thread))
-  for thread in loose { @lost[thread.number()] = true }
+  for i, thread in loose {
+    invariant if i == 0 { @lost == old @lost } else { @threads_left() < (old self).threads_left() }
+
+    @lost[thread.number()] = true
+  }
+
   loose
 }
+
+pub fn Cloth.threads_left(self) -> Size { @lost.count(is_lost => not is_lost) }
 
 pub fn Cloth.lost_threads(self) -> List<Thread> { all_threads().filter(thread => not @has(thread)) }

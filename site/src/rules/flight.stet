@@ -9,6 +9,7 @@ import ./thread { Thread }
 pub type Flight { pub readonly route: List<Obstacle>, pub readonly log: Logbook }
 
 pub fn fly(pattern: Pattern, route: [Obstacle]) -> Flight {
+  claim terminates
   claim result.route == route and result.woven().pattern == pattern
 
   // A carpet that comes home has skipped nothing.

@@ -99,6 +99,8 @@ fn Logbook.unravel(edit self, stop: Size) {
   claim @steps.size >= old @steps.size and @steps[..old @steps.size] == old @steps
 
   loop {
+    decreases @last().cloth.threads_left()
+
     var left = @last().cloth
     lost = left.shed()
     if lost.is_empty() { return }
