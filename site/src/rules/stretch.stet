@@ -48,7 +48,6 @@ pub fn along(cloth: Cloth, thread: Thread, face: Face) -> List<Stretch> {
   var found = List<Stretch>(), from = 0
   for to in 0..=thread.length() {
     invariant 0 <= from <= to and (to <= thread.length() or from == to)
-    invariant every it in found { it.thread == thread and is_whole(cloth, face, it) }
     invariant from == 0 or from > thread.length() or is_pinned(cloth, thread, face, from - 1)
     invariant every step in from..to { not is_pinned(cloth, thread, face, step) }
     invariant every step in 0..min(from, thread.length()) {

@@ -23,12 +23,9 @@ pub fn all_spots() -> List<Spot> {
 pub fn all_threads() -> List<Thread> {
   claim every thread: Thread { result.has(thread) }
 
-  threads = List.filled_by(columns + rows, i => {
+  List.filled_by(columns + rows, i => {
     if i < columns { Thread.warp(i) } else { Thread.weft(i - columns) }
   })
-
-  prove every thread: Thread { threads[thread.number()] == thread }
-  threads
 }
 
 // The thread's position in `all_threads`.
