@@ -65,5 +65,5 @@ dl.shortcuts { display: block; columns: 2 14rem; font-size: 0.88rem; }
   .workshop { grid-template-columns: minmax(0, 1fr); }
   .workshop > .card { padding-inline: 10px; }
   .masthead [role=tablist] { flex: 1 0 100%; gap: 0; }
-  [role=tab] { flex: 1; padding-inline: 4px; font-size: 0.8rem; white-space: normal; }
+  [role=tab] { flex: 1; align-content: end; padding-inline: 4px; font-size: 0.8rem; white-space: normal; }
 }

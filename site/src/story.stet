@@ -75,7 +75,7 @@ pub fn account(steps: [Step]) -> List<Line> {
   }
 
   if not freed.is_empty() {
-    verb = if last.stop == 0 { "never caught" } else { "pulled free" }
+    verb = if last.stop == 0 { "never properly caught" } else { "pulled free" }
     lines.push(Line { tone: :danger, text: "{freed.size} {verb}: {name_sources(pattern, freed)}." })
   }
 

@@ -15,7 +15,7 @@ test "threads are named by their places in the repeat, once each and in order" {
 test "threads that were never caught are told apart from those that they loosened" {
   // Thread 3 is never raised, and is all that catches row 3.
   expect told("g1g2r3-b1b2b12", [:take_off])
-    == ["8 never caught: thread 3.", "That loosened 12 more: row 3."]
+    == ["8 never properly caught: thread 3.", "That loosened 12 more: row 3."]
 }
 
 test "a fall gives the figure that caused it" {

@@ -7,7 +7,7 @@ import ./story
 
 pub fn title(flight: Flight) -> Str {
   match flight.awards().size {
-    0 => if flight.log.last().stop == 0 { "It never left the roof" } else { "It fluttered down" }
+    0 => if flight.log.last().stop == 0 { "It fell at take-off" } else { "It fluttered down" }
     3 => "A masterpiece"
     else => if flight.remains().lost_threads().is_empty() {
       "Safely home"

@@ -13,7 +13,7 @@ test "the advice fits what went wrong first" {
   expect judged("g1g2-b1b2", :star(433)) == "Safely home: For the star, k"
   expect judged("g1g2-b1b2", :wall(433)) == "It fluttered down: Keep the magic "
   expect judged("g1g2r1r2-b1b2", :gate(0)) == "It fluttered down: Show more magic"
-  expect judged("g1g2-b12b12", :star(1)) == "It never left the roof: Each thread nee"
+  expect judged("g1g2-b12b12", :star(1)) == "It fell at take-off: Each thread nee"
   expect judged("g1g2g3g4-b123b234b134b124", :gust(3, :front)) == "Home in tatters: Weave the front"
 }
 

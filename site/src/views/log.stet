@@ -22,6 +22,12 @@ pub view FlightLog() {
   </section>
 }
 
+// On a small screen the log is a long way below the sky.
+fn watch(stop: Size) {
+  trial.watch(stop)
+  Window.scroll_into_view("sky")
+}
+
 view Stop(stop: Size, obstacle: Obstacle) {
   live lines = story.account(trial.steps_seen_at(stop))
 
@@ -30,7 +36,7 @@ view Stop(stop: Size, obstacle: Obstacle) {
       class="plain icon"
       aria-label="Watch stop {stop + 1}: {story.name(obstacle)}"
       disabled={not trial.can_watch(stop)}
-      on.click={trial.watch(stop)}
+      on.click={watch(stop)}
     >
       <StopIcon obstacle={obstacle}/>
     </button>

@@ -40,3 +40,12 @@ test "a stop that was reached can be watched again, and the log doesn't run ahea
   wait(2500ms)
   expect tab.count(css(".note")) == 4 and text_of(tab, "#lost") == "4"
 }
+
+test "on a phone, watching a stop brings the sky back into view" {
+  tab = open_page()
+  tab.resize(390, 700)
+  fly_to_end(tab)
+  tab.click("Watch stop 6: Wall")
+  wait(600ms)
+  expect tab.bounding_box(css("#sky")).y > -1.0
+}

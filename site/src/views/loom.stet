@@ -48,8 +48,8 @@ pub view Loom() {
       </p>
     }
     <p class="hint">
-      "Rings tie each lengthwise thread to a frame. Arrows raise frames over each row. "
-      "Click a numbered spool to load it with the chosen yarn."
+      "Rings tie each lengthwise thread to a frame, and arrows raise frames for each row. "
+      "Click any square to change it, or a numbered spool to give it the chosen yarn."
     </p>
   </section>
 }

@@ -25,7 +25,7 @@ pub view ResultCard(flight: Flight) {
     </ul>
     if verdict.advice(flight) is some(advice) { <p class="advice">{advice}</p> }
     if flight.is_home() and Course.all.get(Int(workshop.course) + 1) is some(next) {
-      <button class="small" on.click={go_on_to(next)}>
+      <button class="primary small" on.click={go_on_to(next)}>
         "On to {next.title}"<Icon name={icons.arrow_right}/>
       </button>
     }

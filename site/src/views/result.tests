@@ -1,4 +1,4 @@
-import test_tabs { BrowserTab, css }
+import test_tabs { BrowserTab, css, wait }
 import ../helpers { fly_to_end, load, open_page, text_of }
 
 with test_tabs
@@ -46,4 +46,16 @@ test "the best carpet outlasts a worse flight and a reload, and is in the patter
   expect orchard_awards(tab) == "2 of 3 awards"
   load(tab, "Your best on this course")
   expect tab.attribute("Row 4 raises frame 2", "aria-pressed") == "false"
+}
+
+test "a carpet that reaches the star wins all three awards, when its flight has played out" {
+  set_time_limit(120s)
+  tab = open_page("/?course=orchard&pattern=g1r2g1r3-b12b13b12b13b12b3")
+  tab.click("Weave and fly")
+  tab.type("Time in the flight", "18")
+  tab.click("Resume")
+  expect orchard_awards(tab) == "0 of 3 awards"
+  wait(3s)
+  expect text_of(tab, ".result h2, #summary") == "A masterpiece | Landed with {432 * 5 / 6} lift."
+  expect orchard_awards(tab) == "3 of 3 awards" and tab.is_visible("Picked it!")
 }

@@ -12,6 +12,7 @@ import ./controls { Controls }
 pub view Stage() {
   <section class="stage" aria-label="The flight">
     <canvas
+      id="sky"
       role="img"
       aria-label="The sky over {workshop.course.title}"
       on.mount={await keep_painted(element)}
