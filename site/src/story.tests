@@ -26,3 +26,17 @@ test "a fall gives the figure that caused it" {
   expect told("g1g1g1g1g1g1r2r3r2r3r2r3-b12b13b12b13b12b3", [:take_off])
     == ["Tipped over at 21°. A carpet can bear 20°."]
 }
+
+test "a hazard says which face and which part of the carpet it goes for" {
+  expect Course.thicket.route()[1..5].map(demand) == [
+    "snag stretches of 4+ underneath, at the back",
+    "needs 260 lift",
+    "snag stretches of 4+ underneath, on the right",
+    "snag stretches of 8+ on top, in the middle",
+  ]
+  expect Course.tour.route()[2..5].map(demand) == [
+    "frays stretches of 3+ on the right edge",
+    "snag stretches of 6+ on top, at the front",
+    "allows 3° of tilt",
+  ]
+}

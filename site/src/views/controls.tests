@@ -54,3 +54,15 @@ test "a pattern that needs more magic yarn than the spool holds can't be flown" 
   tab.click("Undo")
   expect tab.is_enabled("Weave and fly")
 }
+
+test "each face and edge has its own gauge" {
+  // Thread 1 is up for five rows, thread 3 is down for three, and row 1 goes under two threads.
+  tab = open_page("/?pattern=g1r2r3-b12b1b13b1b12b2b3")
+  expect text_of(tab, "#stretches dt, #stretches dd")
+    == "On top | 5 | Underneath | 3 | Left edge | 5 | Right edge | 3 | Front edge | 2"
+}
+
+test "magic toward the front leaves the back low" {
+  tab = open_page("/?pattern=r1r2-g1b2b1b2b1b2b1b2b1b2b1b2")
+  expect text_of(tab, "#tilt") == "2°, back low"
+}

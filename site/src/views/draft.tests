@@ -41,12 +41,13 @@ test "the marks stay while the pattern is mended, but not on another pattern" {
   expect tab.count(css(".spool.lost, .weak")) == 0
 }
 
-// The color that the flat carpet has at the middle of a crossing.
-fn color_at(tab: BrowserTab, column: Int, row: Int) -> (Int, Int, Int) {
+// The color that the flat carpet has at the middle of a crossing, or `aside` of a thread to its
+// right.
+fn color_at(tab: BrowserTab, column: Int, row: Int, aside: F64 = 0.0) -> (Int, Int, Int) {
   wait(400ms)
   carpet = css(".carpet canvas")
   scale = tab.bounding_box(carpet).width / 26.0
-  color = tab.color_at(carpet, (F64(column) + 1.55) * scale, (F64(row) + 3.55) * scale)
+  color = tab.color_at(carpet, (F64(column) + aside + 1.55) * scale, (F64(row) + 3.55) * scale)
   (color.r, color.g, color.b)
 }
 
@@ -80,4 +81,13 @@ test "the loom weaves a row at a time, and raises that row's frames" {
   expect color_at(tab, 11, 2) == blue and color_at(tab, 11, 18) == gold
   tab.type("Time in the flight", "4")
   expect tab.count(css(".cord.raised")) == 0 and color_at(tab, 11, 18) == blue
+}
+
+test "the flat carpet shows what a flight took from it, and only there" {
+  tab = open_page()
+  expect color_at(tab, 2, 17, aside: 0.2) == gold
+  fly_to_end(tab)
+  expect color_at(tab, 2, 17, aside: 0.2) == blue and color_at(tab, 18, 17, aside: 0.2) == gold
+  pink = (255, 125, 140)
+  expect color_at(tab, 2, 19) == pink and color_at(tab, 18, 19) != pink
 }

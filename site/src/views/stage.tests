@@ -1,18 +1,21 @@
-import test_tabs { BrowserTab, css, wait }
+import test_tabs { BrowserTab, TestColor, css, wait }
 import ../helpers { load, open_page }
 
 with test_tabs
 
-// Whether the carpet's blue weft, which nothing else in the orchard is like, is in the sky at a
-// height. Heights are in units of lift, and the near edge of the carpet is its lowest part.
-fn has_carpet_at(tab: BrowserTab, lift: F64) -> Bool {
+// `x` is in the picture's units, and the height is in units of lift.
+fn color_at(tab: BrowserTab, x: F64, lift: F64) -> TestColor {
+  scale = tab.bounding_box(css("#sky")).height / 340.0
+  tab.color_at(css("#sky"), x * scale, (312.0 - lift * 0.42) * scale)
+}
+
+// Looks for blue yarn, which nothing else in the orchard is like. The near edge of the carpet is
+// its lowest part.
+fn has_carpet_at(tab: BrowserTab, lift: F64, x: F64 = 200.0) -> Bool {
   wait(400ms)
-  sky = css(".stage canvas")
-  scale = tab.bounding_box(sky).height / 340.0
-  List.filled_by(12, i => 200.0 + F64(i) * 2.0).any(x => {
-    color = tab.color_at(sky, x * scale, (312.0 - lift * 0.42) * scale)
-    color.b > color.r + 40 and color.b > color.g + 40
-  })
+  List
+    .filled_by(12, i => color_at(tab, x + F64(i) * 2.0, lift))
+    .any(color => color.b > color.r + 40 and color.b > color.g + 40)
 }
 
 test "the carpet hovers as high as its lift" {
@@ -21,4 +24,21 @@ test "the carpet hovers as high as its lift" {
   expect has_carpet_at(tab, 216.0 + 25.0) and not has_carpet_at(tab, 216.0 - 25.0)
   tab.click("Thread 2: Red")
   expect has_carpet_at(tab, 324.0 + 25.0) and not has_carpet_at(tab, 324.0 - 25.0)
+}
+
+test "a wall is as high as the lift that it needs" {
+  tab = open_page()
+  wait(400ms)
+  face = TestColor { r: 213, g: 154, b: 120, a: 255 }
+  expect color_at(tab, 417.0, 230.0 - 7.0) == face and color_at(tab, 417.0, 230.0 + 7.0) != face
+}
+
+test "a carpet that has unraveled is gone from the sky" {
+  tab = open_page("/?pattern=b1b2-r12r12")
+  tab.resize(1280, 720)
+  tab.click("Weave and fly")
+  tab.type("Time in the flight", "4.4")
+  expect has_carpet_at(tab, 170.0, x: 440.0)
+  tab.click("Skip to the end")
+  expect not has_carpet_at(tab, 170.0, x: 440.0)
 }
