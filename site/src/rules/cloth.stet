@@ -42,6 +42,8 @@ pub fn Cloth.is_open(self, spot: Spot) -> Bool { @opened[spot.row][spot.column] 
 
 // A crossing grips while both of its threads are there, and nothing has pulled it open.
 pub fn Cloth.grips(self, spot: Spot) -> Bool {
+  claim result == (not @is_open(spot) and (every way: Way { @has(spot.thread(way)) }))
+
   @has(:warp(spot.column)) and @has(:weft(spot.row)) and not @is_open(spot)
 }
 

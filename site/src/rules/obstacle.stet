@@ -56,7 +56,8 @@ pub type Fall = sank | overturned | hit_wall | clipped_gate
 
 // Why a carpet comes down here, or none if it flies on.
 pub fn Obstacle.fall(self, trim: Trim) -> Fall? {
-  spec can_fly = trim.lift >= min_lift and trim.tilt() <= max_tilt
+  spec is_upright = -max_tilt <= trim.roll <= max_tilt and -max_tilt <= trim.pitch <= max_tilt
+  spec can_fly = trim.lift >= min_lift and is_upright
   spec fits = match self {
     :wall(lift) => trim.lift >= lift
     :gate(tilt) => -tilt <= trim.roll <= tilt and -tilt <= trim.pitch <= tilt
