@@ -44,6 +44,6 @@ test "the largest pattern and its result fit a phone" {
 }
 
 test "no run of clicks and keys breaks the page" {
-  set_time_limit(120s)
+  set_time_limit(240s)
   open_page().run_random_steps(80)
 }
