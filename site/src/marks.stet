@@ -1,19 +1,14 @@
 // What the last flight left on the draft. The marks stay while the pattern is mended.
 import ./rules/cloth { Cloth, weave }
 import ./rules/damage { Source, Toll }
-import ./rules/pattern { Way }
 import ./trial
 import ./workshop
 
-// The marks would point at the wrong threads of a repeat that has another size.
-live damaged: Cloth? = if trial.latest is some(latest) and has_same_size(latest.flight.woven()) {
+live damaged: Cloth? = if trial.latest is some(latest)
+    and workshop.lineage.takes_marks_from(latest.flight.woven().pattern) {
   latest.flight.log.steps[trial.step].cloth
 } else {
   none
-}
-
-fn has_same_size(flown: Cloth) -> Bool {
-  Way.all.all(way => flown.pattern.size(way) == workshop.pattern.size(way))
 }
 
 pub live weak_spots = if @damaged is some(cloth) { damage.weak_spots(cloth) } else { Set() }

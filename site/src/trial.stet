@@ -9,9 +9,18 @@ import ./timeline { Timeline }
 import ./trophies
 import ./workshop
 
-pub var latest: Timeline? = none
+var last_flown: Timeline? = none
 pub var time = 0.0
 var wants_to_play = false
+
+// A flight stays out of sight unless it's of the pattern on the loom, or one that it was mended
+// from.
+pub live latest: Timeline? = if @last_flown is some(flown)
+    and workshop.lineage.has(flown.flight.woven().pattern) {
+  flown
+} else {
+  none
+}
 
 pub live magic_used = lift.magic_used(workshop.cloth)
 pub live can_fly = @magic_used <= workshop.course.spool
@@ -41,21 +50,21 @@ pub live cloth = if @is_showing and @latest is some(latest) {
 
 pub fn start() {
   if not @can_fly { return }
-  @latest = Timeline(fly(workshop.pattern, workshop.course.route()))
+  @last_flown = Timeline(fly(workshop.pattern, workshop.course.route()))
   @time = 0.0
   @wants_to_play = true
 }
 
 pub fn change_course(course: Course) {
   if course == workshop.course { return }
-  @latest = none
+  @last_flown = none
   workshop.open(course)
 }
 
 // The last flight's notes and marks say nothing about a pattern from elsewhere.
 pub fn change_pattern(pattern: Pattern) {
   if pattern == workshop.pattern { return }
-  @latest = none
+  @last_flown = none
   workshop.put_on_loom(pattern)
 }
 

@@ -103,7 +103,7 @@ view SquareButton(place: Place, square: Square) {
     tabindex={if place == @tab_stop { 0 } else { -1 }}
     on.focus={@cursor = place}
     on.pointerenter={marks.point_at(threads_of(square))}
-    on.click={workshop.click(place)}
+    on.click={workshop.mend(:click(place, workshop.brush))}
   >
     if spool_of(square) is some(source) { "{source.index + 1}" }
     if @toll is some(toll) { <small>"−{toll.lost}"</small> }

@@ -95,7 +95,7 @@ view RepeatSize(way: Way, noun: Str) {
       class="ghost icon small"
       aria-label="Remove a {noun}"
       disabled={@size == min_repeat}
-      on.click={workshop.shrink(way)}
+      on.click={workshop.mend(:shrink(way))}
     >
       <Icon name={icons.minus}/>
     </button>
@@ -104,7 +104,7 @@ view RepeatSize(way: Way, noun: Str) {
       class="ghost icon small"
       aria-label="Add a {noun}"
       disabled={@size == max_repeat}
-      on.click={workshop.grow(way)}
+      on.click={workshop.mend(:grow(way))}
     >
       <Icon name={icons.plus}/>
     </button>
