@@ -138,4 +138,8 @@ pub fn Cloth.shed(edit self) -> List<Thread> {
 
 pub fn Cloth.threads_left(self) -> Size { @lost.count(is_lost => not is_lost) }
 
-pub fn Cloth.lost_threads(self) -> List<Thread> { all_threads().filter(thread => not @has(thread)) }
+pub fn Cloth.lost_threads(self) -> List<Thread> {
+  claim every thread: Thread { result.has(thread) == not @has(thread) }
+
+  all_threads().filter(thread => not @has(thread))
+}

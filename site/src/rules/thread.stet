@@ -21,6 +21,8 @@ pub fn all_spots() -> List<Spot> {
 
 // The warp from left to right, and then the weft from front to back.
 pub fn all_threads() -> List<Thread> {
+  // Each is there once.
+  claim result.size == columns + rows
   claim every thread: Thread { result.has(thread) }
 
   List.filled_by(columns + rows, i => {
