@@ -1,7 +1,7 @@
 // The things that a carpet meets, what each takes hold of, and what brings a carpet down.
 import ./cloth { Cloth }
 import ./lift { Trim }
-import ./stretch { Edge, Face, Stretch }
+import ./stretch { Edge, Face, Stretch, is_edge, is_whole }
 import ./thread { Spot }
 
 // A carpet needs this much to stay in the air at all.
@@ -31,7 +31,31 @@ pub fn Obstacle.strikes(self) -> Size {
   if self is :gust(_, _) { 3 } else { 1 }
 }
 
+// Whether the obstacle takes hold of this stretch of the cloth.
+pub spec fn Obstacle.takes(self, cloth: Cloth, stretch: Stretch) -> Bool {
+  length = stretch.to - stretch.from
+  (is_on_top, is_underneath) =
+    (is_whole(cloth, :top, stretch), is_whole(cloth, :underside, stretch))
+  cloth.has(stretch.thread) and match self {
+    :crows(reach, patch) => length >= reach and is_on_top and touches(stretch, patch)
+    :thorns(reach, patch) => length >= reach and is_underneath and touches(stretch, patch)
+    :gust(reach, edge) =>
+      length >= reach and (is_on_top or is_underneath) and is_edge(cloth, edge, stretch.thread)
+    else => false
+  }
+}
+
+spec fn touches(stretch: Stretch, patch: Patch) -> Bool {
+  any spot: Spot {
+    stretch.passes(spot)
+      and patch.left <= spot.column < patch.right
+      and patch.front <= spot.row < patch.back
+  }
+}
+
 pub fn Obstacle.snags(self, cloth: Cloth) -> List<Stretch> {
+  claim every stretch: Stretch { result.has(stretch) == @takes(cloth, stretch) }
+
   // A stretch that's short enough is safe.
   claim every it in result {
     match self {

@@ -52,6 +52,11 @@ pub fn Thread.index(self) -> Size {
 
 // How many threads this one crosses.
 pub fn Thread.length(self) -> Size {
+  claim result == match self {
+    :warp(_) => 36
+    :weft(_) => 24
+  }
+
   if self is :warp(_) { rows } else { columns }
 }
 
