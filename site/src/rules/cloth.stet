@@ -102,6 +102,8 @@ proof fn fewer_changes(before: Cloth, after: Cloth, thread: Thread, length: Int)
 }
 
 pub fn Cloth.is_loose(self, thread: Thread) -> Bool {
+  claim result == (@has(thread) and @catches(thread) < 4)
+
   @has(thread) and @catches(thread) < min_catches
 }
 

@@ -1,5 +1,6 @@
 // What the magic yarn does for a cloth: it lifts wherever it shows on top.
 import ./cloth { Cloth }
+import ./pattern { Pattern }
 import ./thread { Spot, Thread, all_spots, all_threads, columns, rows }
 
 // The leverage that tips the carpet by one degree. It takes more along its length.
@@ -26,7 +27,8 @@ pub fn is_lit(cloth: Cloth, spot: Spot) -> Bool {
 // The rule again, from each magic thread's side: it shows unless another thread covers it.
 spec fn glows(cloth: Cloth, spot: Spot) -> Bool {
   (has_warp, has_weft) = (cloth.has(:warp(spot.column)), cloth.has(:weft(spot.row)))
-  (warp, weft) = (cloth.pattern.warp(spot.column), cloth.pattern.weft(spot.row))
+  Pattern { warps, wefts } = cloth.pattern
+  (warp, weft) = (warps[spot.column % warps.size], wefts[spot.row % wefts.size])
   is_raised = weft.raises[warp.frame]
   (has_warp and warp.yarn == :magic and (is_raised or not has_weft))
     or (has_weft and weft.yarn == :magic and (not is_raised or not has_warp))
@@ -39,8 +41,10 @@ fn forward(spot: Spot) -> Int { rows - 1 - 2 * spot.row }
 pub fn trim(cloth: Cloth) -> Trim {
   spec glowing = all_spots().filter(spot => glows(cloth, spot))
   claim result.lift == glowing.size
-  claim result.roll == glowing.sum(rightward) / roll_per_degree
-  claim result.pitch == glowing.sum(forward) / pitch_per_degree
+
+  // A crossing's leverage is how many more threads lie to one side of it than to the other.
+  claim result.roll == glowing.sum(spot => spot.column - (23 - spot.column)) / 100
+  claim result.pitch == glowing.sum(spot => (35 - spot.row) - spot.row) / 150
 
   lit = all_spots().filter(spot => is_lit(cloth, spot))
   Trim {
@@ -58,5 +62,14 @@ pub proof fn no_lift_without_magic(cloth: Cloth) {
 
 // The length of magic yarn that was woven in, in crossings, whether it shows or not.
 pub fn magic_used(cloth: Cloth) -> Int {
+  claim result == magic_needed(cloth.pattern)
+
   all_threads().filter(thread => cloth.yarn(thread) == :magic).sum(thread => thread.length())
+}
+
+pub spec fn magic_needed(pattern: Pattern) -> Int {
+  all_threads().sum(thread => match thread {
+    :warp(column) => if pattern.warps[column % pattern.warps.size].yarn == :magic { 36 } else { 0 }
+    :weft(row) => if pattern.wefts[row % pattern.wefts.size].yarn == :magic { 24 } else { 0 }
+  })
 }

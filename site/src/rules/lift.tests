@@ -1,6 +1,5 @@
 import ./cloth { weave }
 import ./notation { known }
-import ./pattern { Pattern }
 
 fn trim_of(text: Str) -> Trim { trim(weave(known(text))) }
 

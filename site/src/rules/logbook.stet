@@ -1,5 +1,5 @@
 // All that happens to a carpet, one step at a time. The page only ever shows a cloth from here.
-import ./cloth { Cloth, min_catches }
+import ./cloth { Cloth }
 import ./lift
 import ./obstacle { Fall, Obstacle }
 import ./pattern { Pattern }
@@ -29,7 +29,7 @@ pub type Logbook { pub readonly steps: List<Step> where it.size > 0 }
 spec fn loses_fairly(before: Cloth, step: Step) -> Bool {
   every thread: Thread {
     if step.event is :unraveled(lost) and lost.has(thread) {
-      before.has(thread) and before.catches(thread) < min_catches and not step.cloth.has(thread)
+      before.has(thread) and before.catches(thread) < 4 and not step.cloth.has(thread)
     } else {
       step.cloth.has(thread) == before.has(thread)
     }
@@ -40,16 +40,16 @@ spec fn loses_fairly(before: Cloth, step: Step) -> Bool {
 spec fn opens_fairly(before: Cloth, step: Step) -> Bool {
   every spot: Spot {
     step.cloth.is_open(spot)
-      == (before.is_open(spot)
-        or (step.event is :snagged(it) and it.flat_map(one => one.pins()).has(spot)))
+      == (before.is_open(spot) or (step.event is :snagged(it) and it.any(one => one.ends_at(spot))))
   }
 }
 
 // A carpet is judged by the magic that shows once every loose thread has gone.
 spec fn is_judged_fairly(step: Step) -> Bool {
   match step.event {
-    :passed(obstacle) => is_settled(step.cloth) and obstacle.fall(lift.trim(step.cloth)) is none
-    :fell(obstacle, fall) => is_settled(step.cloth) and obstacle.fall(lift.trim(step.cloth)) == fall
+    :passed(obstacle) => is_settled(step.cloth) and obstacle.ruling(lift.trim(step.cloth)) is none
+    :fell(obstacle, fall) =>
+      is_settled(step.cloth) and obstacle.ruling(lift.trim(step.cloth)) == fall
     else => true
   }
 }

@@ -79,16 +79,22 @@ fn in_patch(cloth: Cloth, face: Face, patch: Patch) -> List<Stretch> {
 pub type Fall = sank | overturned | hit_wall | clipped_gate
 
 // Why a carpet comes down here, or none if it flies on.
-pub fn Obstacle.fall(self, trim: Trim) -> Fall? {
-  spec is_upright = -max_tilt <= trim.roll <= max_tilt and -max_tilt <= trim.pitch <= max_tilt
-  spec can_fly = trim.lift >= min_lift and is_upright
-  spec fits = match self {
-    :wall(lift) => trim.lift >= lift
-    :gate(tilt) => -tilt <= trim.roll <= tilt and -tilt <= trim.pitch <= tilt
-    else => true
+pub spec fn Obstacle.ruling(self, trim: Trim) -> Fall? {
+  if trim.lift < 150 { return :sank }
+  if not is_within(trim, 20) { return :overturned }
+  match self {
+    :wall(lift) => if trim.lift >= lift { none } else { :hit_wall }
+    :gate(tilt) => if is_within(trim, tilt) { none } else { :clipped_gate }
+    else => none
   }
+}
 
-  claim (result is none) == (can_fly and fits)
+spec fn is_within(trim: Trim, degrees: Int) -> Bool {
+  -degrees <= trim.roll <= degrees and -degrees <= trim.pitch <= degrees
+}
+
+pub fn Obstacle.fall(self, trim: Trim) -> Fall? {
+  claim result == @ruling(trim)
 
   if trim.lift < min_lift { return :sank }
   if trim.tilt() > max_tilt { return :overturned }
