@@ -96,7 +96,7 @@ pub fn Timeline.pose(self, time: F64) -> Pose {
 }
 
 fn Timeline.distance(self, time: F64) -> F64 {
-  last_stop = F64(@flight.route.size - 1)
+  last_stop = F64(@flight.log.route.size - 1)
   legs = ((min(time, @last_step_time()) - @departure) / seconds_a_leg).clamp(0.0, last_stop)
   flown = if legs > last_stop - 1.0 {
     last_stop - speeding_up(last_stop - legs)

@@ -32,7 +32,7 @@ pub fn summary(flight: Flight) -> Text {
 // Points at the first thing that went wrong. It's none if nothing did.
 pub fn advice(flight: Flight) -> Text? {
   if flight.log.steps.first_where(step => step.event is :unraveled(_)) is some(first_loss) {
-    return remedy(flight.route[first_loss.stop])
+    return remedy(flight.log.route[first_loss.stop])
   }
 
   match flight.fall() {

@@ -34,7 +34,7 @@ pub fn paint(pen: Pen, sheet: Sheet, timeline: Timeline, time: F64) {
     age = time - timeline.times[i]
     match step.event {
       :snagged(stretches) if 0.0 <= age < seconds_snagged => {
-        is_from_below = timeline.flight.route[step.stop] is :thorns(_, _)
+        is_from_below = timeline.flight.log.route[step.stop] is :thorns(_, _)
         part = age / seconds_snagged
         tug = point(-10.0, if is_from_below { 34.0 } else { -34.0 }) * (4.0 * part * (1.0 - part))
         for stretch in stretches { paint_loop(pen, sheet, step.cloth, stretch, tug) }

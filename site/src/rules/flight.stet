@@ -6,11 +6,18 @@ import ./obstacle { Fall, Obstacle }
 import ./pattern { Pattern }
 import ./thread { Thread }
 
-pub type Flight { pub readonly route: List<Obstacle>, pub readonly log: Logbook }
+pub type Flight { pub readonly log: Logbook }
+  // It goes on until the carpet falls, or there's nothing left to pass.
+  claim match @log.last().event {
+    :fell(_, _) => true
+    :passed(_) => @log.last().stop == @log.route.size - 1
+    :woven => @log.route.is_empty()
+    else => false
+  }
 
 pub fn fly(pattern: Pattern, route: [Obstacle]) -> Flight {
   claim terminates
-  claim result.route == route and result.woven().pattern == pattern
+  claim result.log.route == route and result.woven().pattern == pattern
 
   // A carpet that comes home has skipped nothing.
   claim if result.is_home() {
@@ -19,12 +26,12 @@ pub fn fly(pattern: Pattern, route: [Obstacle]) -> Flight {
     }
   }
 
-  var log = Logbook(pattern)
-  for stop, obstacle in route {
-    if not log.meet(stop, obstacle) { break }
+  var log = Logbook(pattern, route)
+  for stop in 0..route.size {
+    if not log.meet(stop) { break }
   }
 
-  Flight { route, log }
+  Flight { log }
 }
 
 spec fn is_pass(step: Step, stop: Int, obstacle: Obstacle) -> Bool {
