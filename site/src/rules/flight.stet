@@ -4,7 +4,7 @@ import ./lift
 import ./logbook { Logbook, Step }
 import ./obstacle { Fall, Obstacle }
 import ./pattern { Pattern }
-import ./thread { Thread }
+import ./thread { Spot, Thread }
 
 pub type Flight { pub readonly log: Logbook }
   // It goes on until the carpet falls, or there's nothing left to pass.
@@ -38,18 +38,41 @@ spec fn is_pass(step: Step, stop: Int, obstacle: Obstacle) -> Bool {
   step.stop == stop and step.event == :passed(obstacle)
 }
 
-pub fn Flight.woven(self) -> read Cloth { @log.steps[0].cloth }
-pub fn Flight.remains(self) -> read Cloth { @log.last().cloth }
+pub fn Flight.woven(self) -> read Cloth {
+  claim every spot: Spot { result.grips(spot) }
+
+  @log.steps[0].cloth
+}
+
+pub fn Flight.remains(self) -> read Cloth {
+  claim result == @log.steps[@log.steps.size - 1].cloth
+
+  @log.last().cloth
+}
 
 pub fn Flight.fall(self) -> Fall? {
+  claim every fall: Fall {
+    (result == fall) == @log.steps.any(step => step.event is :fell(_, why) and why == fall)
+  }
+
   if @log.last().event is :fell(_, fall) { fall } else { none }
 }
 
-pub fn Flight.is_home(self) -> Bool { @fall() is none }
+pub fn Flight.is_home(self) -> Bool {
+  claim result == not @log.steps.any(step => step.event is :fell(_, _))
+
+  @fall() is none
+}
 
 // Whether the carpet passes a star at this step, and is high enough to pick it.
 pub fn picks_star(step: Step) -> Bool {
   step.event is :passed(:star(height)) and lift.trim(step.cloth).lift >= height
+}
+
+spec fn reaches_star(route: [Obstacle], step: Step) -> Bool {
+  step.event is :passed(_)
+    and route.get(step.stop) is some(:star(height))
+    and lift.trim(step.cloth).lift >= height
 }
 
 pub table Award | label: Str {
@@ -62,6 +85,10 @@ pub table Award | label: Str {
 pub fn Flight.awards(self) -> List<Award> {
   claim result.has(:home) == @is_home() and (@is_home() or result.is_empty())
   claim result.has(:whole) == (@is_home() and (every thread: Thread { @remains().has(thread) }))
+  claim result.has(:star) == (@is_home() and @log.steps.any(step => reaches_star(@log.route, step)))
+
+  // The page counts them, so none may be there twice.
+  claim result.size == Award.all.count(award => result.has(award))
 
   if not @is_home() { return [] }
   Award.all.filter(award => match award {
@@ -69,4 +96,13 @@ pub fn Flight.awards(self) -> List<Award> {
     :whole => @remains().lost_threads().is_empty()
     :star => @log.steps.any(picks_star)
   })
+}
+
+// Whatever else the rules say, wool alone never comes home, and so wins nothing.
+pub proof fn wool_never_flies(flight: Flight) {
+  require not flight.log.route.is_empty()
+  require every thread: Thread { flight.woven().yarn(thread) != :magic }
+  claim not flight.is_home()
+
+  lift.no_lift_without_magic(flight.remains())
 }

@@ -51,3 +51,9 @@ test "the star goes to a carpet that reaches it and comes home" {
   expect fly(known(plain), [:take_off, :star(433), :home]).awards() == [:home, :whole]
   expect fly(known(plain), [:take_off, :star(432), :wall(500)]).awards().is_empty()
 }
+
+test "the star takes the lift that the carpet has when it gets there" {
+  gust = Obstacle.gust(3, :right)
+  expect fly(known(twill), [:take_off, :star(648), gust, :home]).awards() == [:home, :star]
+  expect fly(known(twill), [:take_off, gust, :star(648), :home]).awards() == [:home]
+}
