@@ -4,8 +4,9 @@ import ./lift
 import ./notation { known }
 import ./book { Weave }
 import ./model { Model }
+import ./obstacle { Fall }
 import ./pattern { Frame, Pattern }
-import ./thread { all_threads }
+import ./thread { all_spots, all_threads }
 
 // These give the game away.
 table solution(course: Course) -> Str {
@@ -38,30 +39,77 @@ test "any pattern's flight ends at home or in a fall" (pattern: Pattern, course:
   expect flight.is_home() == (flight.log.last().event == :passed(:home))
 }
 
-fn expect_model_agrees(pattern: Pattern, course: Course) {
-  var model = Model(pattern)
-  for step in fly(pattern, course.route()).log.steps {
-    if step.event is not (:passed(_) | :fell(_, _)) { continue }
-    model.suffer(course.route()[step.stop])
-    trim = lift.trim(step.cloth)
-    expect all_threads().map(thread => not step.cloth.has(thread)) == model.is_gone
+// The model flies the route by itself, so a flight that ends too soon or too late is caught too.
+fn expect_model_agrees(pattern: Pattern, route: [Obstacle]) {
+  flight = fly(pattern, route)
+  judged = flight.log.steps.filter(step => step.event is :passed(_) | :fell(_, _))
+  var model = Model(pattern), stops = 0
+  while stops < route.size and model.fall is none {
+    model.meet(route[stops])
+    expect stops < judged.size
+    cloth = judged[stops].cloth
+    trim = lift.trim(cloth)
+    expect all_threads().map(thread => not cloth.has(thread)) == model.is_gone
+    expect all_spots().filter(it => cloth.is_open(it) != model.is_open(it.column, it.row)) == []
     expect (trim.lift, trim.roll, trim.pitch) == model.trim()
+    stops += 1
   }
+
+  expect (judged.size, flight.fall(), flight.awards()) == (stops, model.fall, model.awards())
 }
 
 test "any pattern flies as the plain model does" (pattern: Pattern, course: Course) {
-  expect_model_agrees(pattern, course)
+  expect_model_agrees(pattern, course.route())
 }
 
 type Below12 = Int where 0 <= it < 12
+type Changes = [(Below12, Frame); 3]
 
-// Most random patterns fall apart on the roof, so these start from one that flies.
+// Most random patterns fall apart on the roof, so the next tests start from one that flies.
+fn changed(take start: Pattern, changes: Changes) -> Pattern {
+  var pattern = start
+  for (row, frame) in changes { pattern.toggle(row % pattern.wefts.size, frame) }
+  pattern
+}
+
 test "a weave from the book, with a few changes, flies as the plain model does" (
   start: Weave,
-  changes: [(Below12, Frame); 3],
+  changes: Changes,
   course: Course,
 ) {
-  var pattern = start.pattern()
-  for (row, frame) in changes { pattern.toggle(row % pattern.wefts.size, frame) }
-  expect_model_agrees(pattern, course)
+  expect_model_agrees(changed(start.pattern(), changes), course.route())
+}
+
+test "a winning carpet, with a few changes, flies as the plain model does" (
+  changes: Changes,
+  course: Course,
+) {
+  expect_model_agrees(changed(known(solution(course)), changes), course.route())
+}
+
+test "the book and the winning carpets fly each course as the plain model does" {
+  for pattern in Weave.all.map(it => it.pattern()) + Course.all.map(it => known(solution(it))) {
+    for course in Course.all { expect_model_agrees(pattern, course.route()) }
+  }
+}
+
+test "each way to fall is as the plain model has it" {
+  cases: List<(Text, Obstacle, Fall)> = [
+    ("g1r2r1r2-b1b2", :wall(200), :sank),
+    ("g1g1g1g1g1g1r2r3r2r3r2r3-b12b13b12b13b12b3", :gate(5), :overturned),
+    ("g1g2-b1b2", :wall(433), :hit_wall),
+    ("g1g2r1r2-b1b2", :gate(3), :clipped_gate),
+  ]
+
+  for (code, obstacle, fall) in cases {
+    expect fly(known(code), [obstacle, :home]).fall() == fall
+    expect_model_agrees(known(code), [obstacle, :home])
+  }
+}
+
+test "a carpet that meets a hazard before it has settled flies as the plain model does" (
+  pattern: Pattern,
+  course: Course,
+) {
+  expect_model_agrees(pattern, course.route()[1..])
 }

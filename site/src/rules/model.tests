@@ -1,6 +1,7 @@
 // A second, plain version of the rules, which shares no code with the first. It keeps a square of
 // paper for each crossing, and pulls loose threads out one at a time, where the real one has waves.
-import ./obstacle { Obstacle }
+import ./flight { Award }
+import ./obstacle { Fall, Obstacle }
 import ./pattern { Pattern }
 
 data Crossing { warp_is_up: Bool, is_open: Bool = false }
@@ -10,6 +11,8 @@ pub type Model {
   grid: List<List<Crossing>>,
   is_magic: List<Bool>,
   pub readonly is_gone: List<Bool>,
+  pub readonly fall: Fall? = none,
+  has_star: Bool = false,
 }
 
 pub fn Model.new(pattern: Pattern) -> Model {
@@ -95,7 +98,7 @@ fn Model.pulled_by(self, obstacle: Obstacle) -> List<(Int, Int)> {
   }
 }
 
-pub fn Model.suffer(edit self, obstacle: Obstacle) {
+fn Model.suffer(edit self, obstacle: Obstacle) {
   for _ in 0..(if obstacle is :gust(_, _) { 3 } else { 1 }) {
     pulled = @pulled_by(obstacle)
     for (x, y) in pulled { @grid[y][x].is_open = true }
@@ -121,4 +124,30 @@ pub fn Model.trim(self) -> (Int, Int, Int) {
   }
 
   (lift, roll / 100, pitch / 150)
+}
+
+pub fn Model.is_open(self, x: Int, y: Int) -> Bool { @grid[y][x].is_open }
+
+pub fn Model.meet(edit self, obstacle: Obstacle) {
+  @suffer(obstacle)
+  (lift, roll, pitch) = @trim()
+  tilt = max(max(roll, -roll), max(pitch, -pitch))
+  match obstacle {
+    :wall(height) if lift < height => @fall = :hit_wall
+    :gate(allowed) if tilt > allowed => @fall = :clipped_gate
+    :star(height) if lift >= height => @has_star = true
+    else => {}
+  }
+
+  // A carpet that can't fly at all never gets as far as the wall or the gate.
+  if tilt > 20 { @fall = :overturned }
+  if lift < 150 { @fall = :sank }
+}
+
+pub fn Model.awards(self) -> List<Award> {
+  if @fall is not none { return [] }
+  var won: List<Award> = [:home]
+  if not @is_gone.has(true) { won.push(:whole) }
+  if @has_star { won.push(:star) }
+  won
 }
