@@ -3,6 +3,8 @@ import icons { Icon }
 import widgets/shortcuts { Command }
 import widgets/tabs
 import widgets/toasts
+import ./rules/course { Course }
+import ./rules/flight
 import ./sharing
 import ./sound
 import ./trial
@@ -14,6 +16,12 @@ import ./views/log { FlightLog }
 import ./views/loom { Loom }
 import ./views/stage { Stage }
 import ./workshop
+
+// No button or key gets round the spool.
+claim never uses flight.fly except [Course.attempt]
+
+// A flight that stayed on through a change of course would win its awards on the wrong one.
+claim never uses workshop.open except [trial.change_course]
 
 type Shortcut = fly | skip | undo | redo | help
 

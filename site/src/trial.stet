@@ -1,7 +1,6 @@
 // The latest test flight, and how far through it the viewer is.
 import ./rules/course { Course }
 import ./rules/pattern { Pattern }
-import ./rules/flight { fly }
 import ./rules/lift
 import ./rules/logbook { Step }
 import ./rules/thread { rows }
@@ -23,7 +22,7 @@ pub live latest: Timeline? = if @last_flown is some(flown)
 }
 
 pub live magic_used = lift.magic_used(workshop.cloth)
-pub live can_fly = @magic_used <= workshop.course.spool
+pub live can_fly = workshop.course.has_yarn_for(workshop.pattern)
 
 // A change to the pattern takes the flight off the screen, and undoing it brings the flight back.
 pub live is_showing = @latest is some(latest) and latest.flight.woven().pattern == workshop.pattern
@@ -49,8 +48,8 @@ pub live cloth = if @is_showing and @latest is some(latest) {
 }
 
 pub fn start() {
-  if not @can_fly { return }
-  @last_flown = Timeline(fly(workshop.pattern, workshop.course.route()))
+  flight = workshop.course.attempt(workshop.pattern) else return
+  @last_flown = Timeline(flight)
   @time = 0.0
   @wants_to_play = true
 }

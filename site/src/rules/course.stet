@@ -1,5 +1,9 @@
 // The five courses. Each of the first four has one thing to teach, and the last asks for them all.
+import ./cloth { weave }
+import ./flight { Flight }
+import ./lift
 import ./obstacle { Obstacle, Patch }
+import ./pattern { Pattern }
 import ./thread { columns, rows }
 
 // `spool` is the length of magic yarn that a carpet may use, in crossings.
@@ -50,4 +54,20 @@ pub fn Course.route(self) -> List<Obstacle> {
   }
 
   [Obstacle.take_off] + between + [Obstacle.home]
+}
+
+pub fn Course.has_yarn_for(self, pattern: Pattern) -> Bool {
+  claim result == (lift.magic_needed(pattern) <= @spool)
+
+  lift.magic_used(weave(pattern)) <= @spool
+}
+
+// Returns none if the pattern needs more magic yarn than the spool holds.
+pub fn Course.attempt(self, pattern: Pattern) -> Flight? {
+  claim (result is none) == (lift.magic_needed(pattern) > @spool)
+  claim if result is some(flown) {
+    flown.woven().pattern == pattern and flown.log.route == @route()
+  }
+
+  if @has_yarn_for(pattern) { flight.fly(pattern, @route()) } else { none }
 }

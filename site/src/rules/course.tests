@@ -1,11 +1,9 @@
-import ./cloth { weave }
 import ./flight { fly }
-import ./lift
 import ./notation { known }
 import ./book { Weave }
 import ./model { Model }
 import ./obstacle { Fall }
-import ./pattern { Frame, Pattern }
+import ./pattern { Frame }
 import ./thread { all_spots, all_threads }
 
 // These give the game away.
@@ -23,6 +21,12 @@ test "every award can be won on every course, within its spool" {
     expect lift.magic_used(weave(pattern)) <= course.spool
     expect fly(pattern, course.route()).awards() == [:home, :whole, :star]
   }
+}
+
+test "a pattern may use the whole spool, and no more" {
+  expect Course.orchard.attempt(known("g1r2-b1b2")) is not none
+  expect Course.bazaar.attempt(known("g1r2-b1b2")) is none
+  expect Course.orchard.attempt(known("g1r2-b1b2b1b2b1b2b1b2b1b2b1g2")) is none
 }
 
 test "no course is won outright by the answer to the one before" {

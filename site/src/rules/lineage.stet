@@ -23,11 +23,28 @@ pub type Mend = click(place: Place, brush: Yarn) | grow(Way) | shrink(Way)
 pub fn Lineage.mend(edit self, mend: Mend) {
   claim every other: Pattern { @has(other) == ((old self).has(other) or other == @pattern) }
 
+  // A mend can't bring in a pattern from elsewhere.
+  spec before = old @pattern
+  claim (@pattern.wefts == before.wefts and differs_by_one(@pattern.warps, before.warps))
+    or (@pattern.warps == before.warps and differs_by_one(@pattern.wefts, before.wefts))
+
   @earlier.push(Frozen.of(@pattern))
   match mend {
     :click(place, brush) => draft.click(edit @pattern, place, brush)
     :grow(way) => @pattern.grow(way)
     :shrink(way) => @pattern.shrink(way)
+  }
+}
+
+// Whether at most one thread was changed, or added or removed at the end.
+spec fn differs_by_one<T: Equal>(a: [T], b: [T]) -> Bool {
+  shared = min(a.size, b.size)
+  if a.size != b.size {
+    return max(a.size, b.size) == shared + 1 and a[..shared] == b[..shared]
+  }
+
+  every i in 0..shared {
+    every j in 0..i { a[i] == b[i] or a[j] == b[j] }
   }
 }
 
