@@ -27,40 +27,73 @@ your pattern and your best carpet for each course, and **Share** copies a link t
 The carpet is 24 threads wide and 36 rows long. Nobody steers, and nothing is random.
 
 - **Crossings.** A lengthwise thread is over a row exactly when that row raises its frame.
-- **Lift and tilt.** Each crossing where magic yarn shows on top gives 1 lift, and tips the carpet by
-  its distance from the middle. Where the top thread has gone, the one below shows, so losing wool
-  can add lift. A carpet comes down below 150 lift or past 20°, or at a wall or gate that it fails.
-- **Snags.** Crows take long stretches on top, thorns those underneath, and gusts those on the
-  outermost thread. A snag pulls open the crossing at each end, which then grips neither thread.
+- **Lift.** Each crossing where magic yarn shows on top gives 1 lift. Where the top thread has gone,
+  the one below shows, so losing wool can add lift.
+- **Tilt.** Each such crossing raises its own side. Its leverage is how many more threads lie to one
+  side of it than to the other: up to 23 across the carpet, and 35 along it. Opposite sides cancel.
+  Each 100 left over across is 1° of roll, and each 150 along is 1° of pitch, both rounded toward 0.
+  The tilt is the larger of the two.
+- **Falls.** A carpet is judged once at each stop, after any damage there. It comes down below 150
+  lift or past 20°, at a wall that needs more lift, or at a gate that allows less tilt. It picks the
+  star if it has at least that much lift there.
+- **Snags.** Each hazard takes stretches that are as long as its reach, or longer. Crows take those
+  on top and thorns those underneath, if any part lies in their patch: the 7 threads on the left or
+  the right, the 8 in the middle, or the 11 rows at the front or the back. Gusts take those on both
+  faces of the outermost thread. A snag pulls open the crossing at each end, which then grips neither
+  thread. Crows and thorns strike once. A gust has three puffs, and loose threads go after each, so
+  it can fray an edge inward.
 - **Unraveling.** A thread is caught each time that it changes between over and under, among the
   crossings that still grip. With fewer than 4 catches it pulls free. The threads that it crossed
   each lose a crossing and may follow, and at an edge the next thread in is left open to the wind.
 - **The spool.** The brief sets no limit on magic yarn, but an all-magic plain weave would win every
-  course. So each course has a spool, and a pattern that needs more can't be flown.
+  course. So each course has a spool, and a pattern that needs more can't be flown. Each magic thread
+  of the carpet takes 36, and each magic row 24.
+- **The marks.** The last flight's marks and notes show only on the pattern that flew, and on those
+  that were mended from it. Undo to any other hides them, and Redo brings them back. The marks also
+  hide while the repeat has another size. Loading another pattern or course drops the flight.
 
 ## What's proved
 
-These hold for every pattern and every route. The claims are in site/src/rules.
+These hold for every pattern and every route. The claims are in site/src/rules. They give the numbers
+for catches, lift, tilt and puffs in figures of their own, so a slip in a constant breaks a proof.
 
 - Every crossing is over or under as the loom's settings say, and no damage turns one over. Raising
   or lowering a frame for a row turns over that frame's crossings in that row, and no others.
-- Lift is the count of crossings where magic shows, and tilt is their leverage. With no magic yarn
-  left there is neither. Which way a tilt leans is only tested.
+- Lift, roll and pitch are just as the rules above say. With no magic yarn left there are none, and a
+  carpet of wool alone never comes home.
 - A thread is lost only if it had fewer than 4 catches a step before, and it never comes back. Damage
   never adds a catch. Every thread with too few has gone before the carpet is judged at an obstacle.
-- A crossing is opened only by a snag in the flight's log, and no obstacle snags a stretch that's
-  shorter than its reach. The stretches found along a thread are whole, and none is missed. Which of
-  them an obstacle touches, and which crossings pin them, are only tested.
-- A carpet passes an obstacle exactly when its lift and tilt allow. One that comes home has passed
-  them all, one that doesn't wins nothing, and every flight ends.
-- A thread of the pattern is counted as having lost a copy exactly when one that was woven from it
-  has gone. How many it lost is only tested.
+- Each snag in a flight's log is of exactly the stretches that the obstacle at that stop takes, by
+  their length, face and place. It opens the crossings at their ends, and nothing else opens one. A
+  gust strikes three times and anything else once, or fewer only if there's nothing to take.
+- A carpet meets its route's obstacles in order, and passes each exactly when its lift and tilt allow.
+  One that comes home has passed them all, a fall has the right cause, and every flight ends.
+- A carpet that doesn't come home wins nothing. One that does wins "Lose no thread" exactly when it
+  has them all, and the star exactly when it had the lift for it at the star's stop.
+- A course refuses to fly a pattern exactly when it needs more than the spool holds.
+- Each lost thread is counted against the thread of the pattern that it was woven from, and not one
+  that's merely alike, and the counts are exact. A crossing of the pattern counts as pulled open
+  exactly when one of its copies is.
+- A mend changes one thread or row at most. A pattern's lineage is itself and those that it was mended
+  from, and it takes marks from just those that have its size.
+
+The compiler also checks, for the whole page, that no flight starts except through the spool's check,
+and that no course opens except through the function that drops the last flight.
+
+The proofs stop at the rules. They don't cover the page's state or what it draws, and they're about
+calls that return: that nothing panics is only tested. The limits on a repeat's size, and on frame
+and thread numbers, are checked at run time wherever the compiler can't prove them.
 
 ## What's only tested
 
-- Whole flights agree with a second, plain version of the rules, on generated patterns.
-- All three awards can be won on every course, and no first carpet comes home.
-- The spool, the star, the notation for links, saving, Undo and the replay.
+- Whole flights agree with a second, plain version of the rules, on generated patterns: the lost
+  threads, open crossings, lift and tilt at each stop, and the fall and the awards.
+- The courses themselves: their patches, that all three awards can be won on each, and that no first
+  carpet comes home.
+- That the page keeps each pattern with its lineage through Undo, Redo and another tab's changes, and
+  shows the marks and notes by it.
+- Which setting each square of the draft changes, the notation for links, saving, the best carpet,
+  Undo and the replay.
 - What the page shows. Tests read back the gauges, the log, the marks on the loom and some pixels of
   both canvases. The rest of the artwork was checked by eye. The sound runs in a test, but nobody has
   listened to it.
@@ -69,7 +102,7 @@ These hold for every pattern and every route. The claims are in site/src/rules.
 
 | In site/src | |
 |-|-|
-| rules/ | The pattern, the cloth and the flight, with no vars or views |
+| rules/ | The pattern, its lineage, the cloth and the flight, with no vars or views |
 | timeline, story, verdict | A flight as movement and as words |
 | workshop, trial, marks, trophies, sharing, sound | The page's state |
 | paint/ | The two canvases |

@@ -23,6 +23,14 @@ test "every award can be won on every course, within its spool" {
   }
 }
 
+test "the patches are where the README says" {
+  expect [left_side, spine, right_side].map(it => (it.left, it.right))
+    == [(0, 7), (8, 16), (17, 24)]
+  expect [left_side, spine, right_side].all(it => (it.front, it.back) == (0, 36))
+  expect [nose, tail].map(it => (it.front, it.back)) == [(0, 11), (25, 36)]
+  expect [nose, tail].all(it => (it.left, it.right) == (0, 24))
+}
+
 test "a pattern may use the whole spool, and no more" {
   expect Course.orchard.attempt(known("g1r2-b1b2")) is not none
   expect Course.bazaar.attempt(known("g1r2-b1b2")) is none
