@@ -32,6 +32,24 @@ test "another tab's change shows here, and can't be undone from here" {
   expect text_of(first, "#lift") == "216" and first.is_disabled("Undo")
 }
 
+test "Undo outlasts a look at another course" {
+  tab = open_page()
+  tab.click("Remove a row")
+  tab.click(css("[role=tab]", showing: "Thorn Valley"))
+  tab.click(css("[role=tab]", showing: "Orchard Hop"))
+  tab.click("Undo")
+  expect text_of(tab, ".stepper") == "8 threads | 8 rows"
+}
+
+test "Undo outlasts another tab's work on another course" {
+  (first, second) = (open_page(), open_page())
+  first.click("Remove a row")
+  second.click(css("[role=tab]", showing: "Thorn Valley"))
+  load(second, "Satin")
+  first.click("Undo")
+  expect text_of(first, ".stepper") == "8 threads | 8 rows"
+}
+
 test "a saved pattern that makes no sense gives way to the starter" {
   tab = open_page()
   tab.store(:local, "looms", `{"patterns":{"orchard":"g9-b"}}`)
