@@ -1,5 +1,7 @@
-import test_tabs { css, role }
+import random
+import test_tabs { BrowserTab, css, role }
 import ./helpers { fly_to_end, load, open_page, text_of }
+import ./rules/book { Weave }
 
 with test_tabs
 
@@ -64,4 +66,79 @@ test "the loom still works when nothing can be saved" {
   load(tab, "Plain weave")
   tab.click("Thread 2: Red")
   expect text_of(tab, "#lift") == "324" and tab.is_visible("Thread 2: Magic")
+}
+
+fn pattern_in(tab: BrowserTab) -> Pattern {
+  tab.click("Share")
+  (_, code) = (tab.copied() else "").cut_text("pattern=")
+  notation.known(code else "")
+}
+
+type Move = mend | load | undo | redo | turn | reload
+
+const moves: List<Move> = [:mend, :mend, :mend, :load, :undo, :undo, :redo, :turn, :turn, :reload]
+
+// The model of one loom. Only the tab that changed it last may go back and forth through its
+// versions.
+data Versions { all: List<Pattern>, at: Int = 0, owner: Int? = none }
+
+fn Versions.add(edit self, tab: Int, take changed: Pattern) {
+  if changed == @all[@at] { return }
+  @all = (if @owner == tab { @all[..@at + 1] } else { @all[@at..@at + 1] }) + [changed]
+  @at = @all.size - 1
+  @owner = tab
+}
+
+test "whatever two tabs do on two courses, each can undo just its own latest work on each" {
+  set_time_limit(240s)
+  var rng = random.new(each(1, 2))
+  (tabs, courses) = ([open_page(), open_page()], [Course.orchard, :thicket])
+  var models = courses.map(course => Versions { all: [book.starter(course).pattern()] })
+  var showing = [0, 0], last_opened = 0, who = 0
+  for _ in 0..50 {
+    if rng.below(4) == 0 { who = 1 - who }
+    tab = tabs[who]
+    edit loom = models[showing[who]]
+    match moves[rng.below(moves.size)] {
+      :mend => {
+        (row, frame) = (rng.below(4), rng.below(6))
+        tab.click("Row {row + 1} raises frame {frame + 1}")
+        var mended = copy loom.all[loom.at]
+        mended.toggle(row, frame)
+        loom.add(who, mended)
+      }
+      :load => {
+        weave = Weave.all[rng.below(3)]
+        load(tab, weave.title)
+        loom.add(who, weave.pattern())
+      }
+      :undo => {
+        tab.press("ctrl+z")
+        if loom.owner == who { loom.at = max(loom.at - 1, 0) }
+      }
+      :redo => {
+        tab.press("ctrl+shift+z")
+        if loom.owner == who { loom.at = min(loom.at + 1, loom.all.size - 1) }
+      }
+      :turn => {
+        last_opened = 1 - showing[who]
+        showing[who] = last_opened
+        tab.click(css("[role=tab]", showing: courses[last_opened].title))
+      }
+      :reload => {
+        tab.reload()
+        showing[who] = last_opened
+        for edit it in models {
+          if it.owner == who { it.owner = none }
+        }
+      }
+    }
+
+    for i, it in tabs {
+      Versions { all, at, owner } = models[showing[i]]
+      expect pattern_in(it) == all[at]
+      expect it.is_enabled("Undo") == (owner == i and at > 0)
+      expect it.is_enabled("Redo") == (owner == i and at < all.size - 1)
+    }
+  }
 }
