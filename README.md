@@ -51,6 +51,8 @@ The carpet is 24 threads wide and 36 rows long. Nobody steers, and nothing is ra
 - **The marks.** The last flight's marks and notes show only on the pattern that flew, and on those
   that were mended from it. Undo to any other hides them, and Redo brings them back. The marks also
   hide while the repeat has another size. Loading another pattern or course drops the flight.
+- **Undo.** Each course has its own steps for Undo. They last until the page is reloaded, or another
+  tab changes that course's loom.
 
 ## What's proved
 

@@ -13,34 +13,32 @@ import ./rules/pattern { Pattern, Yarn }
 data Looms { patterns: Map<Text, Text> = Map() }
 Looms is Json
 
-// Once another tab has changed a loom, Undo would only erase that tab's work.
-live looms = storage.slot("looms", Looms {}, on.outside_change: @history.clear())
+fn Looms.pattern(self, course: Course) -> Pattern {
+  notation.parse(@patterns.get(course.name) else "") else book.starter(course).pattern()
+}
+
+// What this tab has done on one loom: where it left off, and the steps for Undo.
+data Work { lineage: Lineage, history: History<Lineage> = History<Lineage>.new() }
+
+live looms = storage.slot("looms", Looms {}, on.outside_change: forget_overtaken_work())
 live last_course = storage.slot("course", "")
 
 pub var course = Course.from_name(@last_course.value) else Course.orchard
 pub var brush = Yarn.magic
-var history = History<Lineage>.new()
-var last_saved: Lineage? = none
+var work = Map<Course, Work>()
 
-pub live pattern = notation.parse(@looms.value.patterns.get(@course.name) else "")
-  else book.starter(@course).pattern()
+pub live pattern = @looms.value.pattern(@course)
 
 // What this tab didn't save, it knows nothing about, so that starts a lineage of its own.
-pub live lineage = if @last_saved is some(saved) and saved.pattern == @pattern {
-  saved
-} else {
-  Lineage(@pattern)
-}
+pub live lineage = @work.get(@course)?.lineage else Lineage(@pattern)
 
 pub live cloth = weave(@pattern)
-pub live can_undo = @history.can_undo()
-pub live can_redo = @history.can_redo()
+pub live can_undo = @work.get(@course)?.history.can_undo() else false
+pub live can_redo = @work.get(@course)?.history.can_redo() else false
 
 pub fn open(chosen: Course) {
   @course = chosen
   @last_course.set(chosen.name)
-  @last_saved = none
-  @history.clear()
 }
 
 pub fn pick_up(yarn: Yarn) { @brush = yarn }
@@ -56,22 +54,39 @@ pub fn put_on_loom(another: Pattern) { change_to(Lineage(another)) }
 // Every change comes through here, and is one step for Undo.
 fn change_to(changed: Lineage) {
   if changed.pattern == @pattern { return }
-  @history.record(@lineage)
-  save(changed)
+  var done = take_work()
+  done.history.record(replace(edit done.lineage, changed))
+  save(done)
 }
 
 pub fn undo() {
-  var restored = copy @lineage
-  if @history.undo(edit restored) { save(restored) }
+  if not @can_undo { return }
+  var done = take_work()
+  done.history.undo(edit done.lineage)
+  save(done)
 }
 
 pub fn redo() {
-  var restored = copy @lineage
-  if @history.redo(edit restored) { save(restored) }
+  if not @can_redo { return }
+  var done = take_work()
+  done.history.redo(edit done.lineage)
+  save(done)
 }
 
-fn save(changed: Lineage) {
-  (name, code) = (@course.name, notation.write(changed.pattern))
+// A save may be the first to hear of another tab's change. The work is kept aside until it's saved,
+// or it would look overtaken.
+fn take_work() -> Work {
+  @work.swap_remove(@course) else Work { lineage: Lineage(@pattern) }
+}
+
+fn save(take done: Work) {
+  (name, code) = (@course.name, notation.write(done.lineage.pattern))
   @looms.change(it => it.patterns[name] = copy code)
-  @last_saved = changed
+  @work[@course] = done
+}
+
+// Once another tab has changed a loom, Undo there would only erase that tab's work.
+fn forget_overtaken_work() {
+  saved = copy @looms.value
+  @work.retain((course, it) => it.lineage.pattern == saved.pattern(course))
 }

@@ -2,6 +2,7 @@ import random
 import test_tabs { BrowserTab, css, role }
 import ./helpers { fly_to_end, load, open_page, text_of }
 import ./rules/book { Weave }
+import ./rules/lift
 
 with test_tabs
 
@@ -52,6 +53,19 @@ test "Undo outlasts another tab's work on another course" {
   expect text_of(first, ".stepper") == "8 threads | 8 rows"
 }
 
+test "Undo outlasts a change to another course that's only found as this one is saved" {
+  tab = open_page()
+  tab.click("Remove a row")
+  saved = tab.stored(:local, "looms") else ""
+  changed = saved.replace(`"patterns":{`, `"patterns":{"tour":"g1r2-b1b2",`)
+  tab.store(:local, "looms", changed, is_heard: false)
+  tab.click("Undo")
+  tab.click("Redo")
+  expect text_of(tab, ".stepper") == "8 threads | 7 rows"
+  tab.click(css("[role=tab]", showing: "Grand Tour"))
+  expect text_of(tab, ".stepper") == "2 threads | 2 rows"
+}
+
 test "a saved pattern that makes no sense gives way to the starter" {
   tab = open_page()
   tab.store(:local, "looms", `{"patterns":{"orchard":"g9-b"}}`)
@@ -68,10 +82,8 @@ test "the loom still works when nothing can be saved" {
   expect text_of(tab, "#lift") == "324" and tab.is_visible("Thread 2: Magic")
 }
 
-fn pattern_in(tab: BrowserTab) -> Pattern {
-  tab.click("Share")
-  (_, code) = (tab.copied() else "").cut_text("pattern=")
-  notation.known(code else "")
+fn saved_pattern(tab: BrowserTab, course: Course) -> Pattern {
+  json.decode<Looms>(tab.stored(:local, "looms") else "\{\}").pattern(course)
 }
 
 type Move = mend | load | undo | redo | turn | reload
@@ -108,9 +120,9 @@ test "whatever two tabs do on two courses, each can undo just its own latest wor
         loom.add(who, mended)
       }
       :load => {
-        weave = Weave.all[rng.below(3)]
-        load(tab, weave.title)
-        loom.add(who, weave.pattern())
+        chosen = Weave.all[rng.below(3)]
+        load(tab, chosen.title)
+        loom.add(who, chosen.pattern())
       }
       :undo => {
         tab.press("ctrl+z")
@@ -136,7 +148,8 @@ test "whatever two tabs do on two courses, each can undo just its own latest wor
 
     for i, it in tabs {
       Versions { all, at, owner } = models[showing[i]]
-      expect pattern_in(it) == all[at]
+      expect saved_pattern(it, courses[showing[i]]) == all[at]
+      expect text_of(it, "#lift") == "{lift.trim(weave(all[at])).lift}"
       expect it.is_enabled("Undo") == (owner == i and at > 0)
       expect it.is_enabled("Redo") == (owner == i and at < all.size - 1)
     }
