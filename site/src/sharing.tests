@@ -1,4 +1,4 @@
-import test_tabs { css, open_tab }
+import test_tabs { BrowserTab, css, open_tab, role }
 import ./helpers { load, open_page, text_of }
 
 with test_tabs
@@ -25,4 +25,36 @@ test "a broken link says so, and leaves the loom alone" {
   tab = open_page("/?course=tour&pattern=g1r9-b1")
   expect tab.is_visible("That link doesn't hold a pattern that fits this loom.")
   expect text_of(tab, "#lift, #spool") == "324 | 432 of 432"
+}
+
+// No weave in the book has this one's lift.
+fn open_own_pattern() -> BrowserTab {
+  tab = open_page()
+  tab.click("Row 1 raises frame 3")
+  expect text_of(tab, "#lift") == "294"
+  tab
+}
+
+fn lifts_in_book(tab: BrowserTab) -> List<Text> {
+  tab.click("Pattern book")
+  titles = tab.texts(role(:menuitem))
+  tab.press("escape")
+  titles.map(title => {
+    load(tab, title)
+    text_of(tab, "#lift")
+  })
+}
+
+test "links that are opened in other tabs don't cost the player their own pattern" {
+  tab = open_own_pattern()
+  open_page("/?course=orchard&pattern=g1r2-b1b2").close()
+  open_page("/?course=orchard&pattern=r1g2-b1b2").close()
+  expect text_of(tab, "#lift") == "216" and lifts_in_book(tab).has("294")
+}
+
+test "nor does a weave from the book, after a reload" {
+  tab = open_own_pattern()
+  load(tab, "Plain weave")
+  tab.reload()
+  expect lifts_in_book(tab).has("294")
 }
