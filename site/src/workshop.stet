@@ -1,26 +1,17 @@
 // The course that's open, the pattern on its loom, and the ways to change it.
-import json { Json }
 import storage
 import extra/undo { History }
-import ./rules/book
 import ./rules/cloth { weave }
 import ./rules/course { Course }
 import ./rules/lineage { Lineage, Mend }
+import ./rules/looms { Looms }
 import ./rules/notation
 import ./rules/pattern { Pattern, Yarn }
-
-// Each course has a loom of its own, whose pattern is saved in notation under the course's name.
-data Looms { patterns: Map<Text, Text> = Map() }
-Looms is Json
-
-fn Looms.pattern(self, course: Course) -> Pattern {
-  notation.parse(@patterns.get(course.name) else "") else book.starter(course).pattern()
-}
 
 // What this tab has done on one loom: where it left off, and the steps for Undo.
 data Work { lineage: Lineage, history: History<Lineage> = History<Lineage>.new() }
 
-live looms = storage.slot("looms", Looms {}, on.outside_change: forget_overtaken_work())
+live looms = storage.slot("looms", Looms(), on.outside_change: forget_overtaken_work())
 live last_course = storage.slot("course", "")
 
 pub var course = Course.from_name(@last_course.value) else Course.orchard
@@ -49,14 +40,14 @@ pub fn mend(how: Mend) {
   change_to(mended)
 }
 
-pub fn put_on_loom(another: Pattern) { change_to(Lineage(another)) }
+pub fn put_on_loom(another: Pattern) { change_to(Lineage(another), is_from_elsewhere: true) }
 
 // Every change comes through here, and is one step for Undo.
-fn change_to(changed: Lineage) {
+fn change_to(changed: Lineage, is_from_elsewhere: Bool = false) {
   if changed.pattern == @pattern { return }
   var done = take_work()
   done.history.record(replace(edit done.lineage, changed))
-  save(done)
+  save(done, is_from_elsewhere: is_from_elsewhere)
 }
 
 pub fn undo() {
@@ -79,9 +70,9 @@ fn take_work() -> Work {
   @work.swap_remove(@course) else Work { lineage: Lineage(@pattern) }
 }
 
-fn save(take done: Work) {
-  (name, code) = (@course.name, notation.write(done.lineage.pattern))
-  @looms.change(it => it.patterns[name] = copy code)
+fn save(take done: Work, is_from_elsewhere: Bool = false) {
+  (at, code) = (@course, notation.write(done.lineage.pattern))
+  @looms.change(it => if is_from_elsewhere { it.load(at, code) } else { it.revise(at, code) })
   @work[@course] = done
 }
 

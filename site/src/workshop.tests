@@ -1,3 +1,4 @@
+import json
 import random
 import test_tabs { BrowserTab, css, role }
 import ./helpers { fly_to_end, load, open_page, text_of }
