@@ -53,6 +53,8 @@ The carpet is 24 threads wide and 36 rows long. Nobody steers, and nothing is ra
   hide while the repeat has another size. Loading another pattern or course drops the flight.
 - **Undo.** Each course has its own steps for Undo. They last until the page is reloaded, or another
   tab changes that course's loom.
+- **Set aside.** When a link or the pattern book replaces the pattern on a loom, that one is added to
+  the end of the course's pattern book, unless it's there already.
 
 ## What's proved
 
@@ -78,6 +80,9 @@ for catches, lift, tilt and puffs in figures of their own, so a slip in a consta
   exactly when one of its copies is.
 - A mend changes one thread or row at most. A pattern's lineage is itself and those that it was mended
   from, and it takes marks from just those that have its size.
+- Loading a pattern loses none: each that was on a loom, set aside or in the book is still in one of
+  those. A mend or an Undo changes what's saved for its own loom alone. That the page loads links and
+  weaves this way, and lists what was set aside, is only tested.
 
 The compiler also checks, for the whole page, that no flight starts except through the spool's check,
 and that no course opens except through the function that drops the last flight.
@@ -104,7 +109,7 @@ and thread numbers, are checked at run time wherever the compiler can't prove th
 
 | In site/src | |
 |-|-|
-| rules/ | The pattern, its lineage, the cloth and the flight, with no vars or views |
+| rules/ | The pattern, its lineage, the saved looms, the cloth and the flight, with no vars or views |
 | timeline, story, verdict | A flight as movement and as words |
 | workshop, trial, marks, trophies, sharing, sound | The page's state |
 | paint/ | The two canvases |

@@ -37,5 +37,5 @@ pub fn open_link() {
   trial.change_course(course)
   if pattern == workshop.pattern { return }
   trial.change_pattern(pattern)
-  toasts.show("A shared pattern is on the loom. Undo brings back the one that was there.")
+  toasts.show("A shared pattern is on the loom. The one that was there is in the pattern book.")
 }

@@ -19,6 +19,7 @@ pub var brush = Yarn.magic
 var work = Map<Course, Work>()
 
 pub live pattern = @looms.value.pattern(@course)
+pub live set_aside = @looms.value.set_aside(@course)
 
 // What this tab didn't save, it knows nothing about, so that starts a lineage of its own.
 pub live lineage = @work.get(@course)?.lineage else Lineage(@pattern)

@@ -67,6 +67,11 @@ view PatternBook() {
         {weave.title}
       </menus.MenuItem>
     }
+    for i, earlier in workshop.set_aside key i {
+      <menus.MenuItem on.click={trial.change_pattern(earlier)}>
+        "Set aside {i + 1} ({earlier.warps.size} × {earlier.wefts.size})"
+      </menus.MenuItem>
+    }
   </menus.Menu>
 }
 

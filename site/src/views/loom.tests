@@ -67,3 +67,16 @@ test "the arrow keys move about the draft, which keeps a tab stop when it shrink
   tab.click("Remove a row")
   expect tab.count(css(`.square[tabindex="0"]`)) == 1
 }
+
+test "the last of many patterns that were set aside can be reached on a phone" {
+  tab = open_tab("/")
+  tab.resize(360, 740)
+  codes = List.filled(59, `"g1r2-b1b2"`) + [`"g1r2g1-b1b2"`]
+  tab.store(:local, "looms", `{"replaced":{"orchard":[` + codes.join(",") + "]\}\}")
+  tab.click("Pattern book")
+  tab.press("end")
+  last = tab.bounding_box("Set aside 60 (3 × 2)")
+  expect last.y >= 0.0 and last.y + last.height <= 740.0
+  tab.press("enter")
+  expect text_of(tab, ".stepper") == "3 threads | 2 rows"
+}
