@@ -59,3 +59,13 @@ test "a carpet that reaches the star wins all three awards, when its flight has 
   expect text_of(tab, ".result h2, #summary") == "A masterpiece | Landed with {432 * 5 / 6} lift."
   expect orchard_awards(tab) == "3 of 3 awards" and tab.is_visible("Picked it!")
 }
+
+test "a carpet that has landed keeps its awards, even if the player moves on before the card shows" {
+  tab = open_page()
+  mend_first_carpet(tab)
+  tab.click("Weave and fly")
+  tab.type("Time in the flight", "19")
+  expect tab.is_visible("Landed with 294 lift.") and tab.count(css(".result")) == 0
+  tab.click("Row 4 raises frame 2")
+  expect orchard_awards(tab) == "2 of 3 awards"
+}
