@@ -47,6 +47,11 @@ pub live cloth = if @is_showing and @latest is some(latest) {
   workshop.cloth
 }
 
+// However the viewer got there, a carpet that's been seen to land has been given its awards.
+tested claim if @latest is some(latest) and latest.flight.log.steps[@step].event == :passed(:home) {
+  trophies.awards_won(workshop.course) >= latest.flight.awards().size
+}
+
 pub fn start() {
   flight = workshop.course.attempt(workshop.pattern) else return
   @last_flown = Timeline(flight)
