@@ -100,10 +100,10 @@ pub fn steps_seen_at(stop: Size) -> List<Step> {
 
 fn go_to(seconds: F64) {
   flown = @latest else return
+  before = @time
   @time = seconds.clamp(0.0, flown.duration())
-  if @time < flown.duration() { return }
-  pause()
-  trophies.record(workshop.course, flown.flight)
+  if before < flown.last_step_time() <= @time { trophies.record(workshop.course, flown.flight) }
+  if @time == flown.duration() { pause() }
 }
 
 task play {
