@@ -80,6 +80,31 @@ test "so does moving to it with the keys, until the focus leaves the draft" {
   expect color_at(tab, 22, 32) == red
 }
 
+// One of each thread and each row of a 2 by 2 repeat.
+fn colors(tab: BrowserTab) -> List<(Int, Int, Int)> {
+  [color_at(tab, 20, 32), color_at(tab, 21, 33)]
+}
+
+test "on each kind of square, the keys light up what the pointer does" {
+  set_time_limit(120s)
+  tab = open_page("/?pattern=g1r2-b1b2")
+  unlit = colors(tab)
+  for (from, key, to) in [
+    ("Thread 1: Magic", "right", "Thread 2: Red"),
+    ("Thread 1: Magic", "down", "Thread 1 on frame 1"),
+    ("Row 1: Blue", "down", "Row 2: Blue"),
+    ("Row 2: Blue", "right", "Thread 1 over row 2"),
+    ("Thread 2 over row 1", "right", "Row 1 raises frame 1"),
+  ] {
+    tab.hover(to)
+    pointed = colors(tab)
+    tab.hover(css("h1"))
+    tab.focus(from)
+    tab.press(key)
+    expect tab.is_focused(to) and pointed != unlit and colors(tab) == pointed
+  }
+}
+
 test "the loom weaves a row at a time, and raises that row's frames" {
   tab = open_page()
   tab.click("Weave and fly")
