@@ -20,7 +20,7 @@ pub fn toll(source: Source) -> Toll? {
   if found.lost > 0 { found } else { none }
 }
 
-// The square of the draft that the pointer is on, whose threads light up in the carpet.
+// The square that the pointer or the focus came to last, whose threads light up in the carpet.
 pub var pointed_at: List<Source> = []
 
 pub fn point_at(sources: [Source]) { @pointed_at = sources }

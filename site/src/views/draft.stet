@@ -101,7 +101,11 @@ view SquareButton(place: Place, square: Square) {
     aria-label="{@look.label}{@note}"
     aria-pressed={@look.is_on}
     tabindex={if place == @tab_stop { 0 } else { -1 }}
-    on.focus={@cursor = place}
+    on.focus={
+      @cursor = place
+      marks.point_at(threads_of(square))
+    }
+    on.blur={marks.point_at([])}
     on.pointerenter={marks.point_at(threads_of(square))}
     on.click={workshop.mend(:click(place, workshop.brush))}
   >
