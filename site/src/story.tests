@@ -40,3 +40,8 @@ test "a hazard says which face and which part of the carpet it goes for" {
     "allows 3° of tilt",
   ]
 }
+
+test "a gust that frays three threads isn't said to take every thread" {
+  expect told("r2g1-b23b1b13b1256b13", [:take_off, :gust(3, :left)])
+    == ["Snagged threads 1, 2.", "3 pulled free: threads 1, 2."]
+}
