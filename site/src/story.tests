@@ -45,3 +45,21 @@ test "a gust that frays three threads isn't said to take every thread" {
   expect told("r2g1-b23b1b13b1256b13", [:take_off, :gust(3, :left)])
     == ["Snagged threads 1, 2.", "3 pulled free: threads 1, 2."]
 }
+
+// The first `count` threads of one way stand in for a run of losses, and `others` for stray ones.
+test "a list of threads reads back as just those of the repeat, and \"every\" leaves none out" (
+  pattern: Pattern,
+  way: Way,
+  count: u8,
+  others: List<Thread>,
+) {
+  all = thread.all_threads().filter(it => it.way() == way)
+  threads = all[..min(count, all.size)] + others.filter(it => it.way() == way)
+  words = name_sources(pattern, threads).replace(",", "").split(' ').list()
+  if all.all(it => threads.has(it)) {
+    expect words.first() == "every"
+  } else {
+    numbers = Set.of(threads.map(it => Int(it.index() % pattern.size(way) + 1)))
+    expect not words.has("every") and Set.of(words.filter_map(word => word.to_int())) == numbers
+  }
+}
