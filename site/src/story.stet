@@ -7,7 +7,7 @@ import ./rules/logbook { Step }
 import ./rules/obstacle { Fall, Obstacle, Patch, max_tilt, min_lift }
 import ./rules/pattern { Pattern, Way }
 import ./rules/stretch { Stretch }
-import ./rules/thread { Thread, columns }
+import ./rules/thread { Thread, all_threads, columns }
 
 pub table briefing(course: Course) -> Str {
   :orchard => "Gold yarn lifts wherever it shows on top, but crows snag it if it runs too far uncaught. Fly this one and see."
@@ -132,7 +132,7 @@ pub fn name_sources(pattern: Pattern, threads: [Thread]) -> Text {
     }
 
     noun = if way == :warp { "thread" } else { "row" }
-    if numbers.size == pattern.size(way) {
+    if all_threads().all(thread => thread.way() != way or threads.has(thread)) {
       parts.push("every {noun}")
     } else if not numbers.is_empty() {
       parts.push("{noun}{if numbers.size > 1 { "s" } else { "" }} {numbers.join(", ")}")

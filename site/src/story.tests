@@ -9,7 +9,8 @@ fn told(code: Str, route: [Obstacle]) -> List<Text> {
 test "threads are named by their places in the repeat, once each and in order" {
   pattern = known("r1r2r1-b1b2")
   expect name_sources(pattern, [:weft(3), :warp(5), :warp(0), :warp(2)]) == "threads 1, 3 and row 2"
-  expect name_sources(pattern, [:weft(0), :weft(35)]) == "every row"
+  expect name_sources(pattern, [:weft(0), :weft(35)]) == "rows 1, 2"
+  expect name_sources(pattern, all_threads()) == "every thread and every row"
 }
 
 test "threads that were never caught are told apart from those that they loosened" {
@@ -53,7 +54,7 @@ test "a list of threads reads back as just those of the repeat, and \"every\" le
   count: u8,
   others: List<Thread>,
 ) {
-  all = thread.all_threads().filter(it => it.way() == way)
+  all = all_threads().filter(it => it.way() == way)
   threads = all[..min(count, all.size)] + others.filter(it => it.way() == way)
   words = name_sources(pattern, threads).replace(",", "").split(' ').list()
   if all.all(it => threads.has(it)) {
