@@ -1,6 +1,8 @@
+import ./rules/course { Course }
 import ./rules/flight { fly }
 import ./rules/notation { known }
 import ./rules/obstacle { Obstacle, Patch }
+import ./rules/stretch
 
 // The title, and the first words of the advice.
 fn judged(code: Str, obstacle: Obstacle) -> Text {
@@ -21,4 +23,12 @@ test "the advice tells a snag on top from one underneath" {
   side = Patch { left: 0, right: 2, front: 0, back: 36 }
   expect judged("g1g2g3g4-b123b234b134b124", :crows(3, side)).ends_with("Between the pin")
   expect judged("r1r2r3r4-g1g2g3g4", :thorns(3, side)).ends_with("Thorns take the")
+}
+
+test "crows aren't blamed for a stretch that a gust made" {
+  // Nothing in this pattern is on top for the 7 crossings that the strait's crows need.
+  pattern = known("r2g1g1r3-b23b12b13b124b13b1b23b34b23")
+  flight = fly(pattern, Course.strait.route())
+  expect stretch.longest(stretch.on_face(flight.woven(), :top)) < 7
+  expect (advice(flight) else "").first_bytes(19) == "Weave the left edge"
 }
