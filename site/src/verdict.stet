@@ -1,8 +1,9 @@
 // How a flight is summed up, and what to try next.
-import ./rules/cloth { min_catches }
+import ./rules/cloth { Cloth, min_catches }
 import ./rules/flight { Flight }
 import ./rules/lift
 import ./rules/obstacle { Obstacle }
+import ./rules/stretch { Stretch }
 import ./story
 
 pub fn title(flight: Flight) -> Str {
@@ -32,7 +33,7 @@ pub fn summary(flight: Flight) -> Text {
 // Points at the first thing that went wrong. It's none if nothing did.
 pub fn advice(flight: Flight) -> Text? {
   if flight.log.steps.first_where(step => step.event is :unraveled(_)) is some(first_loss) {
-    return remedy(flight.log.route[first_loss.stop])
+    return remedy(culprit(flight.woven(), flight.log.route[..first_loss.stop + 1]))
   }
 
   match flight.fall() {
@@ -42,6 +43,24 @@ pub fn advice(flight: Flight) -> Text? {
     none if flight.awards().has(:star) => none
     none => "For the star, keep the magic on top for longer, but not so long that it snags."
   }
+}
+
+// Which obstacle to give advice about, of those that a carpet met before it first lost a thread.
+fn culprit(woven: Cloth, met: [Obstacle]) -> Obstacle {
+  // The player is never sent to look for a stretch that isn't in their pattern.
+  claim if met.any(it => finds_flaw(it, woven)) {
+    met.has(result) and finds_flaw(result, woven)
+  } else {
+    result == :take_off
+  }
+
+  claim if met.last() is some(last) and finds_flaw(last, woven) { result == last }
+
+  met.last() else Obstacle.take_off
+}
+
+spec fn finds_flaw(obstacle: Obstacle, woven: Cloth) -> Bool {
+  any stretch: Stretch { obstacle.takes(woven, stretch) }
 }
 
 fn remedy(obstacle: Obstacle) -> Text {
