@@ -58,7 +58,7 @@ The carpet is 24 threads wide and 36 rows long. Nobody steers, and nothing is ra
 
 ## What's proved
 
-These hold for every pattern and every route. The claims are in site/src/rules. They give the numbers
+These hold for every pattern and every route. The claims are in site/src/rules and verdict.stet. They give the numbers
 for catches, lift, tilt and puffs in figures of their own, so a slip in a constant breaks a proof.
 
 - Every crossing is over or under as the loom's settings say, and no damage turns one over. Raising
@@ -83,6 +83,8 @@ for catches, lift, tilt and puffs in figures of their own, so a slip in a consta
 - Loading a pattern loses none: each that was on a loom, set aside or in the book is still in one of
   those. A mend or an Undo changes what's saved for its own loom alone. That the page loads links and
   weaves this way, and lists what was set aside, is only tested.
+- When a hazard is chosen for advice, it's one that would snag the pattern as it was woven, and the
+  one that took the first thread if that would. The advice's words are only tested.
 
 The compiler also checks, for the whole page, that no flight starts except through the spool's check,
 and that no course opens except through the function that drops the last flight.

@@ -46,6 +46,7 @@ pub fn advice(flight: Flight) -> Text? {
 }
 
 // Which obstacle to give advice about, of those that a carpet met before it first lost a thread.
+// The last may only have taken a stretch that an earlier one pulled open.
 fn culprit(woven: Cloth, met: [Obstacle]) -> Obstacle {
   // The player is never sent to look for a stretch that isn't in their pattern.
   claim if met.any(it => finds_flaw(it, woven)) {
@@ -56,7 +57,7 @@ fn culprit(woven: Cloth, met: [Obstacle]) -> Obstacle {
 
   claim if met.last() is some(last) and finds_flaw(last, woven) { result == last }
 
-  met.last() else Obstacle.take_off
+  met.last_where(it => not it.snags(woven).is_empty()) else Obstacle.take_off
 }
 
 spec fn finds_flaw(obstacle: Obstacle, woven: Cloth) -> Bool {
