@@ -125,6 +125,7 @@ pub fn Cloth.shed(edit self) -> List<Thread> {
     @has(thread) == ((old self).has(thread) and not result.has(thread))
   }
 
+  claim result.size == all_threads().count(thread => (old self).is_loose(thread))
   claim @pattern == old @pattern and @opened == old @opened
   claim result.is_empty() or @threads_left() < (old self).threads_left()
 
@@ -142,6 +143,9 @@ pub fn Cloth.threads_left(self) -> Size { @lost.count(is_lost => not is_lost) }
 
 pub fn Cloth.lost_threads(self) -> List<Thread> {
   claim every thread: Thread { result.has(thread) == not @has(thread) }
+
+  // The page counts them, so none may be there twice.
+  claim result.size == all_threads().count(thread => not @has(thread))
 
   all_threads().filter(thread => not @has(thread))
 }

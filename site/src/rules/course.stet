@@ -64,6 +64,7 @@ pub fn Course.has_yarn_for(self, pattern: Pattern) -> Bool {
 
 // Returns none if the pattern needs more magic yarn than the spool holds.
 pub fn Course.attempt(self, pattern: Pattern) -> Flight? {
+  claim never panics
   claim (result is none) == (lift.magic_needed(pattern) > @spool)
   claim if result is some(flown) {
     flown.woven().pattern == pattern and flown.log.route == @route()

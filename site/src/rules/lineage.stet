@@ -21,6 +21,7 @@ pub type Mend = click(place: Place, brush: Yarn) | grow(Way) | shrink(Way)
 
 // This is the only way for a lineage to get longer.
 pub fn Lineage.mend(edit self, mend: Mend) {
+  claim never panics
   claim every other: Pattern { @has(other) == ((old self).has(other) or other == @pattern) }
 
   // A mend can't bring in a pattern from elsewhere.

@@ -4,7 +4,7 @@ import ./lift
 import ./obstacle { Fall, Obstacle }
 import ./pattern { Pattern }
 import ./stretch { Stretch }
-import ./thread { Spot, Thread }
+import ./thread { Spot, Thread, all_threads }
 
 pub type Event =
   | woven
@@ -29,6 +29,7 @@ pub type Logbook {
   claim every i in 1..@steps.size { strikes_fairly(@route, @steps[i - 1], @steps[i]) }
   claim every i in 1..@steps.size { loses_fairly(@steps[i - 1].cloth, @steps[i]) }
   claim every i in 1..@steps.size { opens_fairly(@steps[i - 1].cloth, @steps[i]) }
+  claim every i in 1..@steps.size { counts_fairly(@steps[i - 1].cloth, @steps[i]) }
   claim every step in @steps { is_judged_fairly(step) }
 
 // The stops come in order, each ends in a pass or a fall at its own obstacle, and a fall is the
@@ -58,6 +59,7 @@ spec fn strikes_fairly(route: [Obstacle], before: Step, step: Step) -> Bool {
   match step.event {
     :snagged(stretches) => {
       (every it: Stretch { stretches.has(it) == obstacle.takes(before.cloth, it) })
+        and not stretches.is_empty()
         and made < due
         and step.strikes == made + 1
         and (made == 0 or is_settled(before.cloth))
@@ -86,6 +88,12 @@ spec fn loses_fairly(before: Cloth, step: Step) -> Bool {
       step.cloth.has(thread) == before.has(thread)
     }
   }
+}
+
+// The log tells of a loss only when there is one, and counts each thread once.
+spec fn counts_fairly(before: Cloth, step: Step) -> Bool {
+  :unraveled(lost) = step.event else return true
+  0 < lost.size == all_threads().count(thread => before.is_loose(thread))
 }
 
 // A crossing is pulled open only at the end of a stretch that has snagged, and then it stays open.

@@ -30,6 +30,8 @@ pub fn write(pattern: Pattern) -> Text {
 
 // Returns none unless the text is a pattern that fits the loom.
 pub fn parse(text: Str) -> Pattern? {
+  claim never panics
+
   (warp_text, some(weft_text)) = text.cut('-') else return none
   var warps = List<Warp>(), wefts = List<Weft>()
   for word in try words(warp_text) {
