@@ -11,16 +11,29 @@ It's a web page written in Stet, whose pages are experimental. It has only been 
     stet prove
     stet release        # writes the site to site/dist
 
+## Open questions
+
+The spec doesn't settle these.
+
+- **Should a tie replace the best carpet?** Only awards are counted, and the newest of equals is kept.
+  So a friend's carpet can take the place of your own, and one that loses no thread can take that of
+  one that brought back the star. The alternative is to keep the first, or one for each award.
+- **Should Undo after a load bring back the last flight's marks?** Today the load drops the flight, and
+  you fly again to see them. If it were kept, loading the pattern that flew would show them too.
+- **Should patterns that were set aside have a limit, or a way to remove them?** Today they all stay.
+
 ## How to play
 
 1. Press **Weave and fly**. The first carpet on each of the five courses has a flaw.
 2. Look at the loom. It marks the threads that pulled free and the crossings that were pulled open,
    and the log says where each went. You can rewind the flight, or replay any stop from the log.
+   Point at a square, or move to it with the keys, to light up its threads in the carpet.
 3. Mend the pattern. Tie threads to frames, choose the frames that rise for each row, change the
    yarns and the size of the repeat, or start from the pattern book. Then fly again.
 
-Each course has three awards: come home, lose no thread, and bring back the star. The browser keeps
-your pattern and your best carpet for each course, and **Share** copies a link to the one on the loom.
+Each course has three awards: come home, lose no thread, and bring back the star. They're given as
+the carpet lands. The browser keeps your pattern and your best carpet for each course, and **Share**
+copies a link to the one on the loom.
 
 ## The rules
 
@@ -58,8 +71,9 @@ The carpet is 24 threads wide and 36 rows long. Nobody steers, and nothing is ra
 
 ## What's proved
 
-These hold for every pattern and every route. The claims are in site/src/rules and verdict.stet. They give the numbers
-for catches, lift, tilt and puffs in figures of their own, so a slip in a constant breaks a proof.
+These hold for every pattern and every route. The claims are in site/src/rules and verdict.stet. They
+give the numbers for catches, lift, tilt and puffs in figures of their own, so a slip in a constant
+breaks a proof.
 
 - Every crossing is over or under as the loom's settings say, and no damage turns one over. Raising
   or lowering a frame for a row turns over that frame's crossings in that row, and no others.
@@ -67,6 +81,7 @@ for catches, lift, tilt and puffs in figures of their own, so a slip in a consta
   carpet of wool alone never comes home.
 - A thread is lost only if it had fewer than 4 catches a step before, and it never comes back. Damage
   never adds a catch. Every thread with too few has gone before the carpet is judged at an obstacle.
+  The count of the threads lost in each wave, and in all, is exact.
 - Each snag in a flight's log is of exactly the stretches that the obstacle at that stop takes, by
   their length, face and place. It opens the crossings at their ends, and nothing else opens one. A
   gust strikes three times and anything else once, or fewer only if there's nothing to take.
@@ -80,18 +95,19 @@ for catches, lift, tilt and puffs in figures of their own, so a slip in a consta
   exactly when one of its copies is.
 - A mend changes one thread or row at most. A pattern's lineage is itself and those that it was mended
   from, and it takes marks from just those that have its size.
-- Loading a pattern loses none: each that was on a loom, set aside or in the book is still in one of
-  those. A mend or an Undo changes what's saved for its own loom alone. That the page loads links and
-  weaves this way, and lists what was set aside, is only tested.
-- When a hazard is chosen for advice, it's one that would snag the pattern as it was woven, and the
-  one that took the first thread if that would. The advice's words are only tested.
+- Loading a pattern loses none: each that was on a loom or set aside is still on it, set aside or in
+  the book. Saving a mend changes that loom alone. That the page loads links and weaves this way, and
+  lists what was set aside, is only tested.
+- A hazard that's chosen for advice is one that would snag the pattern as it was woven. Which hazards
+  it's chosen from, and the advice's words, are only tested.
+- Reading a pattern from a link, mending one and working out its flight never panic.
 
 The compiler also checks, for the whole page, that no flight starts except through the spool's check,
 and that no course opens except through the function that drops the last flight.
 
-The proofs stop at the rules. They don't cover the page's state or what it draws, and they're about
-calls that return: that nothing panics is only tested. The limits on a repeat's size, and on frame
-and thread numbers, are checked at run time wherever the compiler can't prove them.
+The proofs stop at the rules. They don't cover the page's state or what it draws, and that nothing
+panics there is only tested. The limits on a repeat's size, and on frame and thread numbers, are
+checked at run time wherever the compiler can't prove them.
 
 ## What's only tested
 
@@ -101,8 +117,10 @@ and thread numbers, are checked at run time wherever the compiler can't prove th
   carpet comes home.
 - That the page keeps each pattern with its lineage through Undo, Redo and another tab's changes, and
   shows the marks and notes by it.
-- Which setting each square of the draft changes, the notation for links, saving, the best carpet,
-  Undo and the replay.
+- Undo and Redo, against a plain model of two tabs on two courses.
+- That a carpet which has been seen to land has its awards. Each page test checks it after every event.
+- Which setting each square of the draft changes, the notation for links, saving, the best carpet
+  and the replay.
 - What the page shows. Tests read back the gauges, the log, the marks on the loom and some pixels of
   both canvases. The rest of the artwork was checked by eye. The sound runs in a test, but nobody has
   listened to it.

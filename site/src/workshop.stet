@@ -65,8 +65,8 @@ pub fn redo() {
   save(done)
 }
 
-// A save may be the first to hear of another tab's change. The work is kept aside until it's saved,
-// or it would look overtaken.
+// A save may be the first to hear of another tab's change, and work that isn't saved yet would then
+// look overtaken. So it leaves the map, and `save` puts it back.
 fn take_work() -> Work {
   @work.swap_remove(@course) else Work { lineage: Lineage(@pattern) }
 }
