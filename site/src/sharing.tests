@@ -1,5 +1,5 @@
-import test_tabs { BrowserTab, css, open_tab, role }
-import ./helpers { load, open_page, text_of }
+import test_tabs { BrowserTab, css, open_tab }
+import ./helpers { book_titles, load, open_page, text_of }
 
 with test_tabs
 
@@ -36,10 +36,7 @@ fn open_own_pattern() -> BrowserTab {
 }
 
 fn lifts_in_book(tab: BrowserTab) -> List<Text> {
-  tab.click("Pattern book")
-  titles = tab.texts(role(:menuitem))
-  tab.press("escape")
-  titles.map(title => {
+  book_titles(tab).map(title => {
     load(tab, title)
     text_of(tab, "#lift")
   })

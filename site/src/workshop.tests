@@ -1,7 +1,6 @@
-import json
 import random
-import test_tabs { BrowserTab, css, role }
-import ./helpers { fly_to_end, load, open_page, text_of }
+import test_tabs { css }
+import ./helpers { fly_to_end, load, open_page, saved_pattern, text_of }
 import ./rules/book { Weave }
 import ./rules/lift
 
@@ -81,10 +80,6 @@ test "the loom still works when nothing can be saved" {
   load(tab, "Plain weave")
   tab.click("Thread 2: Red")
   expect text_of(tab, "#lift") == "324" and tab.is_visible("Thread 2: Magic")
-}
-
-fn saved_pattern(tab: BrowserTab, course: Course) -> Pattern {
-  json.decode<Looms>(tab.stored(:local, "looms") else "\{\}").pattern(course)
 }
 
 type Move = mend | load | undo | redo | turn | reload
