@@ -1,6 +1,7 @@
+import random
 import test_tabs { BrowserTab, css }
 import ./helpers { book_titles, fly_to_end, load, open_page, saved_pattern, text_of }
-import ./rules/book { Weave }
+import ./rules/book { Weave, starter }
 
 with test_tabs
 
@@ -67,4 +68,67 @@ test "a beaten weave isn't set aside, and a friend's carpet that ties doesn't be
   fly_to_end(tab)
   expect text_of(tab, "#summary") == "Landed with 348 lift." and tab.count(css(".result .won")) == 3
   expect load_best(tab, :orchard) == Weave.satin.code
+}
+
+// From the worst on Orchard Hop to the best, with weaves and ties among them.
+const carpets: List<Text> = [
+  "g1r2-b1b2",
+  "r1r2g3g4g4g3r2r1-b14b234b123j124j124b123b234b134",
+  starry,
+  Weave.twill.code,
+  "r2g1g1r3r2-b12b13b2b13b12b13",
+  "r2g1g1r3-b12b13b2b13b12",
+  "g1r2g1r3-b12b13b12b13b12b13b12b3",
+  Weave.satin.code,
+]
+
+// The model of one course.
+data Cabinet { loom: Text, best: Text? = none, awards: Int = 0, set_aside: List<Text> = [] }
+
+fn Cabinet.keep(edit self, code: Text) {
+  if not (@set_aside + Weave.all.map(it => Text(it.code))).has(code) { @set_aside.push(code) }
+}
+
+fn Cabinet.load(edit self, code: Text) {
+  if code != @loom { @keep(replace(edit @loom, code)) }
+}
+
+fn Cabinet.land(edit self, awards: Int) {
+  if awards <= @awards { return }
+  if @best is some(beaten) { @keep(copy beaten) }
+  @best = @loom
+  @awards = awards
+}
+
+test "whatever two tabs fly on two courses, each course's book and awards are as a model says" {
+  set_time_limit(240s)
+  var rng = random.new(each(1, 2, 3))
+  (tabs, courses) = ([open_page(), open_page()], [Course.orchard, :thicket])
+  var models = courses.map(course => Cabinet { loom: starter(course).code })
+  for turn in 0..carpets.size - 1 {
+    (tab, at) = (tabs[rng.below(2)], if rng.below(3) == 0 { 1 } else { 0 })
+    (course, code) = (courses[at], carpets[turn + rng.below(2)])
+    edit model = models[at]
+    tab.visit("/?course={course.name}&pattern={code}")
+    model.load(code)
+    fly_to_end(tab)
+    model.land(tab.count(css(".result .won")))
+    for it in tabs {
+      expect awards_label(it, course) == "{model.awards} of 3 awards"
+    }
+
+    // A mend leaves no copy of the carpet on the loom for the next link to set aside.
+    if rng.below(4) > 0 {
+      tab.click("Row 1 raises frame 6")
+      model.loom = notation.write(saved_pattern(tab, course))
+    }
+  }
+
+  tab = open_page()
+  for at, course in courses {
+    tab.click(css("[role=tab]", showing: course.title))
+    expect load_each_set_aside(tab, course) == models[at].set_aside
+    has_best = book_titles(tab).has("Your best on this course")
+    expect (if has_best { load_best(tab, course) } else { none }) == models[at].best
+  }
 }
