@@ -15,12 +15,8 @@ It's a web page written in Stet, whose pages are experimental. It has only been 
 
 The spec doesn't settle these.
 
-- **Should a tie replace the best carpet?** Only awards are counted, and the newest of equals is kept.
-  So a friend's carpet can take the place of your own, and one that loses no thread can take that of
-  one that brought back the star. The alternative is to keep the first, or one for each award.
 - **Should Undo after a load bring back the last flight's marks?** Today the load drops the flight, and
   you fly again to see them. If it were kept, loading the pattern that flew would show them too.
-- **Should patterns that were set aside have a limit, or a way to remove them?** Today they all stay.
 
 ## How to play
 
@@ -66,8 +62,12 @@ The carpet is 24 threads wide and 36 rows long. Nobody steers, and nothing is ra
   hide while the repeat has another size. Loading another pattern or course drops the flight.
 - **Undo.** Each course has its own steps for Undo. They last until the page is reloaded, or another
   tab changes that course's loom.
-- **Set aside.** When a link or the pattern book replaces the pattern on a loom, that one is added to
-  the end of the course's pattern book, unless it's there already.
+- **Your best.** A carpet becomes a course's best only when it wins more awards than the best so far.
+  A tie leaves the best as it was, whichever awards each won. So a course's count of awards never goes
+  down, and a carpet that has once been its best can always be loaded from its pattern book.
+- **Set aside.** When a link or the pattern book replaces the pattern on a loom, or a best is beaten,
+  that one is added to the end of the course's pattern book, unless it's already there as a weave or
+  set aside. They all stay, with no limit and no way to remove one.
 
 ## What's proved
 

@@ -14,6 +14,8 @@ pub fn best_pattern(course: Course) -> Pattern? {
   notation.parse(try @saved.value.get(course.name)?.pattern)
 }
 
+pub fn beaten(course: Course) -> List<Text> { bests.beaten(@saved.value, course) }
+
 pub fn record(course: Course, flight: Flight) {
   (code, awards) = (notation.write(flight.woven().pattern), flight.awards().size)
   if awards == 0 { return }

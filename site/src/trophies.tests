@@ -70,6 +70,55 @@ test "a beaten weave isn't set aside, and a friend's carpet that ties doesn't be
   expect load_best(tab, :orchard) == Weave.satin.code
 }
 
+test "what an earlier build saved is kept, and its best can be tied and beaten" {
+  (mine, earlier) = ("g1r2-b1b2", "g1j2-b1b2")
+  tab = open_page()
+  tab.store(:local, "bests", `{"orchard":{"pattern":"g1r3g1r3-b12b13b12b1b12b3","awards":2}}`)
+  tab.store(
+    :local,
+    "looms",
+    `{"patterns":{"orchard":"g1r2-b1b2"},"replaced":{"orchard":["g1j2-b1b2"]}}`,
+  )
+  tab.reload()
+  expect awards_label(tab, :orchard) == "2 of 3 awards"
+  for weave in ["Twill", "Satin"] {
+    load(tab, weave)
+    fly_to_end(tab)
+  }
+
+  expect load_each_set_aside(tab, :orchard) == [earlier, mine, starry]
+}
+
+test "a best that's beaten while nothing can be saved is still there once the new one is" {
+  tab = win_the_star_and_move_on()
+  load(tab, "Satin")
+  tab.set_storage_full(true)
+  fly_to_end(tab)
+  expect awards_label(tab, :orchard) == "3 of 3 awards"
+  tab.set_storage_full(false)
+
+  // A landing saves the bests, and not the looms.
+  tab.click("Fly again")
+  tab.click("Skip to the end")
+  tab.reload()
+  expect awards_label(tab, :orchard) == "3 of 3 awards"
+  expect load_each_set_aside(tab, :orchard) == [starry_mended, starry]
+}
+
+test "a tab that hasn't heard of another's best neither ties it away nor loses it" {
+  tab = open_page()
+  is_tie = each(true, false)
+  load(tab, if is_tie { "Twill" } else { "Satin" })
+  unheard = `{"orchard":{"pattern":"g1r3g1r3-b12b13b12b1b12b3","awards":2}}`
+  tab.store(:local, "bests", unheard, is_heard: false)
+  fly_to_end(tab)
+  if is_tie {
+    expect load_best(tab, :orchard) == starry
+  } else {
+    expect load_each_set_aside(tab, :orchard) == [starry]
+  }
+}
+
 // From the worst on Orchard Hop to the best, with weaves and ties among them.
 const carpets: List<Text> = [
   "g1r2-b1b2",

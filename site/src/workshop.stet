@@ -7,6 +7,7 @@ import ./rules/lineage { Lineage, Mend }
 import ./rules/looms { Looms }
 import ./rules/notation
 import ./rules/pattern { Pattern, Yarn }
+import ./trophies
 
 // What this tab has done on one loom: where it left off, and the steps for Undo.
 data Work { lineage: Lineage, history: History<Lineage> = History<Lineage>.new() }
@@ -19,7 +20,7 @@ pub var brush = Yarn.magic
 var work = Map<Course, Work>()
 
 pub live pattern = @looms.value.pattern(@course)
-pub live set_aside = @looms.value.set_aside(@course)
+pub live set_aside = @looms.value.set_aside(@course, trophies.beaten(@course))
 
 // What this tab didn't save, it knows nothing about, so that starts a lineage of its own.
 pub live lineage = @work.get(@course)?.lineage else Lineage(@pattern)
@@ -72,8 +73,13 @@ fn take_work() -> Work {
 }
 
 fn save(take done: Work, is_from_elsewhere: Bool = false) {
-  (at, code) = (@course, notation.write(done.lineage.pattern))
-  @looms.change(it => if is_from_elsewhere { it.load(at, code) } else { it.revise(at, code) })
+  (at, code, beaten) = (@course, notation.write(done.lineage.pattern), trophies.beaten(@course))
+  @looms.change(it => if is_from_elsewhere {
+    it.load(at, code, beaten)
+  } else {
+    it.revise(at, code)
+  })
+
   @work[@course] = done
 }
 

@@ -2,14 +2,17 @@
 import json { Json }
 import ./course { Course }
 
-// The pattern is in notation.
-pub data Best { pattern: Text, awards: Int }
+// Patterns are in notation. `beaten` has the earlier bests, oldest first. They're kept here, and
+// not just with the looms, so that one save both replaces a best and sets it aside.
+pub data Best { pattern: Text, awards: Int, beaten: List<Text> = [] }
 pub Best is Json
 
 // Each is saved under its course's name.
 pub type Bests = Map<Text, Best>
 
 pub fn awards_won(bests: Bests, course: Course) -> Int { bests.get(course.name)?.awards else 0 }
+
+pub fn beaten(bests: Bests, course: Course) -> List<Text> { bests.get(course.name)?.beaten else [] }
 
 // Enters a carpet that has finished its flight.
 pub fn enter(edit bests: Bests, course: Course, code: Text, awards: Size) {
@@ -24,8 +27,22 @@ pub fn enter(edit bests: Bests, course: Course, code: Text, awards: Size) {
     other == course or bests.get(other.name) == (old bests).get(other.name)
   }
 
-  // It costs the player no award, on any course.
-  claim every other: Course { awards_won(bests, other) >= awards_won(old bests, other) }
+  // The one that it beats goes after those that were beaten before.
+  claim if bests != old bests { beaten(bests, course) == ever_best(old bests, course) }
 
-  if awards >= awards_won(bests, course) { bests[course.name] = Best { pattern: code, awards } }
+  // It costs the player no award, and no carpet that has been their best, on any course.
+  claim every other: Course { awards_won(bests, other) >= awards_won(old bests, other) }
+  claim every other: Course {
+    every kept in ever_best(old bests, other) { ever_best(bests, other).has(kept) }
+  }
+
+  if awards <= awards_won(bests, course) { return }
+  var entry = Best { pattern: code, awards }
+  if bests.get(course.name) is some(best) { entry.beaten = best.beaten + [best.pattern] }
+  bests[course.name] = entry
+}
+
+spec fn ever_best(bests: Bests, course: Course) -> [Text] {
+  best = bests.get(course.name) else return []
+  best.beaten + [best.pattern]
 }

@@ -5,8 +5,8 @@ import ./course { Course }
 import ./notation
 import ./pattern { Pattern }
 
-// Patterns are saved in notation, under their course's name. `replaced` has those that had to make
-// way for one from elsewhere, oldest first.
+// Patterns are saved in notation, under their course's name. `replaced` has those that had been set
+// aside by the time of the last load, oldest first.
 pub type Looms { patterns: Map<Text, Text> = Map(), replaced: Map<Text, List<Text>> = Map() }
 pub Looms is Json
 
@@ -16,16 +16,40 @@ pub fn Looms.pattern(self, course: Course) -> Pattern {
   notation.parse(@patterns.get(course.name) else "") else book.starter(course).pattern()
 }
 
-pub fn Looms.set_aside(self, course: Course) -> List<Pattern> {
-  codes = @replaced.get(course.name) else return []
-  codes.filter_map(code => notation.parse(code))
+// `beaten` is the course's earlier bests. Any that was beaten since the last load comes at the end.
+pub fn Looms.set_aside(self, course: Course, beaten: [Text]) -> List<Pattern> {
+  claim every code in beaten {
+    if notation.parse(code) is some(pattern) { result.has(pattern) or is_weave(code) }
+  }
+
+  @replaced_and(course, beaten).filter_map(code => notation.parse(code))
+}
+
+// What's been set aside, and after it each of `more` that the book doesn't have yet.
+fn Looms.replaced_and(self, course: Course, more: [Text]) -> List<Text> {
+  spec before = @replaced.get(course.name) else []
+  claim result.starts_with(before)
+  claim every code: Text {
+    result.has(code) == (before.has(code) or (more.has(code) and not is_weave(code)))
+  }
+
+  var codes: List<Text> = @replaced.get(course.name) else []
+  for code in more {
+    if not codes.has(code) and not Weave.all.any(it => it.code == code) { codes.push(code) }
+  }
+
+  codes
+}
+
+spec fn is_weave(code: Text) -> Bool {
+  any weave: Weave { weave.code == code }
 }
 
 // Whether the player can still get at a pattern without Undo, which doesn't outlast the tab.
 spec fn Looms.offers(self, course: Course, code: Text) -> Bool {
   @patterns.get(course.name) == code
     or (@replaced.get(course.name) is some(codes) and codes.has(code))
-    or (any weave: Weave { weave.code == code })
+    or is_weave(code)
 }
 
 // Saves the next state of the pattern that's being worked on.
@@ -38,8 +62,9 @@ pub fn Looms.revise(edit self, course: Course, code: Text) {
   @patterns[course.name] = code
 }
 
-// Puts a pattern from elsewhere on a loom.
-pub fn Looms.load(edit self, course: Course, code: Text) {
+// Puts a pattern from elsewhere on a loom. The one that was there is set aside after the bests that
+// have been beaten so far, which thus keep their numbers.
+pub fn Looms.load(edit self, course: Course, code: Text, beaten: [Text]) {
   claim @patterns.get(course.name) == code
 
   // It costs the player no pattern, on any course.
@@ -49,10 +74,8 @@ pub fn Looms.load(edit self, course: Course, code: Text) {
     }
   }
 
-  if @patterns.get(course.name) is some(current) and not Weave.all.any(it => it.code == current) {
-    edit codes = @replaced.get_or_insert(course.name, [])
-    if not codes.has(current) { codes.push(current) }
-  }
-
+  var leaving: List<Text> = beaten
+  if @patterns.get(course.name) is some(current) { leaving.push(current) }
+  @replaced[course.name] = @replaced_and(course, leaving)
   @revise(course, code)
 }
