@@ -11,13 +11,6 @@ It's a web page written in Stet, whose pages are experimental. It has only been 
     stet prove
     stet release        # writes the site to site/dist
 
-## Open questions
-
-The spec doesn't settle these.
-
-- **Should Undo after a load bring back the last flight's marks?** Today the load drops the flight, and
-  you fly again to see them. If it were kept, loading the pattern that flew would show them too.
-
 ## How to play
 
 1. Press **Weave and fly**. The first carpet on each of the five courses has a flaw.
@@ -58,8 +51,10 @@ The carpet is 24 threads wide and 36 rows long. Nobody steers, and nothing is ra
   course. So each course has a spool, and a pattern that needs more can't be flown. Each magic thread
   of the carpet takes 36, and each magic row 24.
 - **The marks.** The last flight's marks and notes show only on the pattern that flew, and on those
-  that were mended from it. Undo to any other hides them, and Redo brings them back. The marks also
-  hide while the repeat has another size. Loading another pattern or course drops the flight.
+  that were mended from it. Going to any other, by Undo, Redo or the pattern book, only hides them.
+  Going back by Undo or Redo, or loading the very pattern that flew, shows them as they were, and on
+  that pattern the result card too. The marks also hide while the repeat has another size. Opening
+  another course drops the flight, and a new flight replaces it.
 - **Undo.** Each course has its own steps for Undo. They last until the page is reloaded, or another
   tab changes that course's loom.
 - **Your best.** A carpet becomes a course's best only when it wins more awards than the best so far.
