@@ -1,5 +1,5 @@
-import test_tabs { BrowserTab, css }
-import ./helpers { fly_to_end, load, open_page }
+import test_tabs { BrowserTab, css, wait }
+import ./helpers { fly_to_end, is_pressed, load, open_page, text_of }
 
 with test_tabs
 
@@ -24,7 +24,7 @@ test "Undo to an unrelated pattern of the same size shows nothing of the flight,
   tab.click("Undo")
   expect traces(tab) == []
   load(tab, "Peacock's eye")
-  fly_to_end(tab)
+  expect traces(tab) == left_by_peacock
   tab.click("Undo")
   tab.click("Redo")
   expect traces(tab) == left_by_peacock
@@ -87,6 +87,83 @@ test "rows are marked as threads are, and a rewind takes back what hasn't happen
   expect traces(tab) == []
 }
 
+// The traces, with the result card and the gauges.
+fn outcome(tab: BrowserTab) -> List<Text> { traces(tab) + tab.texts(css(".result, #lift, #lost")) }
+
+fn fly_first_carpet(tab: BrowserTab) -> List<Text> {
+  fly_to_end(tab)
+  expect text_of(tab, "#summary") == "Hit the wall with only 216 lift. Lost 8 threads."
+  expect text_of(tab, "#lift, #lost") == "216 | 8" and tab.count(css(".spool.lost")) == 4
+  outcome(tab)
+}
+
+test "a load hides the last flight, Undo brings it back, and Redo hides it again" {
+  tab = open_page()
+  flown = fly_first_carpet(tab)
+  load(tab, "Twill")
+  expect outcome(tab) == ["324", "0"]
+  tab.click("Undo")
+  expect outcome(tab) == flown
+  tab.click("Redo")
+  expect outcome(tab) == ["324", "0"]
+}
+
+test "loading the pattern that flew brings its flight back, until another course is opened" {
+  tab = open_page()
+  flown = fly_first_carpet(tab)
+  load(tab, "Twill")
+  load(tab, "Coin chain")
+  expect outcome(tab) == flown
+  tab.click(css("[role=tab]", showing: "Thorn Valley"))
+  tab.click(css("[role=tab]", showing: "Orchard Hop"))
+  expect outcome(tab) == ["324", "0"]
+}
+
+test "a new flight replaces the one that a load hid" {
+  tab = open_page()
+  _ = fly_first_carpet(tab)
+  load(tab, "Twill")
+  fly_to_end(tab)
+  tab.click("Undo")
+  expect outcome(tab) == ["324", "0"] and text_of(tab, ".stepper") == "8 threads | 8 rows"
+}
+
+test "the best and what was set aside hide a flight and bring it back, as weaves do" {
+  tab = open_page()
+  tab.click("Row 1 raises frame 3")
+  fly_to_end(tab)
+  (flown, left) = (outcome(tab), traces(tab))
+  expect tab.count(css(".spool.lost")) > 0
+  tab.click("Row 1 raises frame 6")
+  load(tab, "Your best on this course")
+  expect outcome(tab) == flown
+
+  // This is the mend, but it now comes from the book.
+  load(tab, "Set aside 1 (8 × 8)")
+  expect traces(tab) == []
+  load(tab, "Set aside 2 (8 × 8)")
+  expect outcome(tab) == flown
+  for _ in 0..3 { tab.click("Undo") }
+  expect traces(tab) == left and is_pressed(tab, "Row 1 raises frame 6")
+}
+
+test "a flight that's hidden in mid-air waits, and wins nothing meanwhile" {
+  set_time_limit(120s)
+  tab = open_page()
+  load(tab, "Twill")
+  tab.click("Weave and fly")
+  tab.type("Time in the flight", "17")
+  tab.click("Resume")
+  load(tab, "Plain weave")
+  wait(5s)
+  tab.press("e")
+  expect outcome(tab) == ["216", "0"] and tab.count(css(".awards .won")) == 0
+  tab.click("Undo")
+  expect tab.is_visible("Pause") and tab.count(css(".result")) == 0
+  wait(5s)
+  expect tab.count(css(".result .won")) == 2 and tab.count(css(".awards .won")) == 2
+}
+
 type Move = mend | load | fly | undo | redo
 
 // The model gives each pattern a number, and a mend's is its count. A version lists the patterns
@@ -97,7 +174,8 @@ const peacock = -2
 const session: List<Move> = [
   :fly, :mend, :mend, :fly, :undo, :undo, :fly, :redo, :redo, :load, :fly, :fly, :undo, :mend,
   :undo, :redo, :fly, :load, :undo, :load, :mend, :load, :load, :fly, :mend, :undo, :undo, :redo,
-  :mend, :undo, :undo, :undo, :redo, :redo, :undo,
+  :mend, :undo, :undo, :undo, :redo, :redo, :undo, :fly, :mend, :load, :mend, :undo, :undo, :redo,
+  :load, :load,
 ]
 
 test "through a long session, the marks show just when a plain model says" {
@@ -120,7 +198,6 @@ test "through a long session, the marks show just when a plain model says" {
         versions.truncate(at + 1)
         versions.push([other])
         at += 1
-        flown = none
       }
       :fly => {
         tab.click(css("#fly"))

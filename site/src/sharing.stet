@@ -36,6 +36,6 @@ pub fn open_link() {
 
   trial.change_course(course)
   if pattern == workshop.pattern { return }
-  trial.change_pattern(pattern)
+  workshop.put_on_loom(pattern)
   toasts.show("A shared pattern is on the loom. The one that was there is in the pattern book.")
 }

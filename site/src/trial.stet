@@ -1,6 +1,5 @@
 // The latest test flight, and how far through it the viewer is.
 import ./rules/course { Course }
-import ./rules/pattern { Pattern }
 import ./rules/lift
 import ./rules/logbook { Step }
 import ./rules/thread { rows }
@@ -63,13 +62,6 @@ pub fn change_course(course: Course) {
   if course == workshop.course { return }
   @last_flown = none
   workshop.open(course)
-}
-
-// The last flight's notes and marks say nothing about a pattern from elsewhere.
-pub fn change_pattern(pattern: Pattern) {
-  if pattern == workshop.pattern { return }
-  @last_flown = none
-  workshop.put_on_loom(pattern)
 }
 
 pub fn pause() { @wants_to_play = false }

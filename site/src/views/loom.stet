@@ -5,7 +5,6 @@ import ../marks
 import ../paint/dye
 import ../rules/book { Weave }
 import ../rules/pattern { Way, Yarn, max_repeat, min_repeat }
-import ../trial
 import ../trophies
 import ../workshop
 import ./draft { Draft }
@@ -58,17 +57,17 @@ view PatternBook() {
   <menus.Menu class="ghost small">
     view label() { <Icon name={icons.book_open}/>"Pattern book" }
     if trophies.best_pattern(workshop.course) is some(best) {
-      <menus.MenuItem on.click={trial.change_pattern(best)}>
+      <menus.MenuItem on.click={workshop.put_on_loom(best)}>
         "Your best on this course"
       </menus.MenuItem>
     }
     for weave in Weave.all {
-      <menus.MenuItem on.click={trial.change_pattern(weave.pattern())}>
+      <menus.MenuItem on.click={workshop.put_on_loom(weave.pattern())}>
         {weave.title}
       </menus.MenuItem>
     }
     for i, earlier in workshop.set_aside key i {
-      <menus.MenuItem on.click={trial.change_pattern(earlier)}>
+      <menus.MenuItem on.click={workshop.put_on_loom(earlier)}>
         "Set aside {i + 1} ({earlier.warps.size} × {earlier.wefts.size})"
       </menus.MenuItem>
     }
