@@ -70,6 +70,24 @@ test "a beaten weave isn't set aside, and a friend's carpet that ties doesn't be
   expect load_best(tab, :orchard) == Weave.satin.code
 }
 
+test "each course has its own best" {
+  tab = open_page()
+  load(tab, "Twill")
+  fly_to_end(tab)
+  tab.click(css("[role=tab]", showing: "Thorn Valley"))
+  expect book_titles(tab) == Weave.all.map(it => Text(it.title))
+  tab.visit("/?course=thicket&pattern={starry}")
+  fly_to_end(tab)
+  expect text_of(tab, "#lift, #lost") == "396 | 13" and tab.count(css(".result .won")) == 2
+  load(tab, "Plain weave")
+  expect load_best(tab, :thicket) == starry
+  tab.click(css("[role=tab]", showing: "Orchard Hop"))
+  load(tab, "Plain weave")
+  expect load_best(tab, :orchard) == Weave.twill.code
+  expect Course.all.map(it => awards_label(tab, it) else "")
+    == [2, 2, 0, 0, 0].map(won => "{won} of 3 awards")
+}
+
 test "what an earlier build saved is kept, and its best can be tied and beaten" {
   (mine, earlier) = ("g1r2-b1b2", "g1j2-b1b2")
   tab = open_page()
