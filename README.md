@@ -64,6 +64,59 @@ The carpet is 24 threads wide and 36 rows long. Nobody steers, and nothing is ra
   that one is added to the end of the course's pattern book, unless it's already there as a weave or
   set aside. They all stay, with no limit and no way to remove one.
 
+## The courses
+
+A course is the same for every player, so a shared carpet flies as it did for its maker. These are
+the stops in order. A wall or a star has the lift that it takes, a gate the tilt that it allows, and a
+hazard its reach and its place. A test reads this list, and fails if the program differs from it.
+
+- **Orchard Hop**, spool 432
+  1. Take-off
+  2. Wall, 230
+  3. Crows, 6 or more, in the 7 threads on the left
+  4. Star, 340
+  5. Crows, 6 or more, in the 8 threads in the middle
+  6. Wall, 270
+  7. Home
+- **Thorn Valley**, spool 432
+  1. Take-off
+  2. Thorns, 4 or more, in the 11 rows at the back
+  3. Wall, 260
+  4. Thorns, 4 or more, in the 7 threads on the right
+  5. Crows, 8 or more, in the 8 threads in the middle
+  6. Star, 370
+  7. Wall, 330
+  8. Home
+- **Windy Strait**, spool 432
+  1. Take-off
+  2. Gust, 3 or more, on the left edge
+  3. Crows, 7 or more, in the 11 rows at the back
+  4. Gust, 3 or more, on the front edge
+  5. Star, 355
+  6. Gust, 3 or more, on the right edge
+  7. Wall, 310
+  8. Home
+- **Needle Bazaar**, spool 360
+  1. Take-off
+  2. Gate, 5°
+  3. Crows, 7 or more, in the 7 threads on the right
+  4. Gate, 2°
+  5. Star, 295
+  6. Wall, 250
+  7. Gate, 0°
+  8. Home
+- **Grand Tour**, spool 576
+  1. Take-off
+  2. Thorns, 5 or more, in the 7 threads on the left
+  3. Gust, 3 or more, on the right edge
+  4. Crows, 6 or more, in the 11 rows at the front
+  5. Gate, 3°
+  6. Thorns, 5 or more, in the 8 threads in the middle
+  7. Gust, 3 or more, on the left edge
+  8. Star, 450
+  9. Wall, 400
+  10. Home
+
 ## What's proved
 
 These hold for every pattern and every route. The claims are in site/src/rules and verdict.stet. They

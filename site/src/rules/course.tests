@@ -31,6 +31,52 @@ test "the patches are where the README says" {
   expect [nose, tail].all(it => (it.left, it.right) == (0, 24))
 }
 
+const readme: [u8] = embed "../../../README.md"
+
+// No two obstacles get the same words, so no change to one can hide here.
+fn as_listed(obstacle: Obstacle) -> Text {
+  match obstacle {
+    :take_off => "Take-off"
+    :crows(reach, patch) => "Crows, {reach} or more, in {place(patch)}"
+    :thorns(reach, patch) => "Thorns, {reach} or more, in {place(patch)}"
+    :gust(reach, edge) => "Gust, {reach} or more, on the {edge.name} edge"
+    :wall(height) => "Wall, {height}"
+    :gate(tilt) => "Gate, {tilt}°"
+    :star(height) => "Star, {height}"
+    :home => "Home"
+  }
+}
+
+fn place(patch: Patch) -> Str {
+  match (patch.left, patch.right, patch.front, patch.back) {
+    (0, 7, 0, 36) => "the 7 threads on the left"
+    (8, 16, 0, 36) => "the 8 threads in the middle"
+    (17, 24, 0, 36) => "the 7 threads on the right"
+    (0, 24, 0, 11) => "the 11 rows at the front"
+    (0, 24, 25, 36) => "the 11 rows at the back"
+    else => "a patch that the README doesn't have"
+  }
+}
+
+test "each course's spool and stops are just as the README lists them" {
+  var lines = List<Text>()
+  for course in Course.all {
+    lines.push("- **{course.title}**, spool {course.spool}")
+    for stop, obstacle in course.route() { lines.push("  {stop + 1}. {as_listed(obstacle)}") }
+  }
+
+  (_, after_title) = readme.utf8_lossy().cut_text("\n## The courses\n")
+  (section, _) = (after_title else "").cut_text("\n## ")
+  expect section.lines().filter(it => it.starts_with("- ") or it.starts_with(" ")).join("\n")
+    == lines.join("\n")
+}
+
+test "a carpet that's whole can still be too low for Grand Tour's wall" {
+  flight = fly(known("r3r3r1r3r5-g256b12346b125g245b2346g256"), Course.tour.route())
+  expect flight.log.last().event == :fell(:wall(400), :hit_wall) and flight.awards() == []
+  expect lift.trim(flight.remains()).lift == 360 and flight.remains().lost_threads() == []
+}
+
 test "a pattern may use the whole spool, and no more" {
   expect Course.orchard.attempt(known("g1r2-b1b2")) is not none
   expect Course.bazaar.attempt(known("g1r2-b1b2")) is none

@@ -15,6 +15,12 @@ test "the course says what it asks before anything has flown" {
   expect tab.count(css(".note")) == 0
 }
 
+test "Windy Strait's crows are at the back" {
+  tab = open_page()
+  tab.click(css("[role=tab]", showing: "Windy Strait"))
+  expect tab.texts(css(".demand"))[2] == "Crows snag stretches of 7+ on top, at the back"
+}
+
 // Each flock takes two magic threads, of which 27 crossings show.
 test "the log tells the first flight" {
   tab = open_page()
