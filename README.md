@@ -146,6 +146,10 @@ breaks a proof.
 - Loading a pattern loses none: each that was on a loom or set aside is still on it, set aside or in
   the book. Saving a mend changes that loom alone. That the page loads links and weaves this way, and
   lists what was set aside, is only tested.
+- A carpet that's entered for a course becomes its best exactly when it won more awards than the best
+  so far, and no other course's best changes. No count of awards goes down, and a carpet that has been
+  a best stays the best or among the beaten. Each of those is a weave, or is among the patterns set
+  aside. That the page enters each landing, and shows each course's own best and book, is only tested.
 - A hazard that's chosen for advice is one that would snag the pattern as it was woven. Which hazards
   it's chosen from, and the advice's words, are only tested.
 - Reading a pattern from a link, mending one and working out its flight never panic.
@@ -161,14 +165,14 @@ checked at run time wherever the compiler can't prove them.
 
 - Whole flights agree with a second, plain version of the rules, on generated patterns: the lost
   threads, open crossings, lift and tilt at each stop, and the fall and the awards.
-- The courses themselves: their patches, that all three awards can be won on each, and that no first
-  carpet comes home.
-- That the page keeps each pattern with its lineage through Undo, Redo and another tab's changes, and
-  shows the marks and notes by it.
+- The courses themselves: that their spools and stops are as listed above, that all three awards can
+  be won on each, and that no first carpet comes home.
+- That the page keeps each pattern with its lineage through Undo, Redo, loads and another tab's
+  changes, and shows the marks and notes by it.
 - Undo and Redo, against a plain model of two tabs on two courses.
+- The bests, the awards and the order of what's set aside, against another such model.
 - That a carpet which has been seen to land has its awards. Each page test checks it after every event.
-- Which setting each square of the draft changes, the notation for links, saving, the best carpet
-  and the replay.
+- Which setting each square of the draft changes, the notation for links, saving and the replay.
 - What the page shows. Tests read back the gauges, the log, the marks on the loom and some pixels of
   both canvases. The rest of the artwork was checked by eye. The sound runs in a test, but nobody has
   listened to it.
@@ -177,7 +181,7 @@ checked at run time wherever the compiler can't prove them.
 
 | In site/src | |
 |-|-|
-| rules/ | The pattern, its lineage, the saved looms, the cloth and the flight, with no vars or views |
+| rules/ | The pattern, its lineage, the saved looms and bests, the cloth and the flight, with no vars or views |
 | timeline, story, verdict | A flight as movement and as words |
 | workshop, trial, marks, trophies, sharing, sound | The page's state |
 | paint/ | The two canvases |
