@@ -38,6 +38,8 @@ test "the marks stay while the pattern is mended, but not on another pattern" {
   tab.click("Undo")
   expect tab.count(css(".spool.lost")) == marked
   load(tab, "Coin chain")
+  expect tab.count(css(".spool.lost")) == marked
+  load(tab, "Set aside 1 (8 × 8)")
   expect tab.count(css(".spool.lost, .weak")) == 0
 }
 
