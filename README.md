@@ -63,6 +63,36 @@ The carpet is 24 threads wide and 36 rows long. Nobody steers, and nothing is ra
 - **Set aside.** When a link or the pattern book replaces the pattern on a loom, or a best is beaten,
   that one is added to the end of the course's pattern book, unless it's already there as a weave or
   set aside. They all stay, with no limit and no way to remove one.
+- **The advice.** If a carpet lost threads and fell at a stop that it would also have failed undamaged,
+  the card's advice says so first, with the woven lift or tilt and the limit that it misses.
+
+## Looking closer
+
+Nothing here changes a pattern, Undo, a flight or an award, and none of it is saved.
+
+- **Turning over** flips the flat carpet left to right, with its marks and highlights. Each crossing
+  then shows its lower thread, or the other if that has gone. A new flight turns it face up, and so
+  does inspecting crows, while inspecting thorns turns it over. Nothing else turns it, not even
+  another course.
+- **Inspecting** is offered at each stop that did damage, once the replay has finished it. The loom and
+  the carpet then show only the crossings opened, the threads lost and the stretches taken there. Each
+  opened crossing and lost thread belongs to exactly one stop. The flat carpet is drawn as it reached
+  the stop, and the hazard's patch is outlined in place of the repeat. For a gust, that's the outermost
+  thread of the carpet that's drawn. Rewinding to before the stop finished ends the inspection, as do
+  a new flight and another course.
+- **Following** a thread lights it on the carpet, and its source on the loom, until it's put down or
+  another course is opened. Choose it from the list under the carpet, or on the carpet itself. There a
+  crossing gives the thread that's marked as lost, or else the one that shows, or the other if that
+  one is already followed. A "−N" mark on the loom gives the first of those copies to go, the leftmost
+  or frontmost in a tie. The arrow keys reach a mark from its spool.
+- **An account** gives a thread's catches as woven, and a line for each stop that cost it catches or
+  freed it, as far as the replay has got, even partway through a stop. A catch goes either to a
+  crossing that was pulled open or to another thread that pulled free, and threads that go in the same
+  wave cost each other nothing. The woven catches, less those listed as gone, are exactly what the
+  thread has, or had when it pulled free.
+- **While mending,** a stop's damage, the offer to inspect it and an account's lines stay, hide and
+  return as the marks do. On a mended pattern the flat carpet shows the new weave with the outline and
+  no damage, and the account gives the catches both as flown and as woven now.
 
 ## The courses
 
