@@ -1,5 +1,5 @@
 import json
-import test_tabs { BrowserTab, css, open_tab, role }
+import test_tabs { BrowserTab, css, open_tab, role, wait }
 import ./rules/course { Course }
 import ./rules/looms { Looms }
 import ./rules/pattern { Pattern }
@@ -37,3 +37,21 @@ pub fn fly_to_end(tab: BrowserTab) {
   tab.click("Weave and fly")
   tab.click("Skip to the end")
 }
+
+pub fn open_course(tab: BrowserTab, title: Str) { tab.click(css("[role=tab]", showing: title)) }
+
+// The color that the flat carpet has at the middle of a crossing, or `aside` of a thread to its
+// right. Columns count from the left of the screen.
+pub fn color_at(tab: BrowserTab, column: Int, row: Int, aside: F64 = 0.0) -> (Int, Int, Int) {
+  wait(400ms)
+  carpet = css(".carpet canvas")
+  scale = tab.bounding_box(carpet).width / 26.0
+  color = tab.color_at(carpet, (F64(column) + aside + 1.55) * scale, (F64(row) + 3.55) * scale)
+  (color.r, color.g, color.b)
+}
+
+pub const gold = (255, 197, 61)
+pub const red = (179, 41, 58)
+pub const blue = (47, 63, 151)
+pub const green = (23, 134, 122)
+pub const pink = (255, 125, 140)

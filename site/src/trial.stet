@@ -1,4 +1,5 @@
 // The latest test flight, and how far through it the viewer is.
+import ./inspector
 import ./rules/course { Course }
 import ./rules/lift
 import ./rules/logbook { Step }
@@ -56,6 +57,7 @@ pub fn start() {
   @last_flown = Timeline(flight)
   @time = 0.0
   @wants_to_play = true
+  inspector.reset_for_flight()
 }
 
 pub fn change_course(course: Course) {

@@ -1,7 +1,9 @@
-// A cloth seen from above, thread by thread. It's painted off screen, and only when it changes.
+// One face of a cloth, thread by thread. It's painted off screen, and only when it changes. The
+// carpet's left is always at the picture's left, so whoever shows the underside has to mirror it.
 import browser
 import ../rules/cloth { Cloth }
 import ../rules/lift
+import ../rules/stretch { Face }
 import ../rules/thread { Spot, Thread, all_spots, all_threads, columns, rows }
 import ./dye
 import ./pen { Pen, Point, box, curve, line, scatter }
@@ -15,7 +17,7 @@ pub const height = F64(rows) * cell + end_margin * 2.0
 
 const thickness = cell * 0.84
 
-pub type Fabric { pub readonly image: HTMLCanvasElement, painted: (Cloth, Int)? = none }
+pub type Fabric { pub readonly image: HTMLCanvasElement, painted: (Cloth, Face, Int)? = none }
 
 pub fn Fabric.new() -> Fabric {
   image = document.create_element("canvas")
@@ -25,9 +27,9 @@ pub fn Fabric.new() -> Fabric {
 }
 
 // Only the first `woven_rows` wefts are painted, as for a cloth that's still on the loom.
-pub fn Fabric.show(edit self, cloth: Cloth, woven_rows: Int) {
-  if @painted is some((last, last_rows)) and last == cloth and last_rows == woven_rows { return }
-  @painted = (cloth, woven_rows)
+pub fn Fabric.show(edit self, cloth: Cloth, face: Face, woven_rows: Int) {
+  if @painted is some(last) and last.0 == cloth and (last.1, last.2) == (face, woven_rows) { return }
+  @painted = (cloth, face, woven_rows)
   pen = @image.get_context("2d") else return
   pen.clear_rect(0, 0, width, height)
   pen.line_cap = :round
@@ -38,8 +40,8 @@ pub fn Fabric.show(edit self, cloth: Cloth, woven_rows: Int) {
   for thread in all_threads() {
     if not cloth.has(thread) { continue }
     match thread {
-      :warp(column) => paint_warp(pen, cloth, column, woven_rows)
-      :weft(row) => if row < woven_rows { paint_runs(pen, cloth, thread, columns) }
+      :warp(column) => paint_warp(pen, cloth, face, column, woven_rows)
+      :weft(row) => if row < woven_rows { paint_runs(pen, cloth, face, thread, columns) }
     }
   }
 }
@@ -57,7 +59,7 @@ fn paint_shadow(pen: Pen, spot: Spot) {
   box(pen, "#1a0f22", at.x - cell / 2.0, at.y - cell / 2.0, cell, cell)
 }
 
-fn paint_warp(pen: Pen, cloth: Cloth, column: thread.Column, woven_rows: Int) {
+fn paint_warp(pen: Pen, cloth: Cloth, face: Face, column: thread.Column, woven_rows: Int) {
   color = dye.of(cloth.yarn(:warp(column))).color
   x = center(Spot { column, row: 0 }).x
   woven_end = Point { x, y: end_margin + F64(woven_rows) * cell }
@@ -68,7 +70,7 @@ fn paint_warp(pen: Pen, cloth: Cloth, column: thread.Column, woven_rows: Int) {
     paint_tassel(pen, color, woven_end, 1.0, column + columns)
   }
 
-  paint_runs(pen, cloth, :warp(column), woven_rows)
+  paint_runs(pen, cloth, face, :warp(column), woven_rows)
 }
 
 fn paint_tassel(pen: Pen, color: Str, root: Point, direction: F64, seed: Int) {
@@ -80,10 +82,10 @@ fn paint_tassel(pen: Pen, color: Str, root: Point, direction: F64, seed: Int) {
 }
 
 // Paints each unbroken run in which the thread shows, among its first `length` crossings.
-fn paint_runs(pen: Pen, cloth: Cloth, thread: Thread, length: Int) {
+fn paint_runs(pen: Pen, cloth: Cloth, face: Face, thread: Thread, length: Int) {
   var from = 0
   for to in 0..=length {
-    if to < length and lift.showing(cloth, thread.spot(to)) == thread { continue }
+    if to < length and lift.showing(cloth, thread.spot(to), face) == thread { continue }
     if from < to {
       paint_run(pen, dye.of(cloth.yarn(thread)), thread.spot(from), thread.spot(to - 1), thread)
     }

@@ -1,7 +1,9 @@
 // What's marked on the flat carpet, over its threads.
 import browser
 import ../rules/cloth { Cloth }
+import ../rules/lift
 import ../rules/pattern { Pattern }
+import ../rules/stretch { Face }
 import ../rules/thread { Spot, Thread, all_spots, columns, rows }
 import ./dye
 import ./fabric { cell, center }
@@ -34,7 +36,7 @@ pub fn highlight(pen: Pen, threads: [Thread]) {
 }
 
 // The shuttle draws the next weft across, over the threads that are down and under those raised.
-pub fn shuttle(pen: Pen, cloth: Cloth, woven_rows: F64) {
+pub fn shuttle(pen: Pen, cloth: Cloth, face: Face, woven_rows: F64) {
   row = woven_rows.to_int_clamped(0, rows - 1)
   (left, right) = ends(:weft(row), cell * 0.5)
   (from, to) = if row % 2 == 0 { (left, right) } else { (right, left) }
@@ -45,7 +47,7 @@ pub fn shuttle(pen: Pen, cloth: Cloth, woven_rows: F64) {
   oval(pen, color, at.x, at.y, cell, cell * 0.35)
   for column in 0..columns {
     spot = Spot { column, row }
-    if cloth.top_at(spot) == :weft { continue }
+    if lift.showing(cloth, spot, face) == Thread.weft(row) { continue }
     raised = dye.of(cloth.yarn(:warp(column))).sheen
     line(
       pen,

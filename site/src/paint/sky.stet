@@ -34,7 +34,7 @@ pub fn paint(pen: Pen, scene: Scene, width: F64, edit picture: Fabric) {
 
   for station in reverse stations { paint_behind(pen, station, sheet) }
   if scene.timeline is none and pose.resting == 0.0 { paint_height_line(pen, camera, pose.lift) }
-  picture.show(scene.cloth, scene.woven_rows().to_int_clamped(0, rows))
+  picture.show(scene.cloth, :top, scene.woven_rows().to_int_clamped(0, rows))
   paint_carpet(pen, scene, pose, sheet, picture)
   picks_star = scene.picks_star()
   for station in stations {

@@ -1,6 +1,7 @@
 // What the magic yarn does for a cloth: it lifts wherever it shows on top.
 import ./cloth { Cloth }
 import ./pattern { Pattern }
+import ./stretch { Face }
 import ./thread { Spot, Thread, all_spots, all_threads, columns, rows }
 
 // The leverage that tips the carpet by one degree. It takes more along its length.
@@ -13,15 +14,24 @@ pub data Trim { lift: Int, roll: Int, pitch: Int }
 
 pub fn Trim.tilt(self) -> Int { max(@roll.abs(), @pitch.abs()) }
 
-// The thread that's seen from above. Where the top one has gone, the other shows through.
-pub fn showing(cloth: Cloth, spot: Spot) -> Thread? {
+// The thread that's seen on one face. Where the nearer one has gone, the other shows through.
+pub fn showing(cloth: Cloth, spot: Spot, face: Face) -> Thread? {
+  spec is_raised = cloth.pattern.weft(spot.row).raises[cloth.pattern.warp(spot.column).frame]
+  spec is_warp_nearer = if face == :top { is_raised } else { not is_raised }
+  spec has_warp = cloth.has(:warp(spot.column))
+  spec has_weft = cloth.has(:weft(spot.row))
+  claim (result == Thread.warp(spot.column)) == (has_warp and (is_warp_nearer or not has_weft))
+  claim (result == Thread.weft(spot.row)) == (has_weft and (not is_warp_nearer or not has_warp))
+  claim (result is none) == (not has_warp and not has_weft)
+
   top = cloth.top_at(spot)
   (upper, lower) = (spot.thread(top), spot.thread(if top == :warp { :weft } else { :warp }))
-  if cloth.has(upper) { upper } else if cloth.has(lower) { lower } else { none }
+  (near, far) = if face == :top { (upper, lower) } else { (lower, upper) }
+  if cloth.has(near) { near } else if cloth.has(far) { far } else { none }
 }
 
 pub fn is_lit(cloth: Cloth, spot: Spot) -> Bool {
-  showing(cloth, spot) is some(top) and cloth.yarn(top) == :magic
+  showing(cloth, spot, :top) is some(top) and cloth.yarn(top) == :magic
 }
 
 // The rule again, from each magic thread's side: it shows unless another thread covers it.

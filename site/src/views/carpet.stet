@@ -1,6 +1,7 @@
 // The whole carpet, laid flat.
 import browser
 import icons { Icon }
+import ../inspector
 import ../sharing
 import ../paint/fabric { Fabric }
 import ../rules/stretch
@@ -16,44 +17,77 @@ pub view Carpet() {
   <section class="carpet card" aria-labelledby="carpet-title">
     <header>
       <h2 id="carpet-title">"The carpet"</h2>
+      <button class="ghost small" on.click={inspector.turn_over()}>
+        <Icon name={icons.flip_horizontal_2}/>"Turn over"
+      </button>
       <button class="ghost small" on.click={sharing.copy_link()}>
         <Icon name={icons.link}/>"Share"
       </button>
     </header>
     <div class="table">
-      <canvas
-        width={fabric.width}
-        height={fabric.height}
-        role="img"
-        aria-label="The carpet from above"
-        on.mount={await keep_painted(element)}
-      ></canvas>
+      <FlatCarpet/>
       <Gauges/>
     </div>
   </section>
 }
 
+view FlatCarpet() {
+  live is_face_up = inspector.face == :top
+
+  <div>
+    <canvas
+      width={fabric.width}
+      height={fabric.height}
+      role="img"
+      aria-label="The carpet from {if @is_face_up { "above" } else { "below" }}"
+      on.mount={await keep_painted(element)}
+    ></canvas>
+    <p class="sides">
+      <span>
+        if @is_face_up { "← left" } else { "← right" }
+      </span>
+      <strong aria-live="polite">
+        if @is_face_up { "Top" } else { "Underside" }
+      </strong>
+      <span>
+        if @is_face_up { "right →" } else { "left →" }
+      </span>
+    </p>
+  </div>
+}
+
+// All that the picture depends on.
+live subject = (trial.cloth, inspector.face, trial.woven_rows, marks.pointed_at)
+
 fn keep_painted(canvas: HTMLCanvasElement) {
   pen = canvas.get_context("2d") else return
   var picture = Fabric()
   loop {
-    painted = (copy trial.cloth, trial.woven_rows, copy marks.pointed_at)
-    picture.show(trial.cloth, trial.woven_rows.to_int_clamped(0, rows))
+    painted = copy @subject
+    picture.show(trial.cloth, inspector.face, trial.woven_rows.to_int_clamped(0, rows))
     paint(pen, picture)
-    await until (trial.cloth, trial.woven_rows, marks.pointed_at) != painted
+    await until @subject != painted
   }
 }
 
 fn paint(pen: CanvasRenderingContext2D, picture: Fabric) {
+  is_woven = trial.shuttle_row is none
   pen.clear_rect(0, 0, fabric.width, fabric.height)
+  pen.save()
+  if inspector.face == :underside { pen.transform(-1, 0, 0, 1, fabric.width, 0) }
   pen.draw_image(picture.image, 0, 0)
-  if trial.shuttle_row is not none {
-    overlay.shuttle(pen, trial.cloth, trial.woven_rows)
-    return
+  if is_woven {
+    paint_marks(pen)
+  } else {
+    overlay.shuttle(pen, trial.cloth, inspector.face, trial.woven_rows)
   }
 
+  pen.restore()
+  if is_woven { overlay.front_label(pen) }
+}
+
+fn paint_marks(pen: CanvasRenderingContext2D) {
   overlay.damage(pen, trial.cloth)
-  overlay.front_label(pen)
   overlay.repeat(pen, workshop.pattern)
   for source in marks.pointed_at {
     overlay.highlight(pen, damage.copies(workshop.pattern, source))

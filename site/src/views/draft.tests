@@ -1,5 +1,5 @@
-import test_tabs { BrowserTab, css, wait }
-import ../helpers { fly_to_end, load, open_page }
+import test_tabs { BrowserTab, css }
+import ../helpers { blue, color_at, fly_to_end, gold, load, open_page, pink, red }
 
 with test_tabs
 
@@ -42,20 +42,6 @@ test "the marks stay while the pattern is mended, but not on another pattern" {
   load(tab, "Set aside 1 (8 × 8)")
   expect tab.count(css(".spool.lost, .weak")) == 0
 }
-
-// The color that the flat carpet has at the middle of a crossing, or `aside` of a thread to its
-// right.
-fn color_at(tab: BrowserTab, column: Int, row: Int, aside: F64 = 0.0) -> (Int, Int, Int) {
-  wait(400ms)
-  carpet = css(".carpet canvas")
-  scale = tab.bounding_box(carpet).width / 26.0
-  color = tab.color_at(carpet, (F64(column) + aside + 1.55) * scale, (F64(row) + 3.55) * scale)
-  (color.r, color.g, color.b)
-}
-
-const gold = (255, 197, 61)
-const red = (179, 41, 58)
-const blue = (47, 63, 151)
 
 test "the carpet is painted as the draft says, in every repeat" {
   tab = open_page()
@@ -124,6 +110,5 @@ test "the flat carpet shows what a flight took from it, and only there" {
   expect color_at(tab, 2, 17, aside: 0.2) == gold
   fly_to_end(tab)
   expect color_at(tab, 2, 17, aside: 0.2) == blue and color_at(tab, 18, 17, aside: 0.2) == gold
-  pink = (255, 125, 140)
   expect color_at(tab, 2, 19) == pink and color_at(tab, 18, 19) != pink
 }
