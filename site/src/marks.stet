@@ -1,22 +1,21 @@
 // What the last flight left on the draft. The marks stay while the pattern is mended.
-import ./rules/cloth { Cloth, weave }
-import ./rules/damage { Source, Toll }
+import ./rules/damage { Damage, Source, Toll }
 import ./trial
 import ./workshop
 
-live damaged: Cloth? = if trial.latest is some(latest)
+live shown: Damage? = if trial.latest is some(latest)
     and workshop.lineage.takes_marks_from(latest.flight.woven().pattern) {
-  latest.flight.log.steps[trial.step].cloth
+  damage.since_woven(latest.flight.log.steps[trial.step].cloth)
 } else {
   none
 }
 
-pub live weak_spots = if @damaged is some(cloth) { damage.weak_spots(cloth) } else { Set() }
-pub live has_any = @damaged is some(cloth) and cloth != weave(cloth.pattern)
+pub live weak_spots = @shown?.weak_spots() else Set()
+pub live has_any = @shown is some(shown) and not shown.is_empty()
 
 // It's none for a thread that lost no copies.
 pub fn toll(source: Source) -> Toll? {
-  found = damage.toll(try @damaged, source)
+  found = try @shown?.toll(source)
   if found.lost > 0 { found } else { none }
 }
 

@@ -1,0 +1,45 @@
+import ./book { Weave, starter }
+import ./course { Course }
+import ./flight { fly }
+import ./notation { known }
+
+fn first_flight(course: Course) -> Logbook { fly(starter(course).pattern(), course.route()).log }
+
+// The crossings opened, the threads lost and the dots on the loom.
+fn counts(log: Logbook, stop: Size) -> (Size, Size, Size) {
+  done = damage_at(log, stop)
+  (done.opened().size, done.lost().size, done.weak_spots().size)
+}
+
+test "Thorn Valley's damage is divided among three stops" {
+  log = first_flight(:thicket)
+  expect [1, 3, 4].map(stop => counts(log, stop)) == [(64, 1, 36), (66, 4, 44), (13, 2, 10)]
+  expect [0, 2, 5, 6, 7].all(stop => damage_at(log, stop).is_empty())
+  expect damage_at(log, 3).before.lost_threads() == [:weft(35)]
+}
+
+test "take-off can lose threads without opening anything" {
+  log = fly(known("g1r3g1r3-b12b13b12b1b12b3"), Course.orchard.route()).log
+  expect counts(log, 0) == (0, 6, 0)
+}
+
+test "a stop is finished only once the carpet has been judged there" {
+  // The steps are: woven, take-off and wall passed, snagged, unraveled, crows passed.
+  log = first_flight(:orchard)
+  expect [0, 1].map(seen => is_finished(log, 0, seen)) == [false, true]
+  expect [3, 4, 5, 6].map(seen => is_finished(log, 2, seen)) == [false, false, true, true]
+}
+
+test "a stop's damage is what its own steps did" (weave: Weave, course: Course) {
+  log = fly(weave.pattern(), course.route()).log
+  for stop in 0..log.route.size {
+    var pins = List<Spot>(), lost = List<Thread>()
+    for step in log.steps.filter(it => it.stop == stop) {
+      if step.event is :snagged(stretches) { pins.extend(stretches.flat_map(it => it.pins())) }
+      if step.event is :unraveled(wave) { lost.extend(wave) }
+    }
+
+    done = damage_at(log, stop)
+    expect Set.of(done.opened()) == Set.of(pins) and Set.of(done.lost()) == Set.of(lost)
+  }
+}
