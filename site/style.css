@@ -9,6 +9,7 @@
   --gold: #ffc53d;
   --alarm: #ff7d8c;
   --good: #74dfb8;
+  --hazard: #ff9a3c;
   --well: #120e24;
 }
 

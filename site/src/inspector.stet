@@ -1,8 +1,34 @@
 // How the player has chosen to look at the carpet.
+import ./rules/logbook { Logbook }
+import ./rules/obstacle { Obstacle }
+import ./rules/stops
 import ./rules/stretch { Face }
 
 pub var face = Face.top
 
-pub fn turn_over() { @face = if @face == :top { :underside } else { :top } }
+// It's kept while the marks are hidden, so that it comes back with them.
+pub var chosen_stop: Size? = none
 
-pub fn reset_for_flight() { @face = :top }
+pub fn turn_over() {
+  @face = if @face == :top { :underside } else { :top }
+}
+
+pub fn inspect(stop: Size, obstacle: Obstacle) {
+  @chosen_stop = stop
+  if obstacle is :crows(_, _) { @face = :top }
+  if obstacle is :thorns(_, _) { @face = :underside }
+}
+
+pub fn show_whole_flight() { @chosen_stop = none }
+
+// A rewind to before the stop finished ends its inspection for good.
+pub fn keep_up_with_replay(log: Logbook, seen: Size) {
+  if @chosen_stop is some(stop) and not stops.is_finished(log, stop, seen) { show_whole_flight() }
+}
+
+pub fn reset_for_flight() {
+  @face = :top
+  show_whole_flight()
+}
+
+pub fn reset_for_course() { show_whole_flight() }

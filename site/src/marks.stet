@@ -1,13 +1,35 @@
 // What the last flight left on the draft. The marks stay while the pattern is mended.
+import ./inspector
 import ./rules/damage { Damage, Source, Toll }
+import ./rules/logbook { Logbook }
+import ./rules/stops { Inspection }
 import ./trial
 import ./workshop
 
-live shown: Damage? = if trial.latest is some(latest)
+// All that's marked comes from here, so it all hides and returns together.
+live log: Logbook? = if trial.latest is some(latest)
     and workshop.lineage.takes_marks_from(latest.flight.woven().pattern) {
-  damage.since_woven(latest.flight.log.steps[trial.step].cloth)
+  latest.flight.log
 } else {
   none
+}
+
+pub fn can_inspect(stop: Size) -> Bool {
+  @log is some(log)
+    and stops.is_finished(log, stop, trial.step)
+    and not stops.damage_at(log, stop).is_empty()
+}
+
+pub live inspection: Inspection? = if @log is some(log) and inspector.chosen_stop is some(stop) {
+  stops.inspect(log, stop)
+} else {
+  none
+}
+
+live shown: Damage? = if @inspection is some(inspection) {
+  inspection.damage
+} else {
+  @log.map(it => damage.since_woven(it.steps[trial.step].cloth))
 }
 
 pub live weak_spots = @shown?.weak_spots() else Set()

@@ -6,6 +6,7 @@ import ./rules/lift { Trim }
 import ./rules/logbook { Step }
 import ./rules/obstacle { Fall, Obstacle, Patch, max_tilt, min_lift }
 import ./rules/pattern { Pattern, Way }
+import ./rules/stops { Inspection }
 import ./rules/stretch { Stretch }
 import ./rules/thread { Thread, all_threads, columns }
 
@@ -119,6 +120,16 @@ pub fn explain(fall: Fall, trim: Trim) -> Text {
     :hit_wall => "Hit the wall with only {trim.lift} lift."
     :clipped_gate => "Clipped the gate at {trim.tilt()}° of tilt."
   }
+}
+
+pub fn stop_title(inspection: Inspection) -> Text {
+  "Stop {inspection.stop + 1}, {name(inspection.obstacle)}"
+}
+
+pub fn tally(inspection: Inspection) -> Text {
+  opened = inspection.damage.opened().size.with_noun("crossing", "crossings")
+  lost = inspection.damage.lost().size.with_noun("thread", "threads")
+  "{opened} opened, {lost} lost"
 }
 
 // Names threads of the carpet by their numbers in the draft, as in "threads 2, 7 and row 1".

@@ -63,6 +63,7 @@ pub fn start() {
 pub fn change_course(course: Course) {
   if course == workshop.course { return }
   @last_flown = none
+  inspector.reset_for_course()
   workshop.open(course)
 }
 
@@ -96,6 +97,7 @@ fn go_to(seconds: F64) {
   flown = @latest else return
   before = @time
   @time = seconds.clamp(0.0, flown.duration())
+  inspector.keep_up_with_replay(flown.flight.log, @step)
   if before < flown.last_step_time() <= @time { trophies.record(workshop.course, flown.flight) }
   if @time == flown.duration() { pause() }
 }

@@ -1,29 +1,32 @@
 // What's marked on the flat carpet, over its threads.
 import browser
 import ../rules/cloth { Cloth }
+import ../rules/damage { Damage }
 import ../rules/lift
+import ../rules/obstacle { Patch }
 import ../rules/pattern { Pattern }
 import ../rules/stretch { Face }
-import ../rules/thread { Spot, Thread, all_spots, columns, rows }
+import ../rules/thread { Spot, Thread, columns, rows }
 import ./dye
 import ./fabric { cell, center }
 import ./pen { Pen, Point, box, line, oval }
 
 const alarm = "#ff7d8c"
+const hazard_color = "#ff9a3c"
+const ink = "#1a0f22"
 
 // A dashed line shows where each lost thread ran, and a dot each crossing that was pulled open.
-pub fn damage(pen: Pen, cloth: Cloth) {
+pub fn losses(pen: Pen, done: Damage) {
   pen.set_line_dash([9, 7])
-  for thread in cloth.lost_threads() {
+  for thread in done.lost() {
     (from, to) = ends(thread, cell)
     line(pen, alarm, 3.0, from, to)
   }
 
   pen.set_line_dash(List<F64>())
-  for spot in all_spots() {
-    if not cloth.is_open(spot) { continue }
+  for spot in done.opened() {
     at = center(spot)
-    oval(pen, "#1a0f22", at.x, at.y, 6.5, 6.5)
+    oval(pen, ink, at.x, at.y, 6.5, 6.5)
     oval(pen, alarm, at.x, at.y, 4.5, 4.5)
   }
 }
@@ -73,6 +76,17 @@ pub fn repeat(pen: Pen, pattern: Pattern) {
   pen.stroke_style = "white"
   pen.line_width = 3
   pen.stroke_rect(fabric.side_margin, fabric.end_margin, width, height)
+}
+
+// The outline lies just outside the patch, so that it hides none of the marks in it.
+pub fn target(pen: Pen, patch: Patch) {
+  (x, y) = (fabric.side_margin + F64(patch.left) * cell, fabric.end_margin + F64(patch.front) * cell)
+  (width, height) = (F64(patch.right - patch.left) * cell, F64(patch.back - patch.front) * cell)
+  for (color, thickness) in [(ink, 10.0), (hazard_color, 6.0)] {
+    pen.stroke_style = color
+    pen.line_width = thickness
+    pen.stroke_rect(x - 4.0, y - 4.0, width + 8.0, height + 8.0)
+  }
 }
 
 fn ends(thread: Thread, overhang: F64) -> (Point, Point) {

@@ -2,7 +2,7 @@
 import ./cloth { Cloth }
 import ./lift { Trim }
 import ./stretch { Edge, Face, Stretch, is_edge, is_whole }
-import ./thread { Spot }
+import ./thread { Spot, columns, rows }
 
 // A carpet needs this much to stay in the air at all.
 pub const min_lift = 150
@@ -29,6 +29,18 @@ pub type Obstacle =
 // A gust comes in puffs, and each finds the edge where the one before left it.
 pub fn Obstacle.strikes(self) -> Size {
   if self is :gust(_, _) { 3 } else { 1 }
+}
+
+// The part of a cloth that a hazard goes for. A gust's is the outermost thread that's left.
+pub fn Obstacle.target(self, cloth: Cloth) -> Patch? {
+  match self {
+    :crows(_, patch) | :thorns(_, patch) => patch
+    :gust(_, edge) => match try stretch.outermost(cloth, edge) {
+      :warp(column) => Patch { left: column, right: column + 1, front: 0, back: rows }
+      :weft(row) => Patch { left: 0, right: columns, front: row, back: row + 1 }
+    }
+    else => none
+  }
 }
 
 // Whether the obstacle takes hold of this stretch of the cloth.

@@ -1,6 +1,7 @@
 // A flight's damage, divided among its stops.
 import ./damage { Damage }
 import ./logbook { Logbook }
+import ./obstacle { Obstacle }
 import ./thread { Spot, Thread }
 
 // The last step before the carpet got to a stop.
@@ -13,6 +14,14 @@ pub fn damage_at(log: Logbook, stop: Size) -> Damage {
     before: log.steps[step_before(log, stop)].cloth,
     after: log.steps[step_before(log, stop + 1)].cloth,
   }
+}
+
+pub data Inspection { stop: Size, obstacle: Obstacle, damage: Damage }
+
+pub fn inspect(log: Logbook, stop: Size) -> Inspection {
+  require stop < log.route.size
+
+  Inspection { stop, obstacle: log.route[stop], damage: damage_at(log, stop) }
 }
 
 // Whether the carpet has passed the stop or fallen there, by the step `seen`.

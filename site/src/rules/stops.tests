@@ -2,6 +2,7 @@ import ./book { Weave, starter }
 import ./course { Course }
 import ./flight { fly }
 import ./notation { known }
+import ./obstacle { Patch }
 
 fn first_flight(course: Course) -> Logbook { fly(starter(course).pattern(), course.route()).log }
 
@@ -42,4 +43,12 @@ test "a stop's damage is what its own steps did" (weave: Weave, course: Course) 
     done = damage_at(log, stop)
     expect Set.of(done.opened()) == Set.of(pins) and Set.of(done.lost()) == Set.of(lost)
   }
+}
+
+test "a gust's target is the edge that the carpet has when it gets there" {
+  (left, front) = (Obstacle.gust(3, :left), Obstacle.gust(3, :front))
+  log = fly(known("g1g2g3g4-b123b234b134b124"), [:take_off, left, left]).log
+  expect left.target(damage_at(log, 1).before) == Patch { left: 0, right: 1, front: 0, back: 36 }
+  expect left.target(damage_at(log, 2).before) == Patch { left: 3, right: 4, front: 0, back: 36 }
+  expect front.target(log.last().cloth) == Patch { left: 0, right: 24, front: 0, back: 1 }
 }

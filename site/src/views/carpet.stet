@@ -9,6 +9,8 @@ import ../rules/thread { rows }
 import ../marks
 import ../paint/overlay
 import ../rules/damage
+import ../rules/stops { Inspection }
+import ../story
 import ../trial
 import ../workshop
 import ./gauges { Gauges }
@@ -24,11 +26,21 @@ pub view Carpet() {
         <Icon name={icons.link}/>"Share"
       </button>
     </header>
-    <div class="table">
+    <div id="carpet-table" class="table" tabindex="-1">
+      if marks.inspection is some(inspection) { <Caption inspection={inspection}/> }
       <FlatCarpet/>
       <Gauges/>
     </div>
   </section>
+}
+
+view Caption(inspection: Inspection) {
+  <div class="inspection">
+    <p id="inspection" role="status">
+      <strong>"{story.stop_title(inspection)}: "</strong>{story.tally(inspection)}
+    </p>
+    <button class="small" on.click={inspector.show_whole_flight()}>"Whole flight"</button>
+  </div>
 }
 
 view FlatCarpet() {
@@ -56,15 +68,20 @@ view FlatCarpet() {
   </div>
 }
 
+// A mended pattern hasn't flown, so it has no damage to show.
+live stop_damage = if trial.is_showing { marks.inspection?.damage } else { none }
+live cloth = @stop_damage?.before else trial.cloth
+live marked = @stop_damage else damage.since_woven(trial.cloth)
+
 // All that the picture depends on.
-live subject = (trial.cloth, inspector.face, trial.woven_rows, marks.pointed_at)
+live subject = (@marked, marks.inspection, inspector.face, trial.woven_rows, marks.pointed_at)
 
 fn keep_painted(canvas: HTMLCanvasElement) {
   pen = canvas.get_context("2d") else return
   var picture = Fabric()
   loop {
     painted = copy @subject
-    picture.show(trial.cloth, inspector.face, trial.woven_rows.to_int_clamped(0, rows))
+    picture.show(@cloth, inspector.face, trial.woven_rows.to_int_clamped(0, rows))
     paint(pen, picture)
     await until @subject != painted
   }
@@ -79,7 +96,7 @@ fn paint(pen: CanvasRenderingContext2D, picture: Fabric) {
   if is_woven {
     paint_marks(pen)
   } else {
-    overlay.shuttle(pen, trial.cloth, inspector.face, trial.woven_rows)
+    overlay.shuttle(pen, @cloth, inspector.face, trial.woven_rows)
   }
 
   pen.restore()
@@ -87,8 +104,9 @@ fn paint(pen: CanvasRenderingContext2D, picture: Fabric) {
 }
 
 fn paint_marks(pen: CanvasRenderingContext2D) {
-  overlay.damage(pen, trial.cloth)
-  overlay.repeat(pen, workshop.pattern)
+  if marks.inspection?.obstacle.target(@cloth) is some(patch) { overlay.target(pen, patch) }
+  overlay.losses(pen, @marked)
+  if marks.inspection is none { overlay.repeat(pen, workshop.pattern) }
   for source in marks.pointed_at {
     overlay.highlight(pen, damage.copies(workshop.pattern, source))
   }

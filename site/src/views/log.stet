@@ -1,5 +1,7 @@
 // The course, stop by stop, which fills in as the carpet flies it.
 import icons { Icon }
+import ../inspector
+import ../marks
 import ../rules/logbook { Step }
 import ../rules/obstacle { Obstacle }
 import ../story
@@ -33,7 +35,7 @@ view Stop(stop: Size, obstacle: Obstacle) {
 
   <li class={@lines.last()?.tone.name}>
     <button
-      class="plain icon"
+      class="plain icon watch"
       aria-label="Watch stop {stop + 1}: {story.name(obstacle)}"
       disabled={not trial.can_watch(stop)}
       on.click={watch(stop)}
@@ -43,8 +45,27 @@ view Stop(stop: Size, obstacle: Obstacle) {
     <div>
       <p class="demand"><strong>{story.name(obstacle)}</strong>" {story.demand(obstacle)}"</p>
       for i, line in @lines key i { <p class="note {line.tone.name}">{line.text}</p> }
+      if marks.can_inspect(stop) { <InspectButton stop={stop} obstacle={obstacle}/> }
     </div>
   </li>
+}
+
+view InspectButton(stop: Size, obstacle: Obstacle) {
+  live is_chosen = inspector.chosen_stop == stop
+
+  fn inspect() {
+    inspector.inspect(stop, obstacle)
+    Window.scroll_into_view("carpet-table")
+  }
+
+  <button
+    class="small inspect"
+    aria-label="Inspect stop {stop + 1}: {story.name(obstacle)}"
+    aria-pressed={@is_chosen}
+    on.click={if @is_chosen { inspector.show_whole_flight() } else { inspect() }}
+  >
+    <Icon name={icons.search}/>"Inspect"
+  </button>
 }
 
 view StopIcon(obstacle: Obstacle) {

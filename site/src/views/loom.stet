@@ -5,6 +5,7 @@ import ../marks
 import ../paint/dye
 import ../rules/book { Weave }
 import ../rules/pattern { Way, Yarn, max_repeat, min_repeat }
+import ../story
 import ../trophies
 import ../workshop
 import ./draft { Draft }
@@ -41,7 +42,7 @@ pub view Loom() {
     </div>
     if marks.has_any {
       <p class="hint key">
-        <strong>"Last flight:"</strong>
+        <strong>"{marks.inspection.map(story.stop_title) else "Last flight"}:"</strong>
         <span><b>"−1"</b>"copies pulled free"</span>
         <span><i></i>"crossing pulled open"</span>
       </p>
