@@ -10,6 +10,7 @@
   --alarm: #ff7d8c;
   --good: #74dfb8;
   --hazard: #ff9a3c;
+  --underside: #45d6ff;
   --well: #120e24;
 }
 
@@ -22,6 +23,7 @@
   --muted: #2c254d;
   --muted-foreground: #b4abcf;
   --accent: #372f5e;
+  --secondary: #40376c;
   --border: #39315e;
 }
 

@@ -62,6 +62,8 @@ test "each of Thorn Valley's stops shows its own damage, and leaves the replay a
 }
 
 test "the flat carpet is as it reached the stop, with that stop's marks alone" {
+  set_time_limit(120s)
+
   // Carpet row 36 is blue, and lies under the gold of carpet thread 2 until it goes at stop 2.
   tab = fly_first_carpet("Thorn Valley")
   inspect_stop(tab, 4)
@@ -95,6 +97,7 @@ test "a stop can be inspected once it has finished, until a rewind to before tha
 }
 
 test "the replay plays on while a stop is inspected, and a second press ends the inspection" {
+  set_time_limit(120s)
   tab = fly_first_carpet("Orchard Hop")
   tab.click("Watch stop 5: Crows")
   inspect_stop(tab, 3)
@@ -113,6 +116,52 @@ test "take-off can be inspected, and has no outline" {
   inspect_stop(tab, 1)
   expect caption(tab) == "Stop 1, Take-off: 0 crossings opened, 6 threads lost"
   expect outlined(tab) == [] and dots(tab) == 0 and face_shown(tab) == "Underside"
+  expect tab.count(css(".stretch")) == 0
+}
+
+// The rows in which one thread of the loom has a mark.
+fn rows_with(tab: BrowserTab, thread: Int, mark: Str) -> List<Int> {
+  rows = List.filled_by(12, i => Int(i) + 1)
+  rows.filter(row => tab.count(css("#square-{thread}-{6 + row}{mark}")) > 0)
+}
+
+const white = (255, 255, 255)
+const pale_blue = (69, 214, 255)
+
+test "each stretch is drawn along its length, and wraps around the repeat" {
+  set_time_limit(120s)
+  tab = fly_first_carpet("Orchard Hop")
+  expect tab.count(css(".stretch")) == 0
+  inspect_stop(tab, 3)
+  expect caption(tab) == "Stop 3, Crows: 32 crossings opened, 4 threads lost"
+  expect rows_with(tab, 3, " .along-warp.top") == [1, 2, 3, 6, 7, 8]
+  expect rows_with(tab, 3, ".weak") == [4, 5] and tab.count(css(".along-weft, .underside")) == 0
+  expect tab.is_visible("Thread 3 over row 6, thread snagged on top")
+  expect [1, 5, 6, 11, 12, 13, 14, 19, 20, 21, 22, 27, 28, 29, 30, 35, 36].filter(
+    row => color_at(tab, 2, row - 1) == white
+  ) == [6, 11, 14, 19, 22, 27, 30, 35]
+
+  // A mend leaves them on the loom alone.
+  tab.click("Row 4 raises frame 2")
+  expect rows_with(tab, 3, " .stretch").size == 6 and color_at(tab, 2, 5) == gold
+}
+
+test "stretches on top and underneath look different" {
+  set_time_limit(120s)
+
+  // This edge is over for three rows, and then under for three. The first puff opens all but
+  // rows 2 and 5, so the second takes stretches on both faces that run through the others.
+  tab = open_page("/?course=strait&pattern=r1g2r3g2r3g2-b12b13b12b3b2b3")
+  fly_to_end(tab)
+  inspect_stop(tab, 2)
+  expect rows_with(tab, 1, " .top") == [1, 2, 3, 4, 6]
+  expect rows_with(tab, 1, " .underside") == [1, 3, 4, 5, 6]
+
+  // On the carpet that edge has a dot at each crossing, so look at a dash and a gap of the thorns'.
+  open_course(tab, "Thorn Valley")
+  fly_to_end(tab)
+  inspect_stop(tab, 4)
+  expect color_at(tab, 2, 0, aside: -0.2) == pale_blue and color_at(tab, 2, 0) == (26, 15, 34)
 }
 
 test "a gust's puffs are counted together, and its edge is outlined" {
@@ -120,9 +169,12 @@ test "a gust's puffs are counted together, and its edge is outlined" {
   inspect_stop(tab, 2)
   expect caption(tab) == "Stop 2, Gust: 22 crossings opened, 7 threads lost"
   expect outlined(tab) == [0]
+  expect [1, 2, 3].filter(thread => rows_with(tab, thread, " .stretch") != []) == [1, 2]
 }
 
-fn stop_shown(tab: BrowserTab) -> List<Text> { tab.texts(css("#inspection, .spool.lost, .weak")) }
+fn stop_shown(tab: BrowserTab) -> List<Text> {
+  tab.texts(css("#inspection, .spool.lost, .weak, .stretch"))
+}
 
 test "a stop's damage stays, hides and returns with the marks, until a new flight" {
   set_time_limit(120s)

@@ -33,6 +33,8 @@ live shown: Damage? = if @inspection is some(inspection) {
 }
 
 pub live weak_spots = @shown?.weak_spots() else Set()
+pub live snagged = @inspection.map(it => stops.fold_onto_repeat(it.damage.before.pattern, it.snags))
+  else Set()
 pub live has_any = @shown is some(shown) and not shown.is_empty()
 
 // It's none for a thread that lost no copies.

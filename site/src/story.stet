@@ -132,6 +132,10 @@ pub fn tally(inspection: Inspection) -> Text {
   "{opened} opened, {lost} lost"
 }
 
+pub fn noun(way: Way) -> Str {
+  if way == :warp { "thread" } else { "row" }
+}
+
 // Names threads of the carpet by their numbers in the draft, as in "threads 2, 7 and row 1".
 pub fn name_sources(pattern: Pattern, threads: [Thread]) -> Text {
   sources = Set.of(threads.map(thread => damage.source(pattern, thread)))
@@ -142,11 +146,10 @@ pub fn name_sources(pattern: Pattern, threads: [Thread]) -> Text {
       if sources.has(damage.Source { way, index }) { numbers.push("{index + 1}") }
     }
 
-    noun = if way == :warp { "thread" } else { "row" }
     if all_threads().all(thread => thread.way() != way or threads.has(thread)) {
-      parts.push("every {noun}")
+      parts.push("every {noun(way)}")
     } else if not numbers.is_empty() {
-      parts.push("{noun}{if numbers.size > 1 { "s" } else { "" }} {numbers.join(", ")}")
+      parts.push("{noun(way)}{if numbers.size > 1 { "s" } else { "" }} {numbers.join(", ")}")
     }
   }
 

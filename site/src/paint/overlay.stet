@@ -5,7 +5,8 @@ import ../rules/damage { Damage }
 import ../rules/lift
 import ../rules/obstacle { Patch }
 import ../rules/pattern { Pattern }
-import ../rules/stretch { Face }
+import ../rules/stops { Snag }
+import ../rules/stretch { Face, Stretch }
 import ../rules/thread { Spot, Thread, columns, rows }
 import ./dye
 import ./fabric { cell, center }
@@ -13,10 +14,11 @@ import ./pen { Pen, Point, box, line, oval }
 
 const alarm = "#ff7d8c"
 const hazard_color = "#ff9a3c"
+const underside_color = "#45d6ff"
 const ink = "#1a0f22"
 
 // A dashed line shows where each lost thread ran, and a dot each crossing that was pulled open.
-pub fn losses(pen: Pen, done: Damage) {
+pub fn losses(pen: Pen, done: Damage, snags: [Snag]) {
   pen.set_line_dash([9, 7])
   for thread in done.lost() {
     (from, to) = ends(thread, cell)
@@ -24,10 +26,42 @@ pub fn losses(pen: Pen, done: Damage) {
   }
 
   pen.set_line_dash(List<F64>())
+  stretches(pen, snags)
+  if not snags.is_empty() { cross_ends(pen, done.lost()) }
   for spot in done.opened() {
     at = center(spot)
     oval(pen, ink, at.x, at.y, 6.5, 6.5)
     oval(pen, alarm, at.x, at.y, 4.5, 4.5)
+  }
+}
+
+// Stretches can hide the whole of a lost thread's dashed line.
+fn cross_ends(pen: Pen, lost: [Thread]) {
+  for thread in lost {
+    (from, to) = ends(thread, cell)
+    for end in [from, to] {
+      oval(pen, ink, end.x, end.y, 10.0, 10.0)
+      for arm in [Point { x: 6.0, y: 6.0 }, Point { x: 6.0, y: -6.0 }] {
+        line(pen, alarm, 4.0, end - arm, end + arm)
+      }
+    }
+  }
+}
+
+// A stretch on top is a solid white line, and one underneath a dashed blue one. The dashes go on
+// last, so that both show where a gust took the same crossings from both faces.
+fn stretches(pen: Pen, snags: [Snag]) {
+  trace_stretches(pen, snags, ink, 10.0)
+  trace_stretches(pen, snags.filter(it => it.face == :top), "white", 6.0)
+  pen.set_line_dash([cell * 0.3, cell * 0.2])
+  trace_stretches(pen, snags.filter(it => it.face == :underside), underside_color, 6.0)
+  pen.set_line_dash(List<F64>())
+}
+
+fn trace_stretches(pen: Pen, snags: [Snag], color: Str, width: F64) {
+  for snag in snags {
+    (from, to) = ends_of_stretch(snag.stretch, cell / 2.0)
+    line(pen, color, width, from, to)
   }
 }
 
@@ -90,6 +124,11 @@ pub fn target(pen: Pen, patch: Patch) {
 }
 
 fn ends(thread: Thread, overhang: F64) -> (Point, Point) {
+  ends_of_stretch(Stretch { thread, from: 0, to: thread.length() }, overhang)
+}
+
+fn ends_of_stretch(part: Stretch, overhang: F64) -> (Point, Point) {
+  Stretch { thread, from, to } = part
   beyond = if thread is :warp(_) { Point { y: overhang } } else { Point { x: overhang } }
-  (center(thread.spot(0)) - beyond, center(thread.spot(thread.length() - 1)) + beyond)
+  (center(thread.spot(from)) - beyond, center(thread.spot(to - 1)) + beyond)
 }

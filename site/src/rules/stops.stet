@@ -1,7 +1,10 @@
 // A flight's damage, divided among its stops.
-import ./damage { Damage }
+import ./cloth { Cloth }
+import ./damage { Damage, is_copy_of }
 import ./logbook { Logbook }
 import ./obstacle { Obstacle }
+import ./pattern { Pattern, Way }
+import ./stretch { Face, Stretch, is_whole }
 import ./thread { Spot, Thread }
 
 // The last step before the carpet got to a stop.
@@ -16,12 +19,74 @@ pub fn damage_at(log: Logbook, stop: Size) -> Damage {
   }
 }
 
-pub data Inspection { stop: Size, obstacle: Obstacle, damage: Damage }
+// A stretch that was taken, and the face that it lay on.
+pub data Snag { stretch: Stretch, face: Face }
+
+// A gust takes both faces, and each puff finds the cloth as the one before left it.
+fn snags_at(log: Logbook, stop: Size) -> List<Snag> {
+  claim every snag: Snag {
+    result.has(snag) == (any i in 1..log.steps.size { is_taken(log, i, stop, snag) })
+  }
+
+  var found = List<Snag>()
+  for i in 1..log.steps.size {
+    if log.steps[i].stop == stop and log.steps[i].event is :snagged(stretches) {
+      found.extend(with_faces(log.steps[i - 1].cloth, stretches))
+    }
+  }
+
+  found
+}
+
+spec fn is_taken(log: Logbook, step: Int, stop: Size, snag: Snag) -> Bool {
+  require 1 <= step < log.steps.size
+
+  log.steps[step].stop == stop
+    and log.steps[step].event is :snagged(stretches)
+    and stretches.has(snag.stretch)
+    and (snag.face == :top) == is_whole(log.steps[step - 1].cloth, :top, snag.stretch)
+}
+
+fn with_faces(cloth: Cloth, stretches: [Stretch]) -> List<Snag> {
+  stretches.map(it => {
+    is_on_top = stretch.along(cloth, it.thread, :top).has(it)
+    Snag { stretch: it, face: if is_on_top { :top } else { :underside } }
+  })
+}
+
+// A crossing of the repeat that a snagged stretch ran through, and how.
+pub data Cover { column: Size, row: Size, way: Way, face: Face }
+
+pub fn fold_onto_repeat(pattern: Pattern, snags: [Snag]) -> Set<Cover> {
+  claim every cover: Cover {
+    result.has(cover) == snags.any(snag => {
+      snag.face == cover.face
+        and snag.stretch.thread.way() == cover.way
+        and (any spot: Spot {
+          snag.stretch.passes(spot) and is_copy_of(pattern, spot, cover.column, cover.row)
+        })
+    })
+  }
+
+  Set.of(snags.flat_map(snag => snag.stretch.spots().map(spot => Cover {
+    column: spot.column % pattern.warps.size,
+    row: spot.row % pattern.wefts.size,
+    way: snag.stretch.thread.way(),
+    face: snag.face,
+  })))
+}
+
+pub data Inspection { stop: Size, obstacle: Obstacle, damage: Damage, snags: List<Snag> }
 
 pub fn inspect(log: Logbook, stop: Size) -> Inspection {
   require stop < log.route.size
 
-  Inspection { stop, obstacle: log.route[stop], damage: damage_at(log, stop) }
+  Inspection {
+    stop,
+    obstacle: log.route[stop],
+    damage: damage_at(log, stop),
+    snags: snags_at(log, stop),
+  }
 }
 
 // Whether the carpet has passed the stop or fallen there, by the step `seen`.

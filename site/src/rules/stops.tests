@@ -52,3 +52,28 @@ test "a gust's target is the edge that the carpet has when it gets there" {
   expect left.target(damage_at(log, 2).before) == Patch { left: 3, right: 4, front: 0, back: 36 }
   expect front.target(log.last().cloth) == Patch { left: 0, right: 24, front: 0, back: 1 }
 }
+
+test "the orchard's first crows take 16 stretches on top, which wrap around the repeat" {
+  snags = snags_at(first_flight(:orchard), 2)
+  expect snags.size == 16 and snags.all(it => it.face == :top)
+  third = snags.filter(it => it.stretch.thread == :warp(2))
+  expect third.map(it => (it.stretch.from + 1, it.stretch.to))
+    == [(6, 11), (14, 19), (22, 27), (30, 35)]
+  expect fold_onto_repeat(starter(:orchard).pattern(), third[..1])
+    == Set.of([5, 6, 7, 0, 1, 2].map(row => Cover { column: 2, row, way: :warp, face: :top }))
+}
+
+test "thorns take stretches underneath, and a gust has those of every puff" {
+  expect Set.of(snags_at(first_flight(:thicket), 3).map(it => it.face)) == Set.of([Face.underside])
+  frayed = snags_at(first_flight(:strait), 1)
+  expect Set.of(frayed.map(it => it.stretch.thread)) == Set.of([Thread.warp(0), Thread.warp(1)])
+}
+
+test "a gust's stretches each have their own face" {
+  log = fly(known("r1g2r3g2r3g2-b12b13b12b3b2b3"), Course.strait.route()).log
+  foremost = snags_at(log, 1).filter(it => it.stretch.to <= 6)
+
+  // The last is the second puff's, and runs through a crossing that the first one opened.
+  expect foremost.map(it => (it.stretch.from, it.stretch.to, it.face))
+    == [(0, 3, :top), (3, 6, :underside), (0, 4, :top)]
+}

@@ -7,4 +7,4 @@ canvas { display: block; width: 100%; height: auto; }
 
 .inspection { display: flex; grid-column: 1 / -1; gap: 10px; align-items: center; padding: 7px 10px; border-radius: var(--radius); background: var(--muted); }
 .inspection p { flex: 1; margin: 0; font-size: 0.85rem; line-height: 1.3; }
-.inspection strong { color: var(--hazard); }
+.inspection strong { display: block; color: var(--hazard); }

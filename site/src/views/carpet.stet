@@ -20,7 +20,7 @@ pub view Carpet() {
     <header>
       <h2 id="carpet-title">"The carpet"</h2>
       <button class="ghost small" on.click={inspector.turn_over()}>
-        <Icon name={icons.flip_horizontal_2}/>"Turn over"
+        <Icon name={icons.arrow_left_right}/>"Turn over"
       </button>
       <button class="ghost small" on.click={sharing.copy_link()}>
         <Icon name={icons.link}/>"Share"
@@ -69,9 +69,9 @@ view FlatCarpet() {
 }
 
 // A mended pattern hasn't flown, so it has no damage to show.
-live stop_damage = if trial.is_showing { marks.inspection?.damage } else { none }
-live cloth = @stop_damage?.before else trial.cloth
-live marked = @stop_damage else damage.since_woven(trial.cloth)
+live flown_stop = if trial.is_showing { marks.inspection } else { none }
+live cloth = @flown_stop?.damage.before else trial.cloth
+live marked = @flown_stop?.damage else damage.since_woven(trial.cloth)
 
 // All that the picture depends on.
 live subject = (@marked, marks.inspection, inspector.face, trial.woven_rows, marks.pointed_at)
@@ -105,7 +105,7 @@ fn paint(pen: CanvasRenderingContext2D, picture: Fabric) {
 
 fn paint_marks(pen: CanvasRenderingContext2D) {
   if marks.inspection?.obstacle.target(@cloth) is some(patch) { overlay.target(pen, patch) }
-  overlay.losses(pen, @marked)
+  overlay.losses(pen, @marked, @flown_stop?.snags else [])
   if marks.inspection is none { overlay.repeat(pen, workshop.pattern) }
   for source in marks.pointed_at {
     overlay.highlight(pen, damage.copies(workshop.pattern, source))

@@ -82,7 +82,15 @@
 
 .spool.warp small { inset: auto auto calc(100% + 1px) 50%; translate: -50% 0; }
 
-.weak::after { content: ""; width: 9px; height: 9px; border-radius: 50%; background: var(--alarm); box-shadow: 0 0 0 2px #1a0f22; }
+/* Each crossing draws its part of a stretch. The dashes lie over the solid line, so both can show. */
+.stretch { position: absolute; border: solid #1a0f22; }
+.along-warp { --along: 180deg; inset: 0 calc(50% - 3px); border-width: 0 1px; }
+.along-weft { --along: 90deg; inset: calc(50% - 3px) 0; border-width: 1px 0; }
+.stretch.top { background: white; }
+.stretch.underside { background: repeating-linear-gradient(var(--along), var(--underside) 0 30%, var(--between, #1a0f22) 30% 50%); }
+.top.along-warp ~ .along-warp, .top.along-weft ~ .along-weft { --between: white; }
+
+.weak::after { content: ""; position: relative; width: 9px; height: 9px; border-radius: 50%; background: var(--alarm); box-shadow: 0 0 0 2px #1a0f22; }
 
 /* While the loom works, these show the row that it's on and the frames that it has raised. */
 .shuttle { z-index: 1; grid-column: 1 / -1; place-self: end stretch; height: var(--side); border-radius: 4px; outline: 2px solid var(--gold); pointer-events: none; }

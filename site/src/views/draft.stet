@@ -3,7 +3,10 @@ import ../marks
 import ../paint/dye
 import ../rules/damage { Source }
 import ../rules/draft { Place, Square }
-import ../rules/pattern { Pattern, frame_count }
+import ../rules/pattern { Pattern, Way, frame_count }
+import ../rules/stops { Cover }
+import ../rules/stretch { Face }
+import ../story
 import ../trial
 import ../workshop
 
@@ -80,6 +83,7 @@ view SquareButton(place: Place, square: Square) {
   live look = look_of(workshop.pattern, square)
   live toll = if spool_of(square) is some(source) { marks.toll(source) } else { none }
   live is_weak = square is :crossing(column, row) and marks.weak_spots.has((column, row))
+  live covers = covers_of(square)
   live note = if @toll is some(toll) {
     ", {toll.lost} of {toll.woven} pulled free"
   } else if @is_weak {
@@ -98,7 +102,7 @@ view SquareButton(place: Place, square: Square) {
     style.grid-row="{place.y + 1}"
     style.--dye={@look.dye?.color}
     style.--sheen={@look.dye?.sheen}
-    aria-label="{@look.label}{@note}"
+    aria-label="{@look.label}{@note}{@covers.map(describe_cover).join("")}"
     aria-pressed={@look.is_on}
     tabindex={if place == @tab_stop { 0 } else { -1 }}
     on.focus={
@@ -111,7 +115,21 @@ view SquareButton(place: Place, square: Square) {
   >
     if spool_of(square) is some(source) { "{source.index + 1}" }
     if @toll is some(toll) { <small>"−{toll.lost}"</small> }
+    for i, cover in @covers key i {
+      <span class="stretch along-{cover.way.name} {cover.face.name}"></span>
+    }
   </button>
+}
+
+fn covers_of(square: Square) -> List<Cover> {
+  :crossing(column, row) = square else return []
+  Face.all
+    .flat_map(face => Way.all.map(way => Cover { column, row, way, face }))
+    .filter(cover => marks.snagged.has(cover))
+}
+
+fn describe_cover(cover: Cover) -> Text {
+  ", {story.noun(cover.way)} snagged {if cover.face == :top { "on top" } else { "underneath" }}"
 }
 
 fn spool_of(square: Square) -> Source? {

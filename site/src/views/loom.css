@@ -14,3 +14,5 @@
 .key { column-gap: 14px; }
 .key b { padding-inline: 3px; border-radius: 4px; background: var(--alarm); color: #2b0710; font-size: 0.68rem; }
 .key i { width: 9px; height: 9px; border-radius: 50%; background: var(--alarm); }
+.key .line { width: 20px; height: 4px; border-radius: 0; background: white; }
+.key .dashed { background: repeating-linear-gradient(90deg, var(--underside) 0 8px, transparent 8px 12px); }

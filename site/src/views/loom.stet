@@ -45,6 +45,10 @@ pub view Loom() {
         <strong>"{marks.inspection.map(story.stop_title) else "Last flight"}:"</strong>
         <span><b>"−1"</b>"copies pulled free"</span>
         <span><i></i>"crossing pulled open"</span>
+        if not marks.snagged.is_empty() {
+          <span><i class="line"></i>"stretch on top"</span>
+          <span><i class="line dashed"></i>"stretch underneath"</span>
+        }
       </p>
     }
     <p class="hint">
