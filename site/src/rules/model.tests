@@ -48,10 +48,12 @@ fn Model.threads_left(self) -> List<Int> {
   List.filled_by(60, i => Int(i)).filter(i => not @is_gone[i])
 }
 
-fn Model.is_weak(self, thread: Int) -> Bool {
+fn Model.catches(self, thread: Int) -> Int {
   word = @spell(thread).replace(".", "")
-  (word.replace("ou", "!") + word.replace("uo", "!")).bytes.count(letter => letter == '!') < 4
+  (word.replace("ou", "!") + word.replace("uo", "!")).bytes.count(letter => letter == '!')
 }
+
+fn Model.is_weak(self, thread: Int) -> Bool { @catches(thread) < 4 }
 
 // The crossings at the ends of each long run between `pin` letters, if the run passes a place
 // that's hit.
@@ -107,6 +109,39 @@ fn Model.suffer(edit self, obstacle: Obstacle) {
       @is_gone[weak] = true
     }
   }
+}
+
+pub data Cost { to_openings: Int = 0, to_losses: Int = 0, left: Int, is_freed: Bool = false }
+
+// What an obstacle would cost each of the 60 threads, in catches. Here the waves do matter.
+pub fn Model.costs(self, obstacle: Obstacle) -> List<Cost> {
+  var next = copy self, costs = List.filled_by(60, thread => Cost { left: @catches(thread) })
+  for _ in 0..(if obstacle is :gust(_, _) { 3 } else { 1 }) {
+    pulled = next.pulled_by(obstacle)
+    for (x, y) in pulled { next.grid[y][x].is_open = true }
+    for thread in next.threads_left() {
+      left = next.catches(thread)
+      costs[thread].to_openings += costs[thread].left - left
+      costs[thread].left = left
+    }
+
+    loop {
+      wave = next.threads_left().filter(thread => costs[thread].left < 4)
+      if wave.is_empty() { break }
+      for thread in wave {
+        next.is_gone[thread] = true
+        costs[thread].is_freed = true
+      }
+
+      for thread in next.threads_left() {
+        left = next.catches(thread)
+        costs[thread].to_losses += costs[thread].left - left
+        costs[thread].left = left
+      }
+    }
+  }
+
+  costs
 }
 
 // The lift, the roll and the pitch.
