@@ -11,6 +11,7 @@
   --good: #74dfb8;
   --hazard: #ff9a3c;
   --underside: #45d6ff;
+  --followed: #a6ff4d;
   --well: #120e24;
 }
 

@@ -55,3 +55,14 @@ pub const red = (179, 41, 58)
 pub const blue = (47, 63, 151)
 pub const green = (23, 134, 122)
 pub const pink = (255, 125, 140)
+
+pub fn fly_first_carpet(course: Str) -> BrowserTab {
+  tab = open_page()
+  open_course(tab, course)
+  fly_to_end(tab)
+  tab
+}
+
+// Stops count from 1 here, as they do on the page.
+pub fn inspect_button(stop: Int) -> Text { css(".log li:nth-child({stop}) .inspect") }
+pub fn inspect_stop(tab: BrowserTab, stop: Int) { tab.click(inspect_button(stop)) }

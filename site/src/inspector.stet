@@ -3,8 +3,10 @@ import ./rules/logbook { Logbook }
 import ./rules/obstacle { Obstacle }
 import ./rules/stops
 import ./rules/stretch { Face }
+import ./rules/thread { Thread }
 
 pub var face = Face.top
+pub var followed: Thread? = none
 
 // It's kept while the marks are hidden, so that it comes back with them.
 pub var chosen_stop: Size? = none
@@ -26,9 +28,15 @@ pub fn keep_up_with_replay(log: Logbook, seen: Size) {
   if @chosen_stop is some(stop) and not stops.is_finished(log, stop, seen) { show_whole_flight() }
 }
 
+pub fn follow(thread: Thread) { @followed = thread }
+pub fn put_down() { @followed = none }
+
 pub fn reset_for_flight() {
   @face = :top
   show_whole_flight()
 }
 
-pub fn reset_for_course() { show_whole_flight() }
+pub fn reset_for_course() {
+  show_whole_flight()
+  put_down()
+}

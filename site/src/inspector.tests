@@ -1,18 +1,10 @@
 import test_tabs { BrowserTab, css, wait }
-import ./helpers { blue, color_at, fly_to_end, gold, load, open_course, open_page, pink, text_of }
-
-with test_tabs
-
-fn fly_first_carpet(course: Str) -> BrowserTab {
-  tab = open_page()
-  open_course(tab, course)
-  fly_to_end(tab)
-  tab
+import ./helpers {
+  blue, color_at, fly_first_carpet, fly_to_end, gold, inspect_button, inspect_stop, load,
+  open_course, open_page, pink, text_of,
 }
 
-// Stops count from 1 here, as they do on the page.
-fn inspect_button(stop: Int) -> Text { css(".log li:nth-child({stop}) .inspect") }
-fn inspect_stop(tab: BrowserTab, stop: Int) { tab.click(inspect_button(stop)) }
+with test_tabs
 
 fn offered(tab: BrowserTab) -> List<Int> {
   List.filled_by(10, i => Int(i) + 1).filter(stop => tab.count(inspect_button(stop)) == 1)

@@ -7,7 +7,7 @@ import ./trial
 import ./workshop
 
 // All that's marked comes from here, so it all hides and returns together.
-live log: Logbook? = if trial.latest is some(latest)
+pub live log: Logbook? = if trial.latest is some(latest)
     and workshop.lineage.takes_marks_from(latest.flight.woven().pattern) {
   latest.flight.log
 } else {
@@ -33,8 +33,10 @@ live shown: Damage? = if @inspection is some(inspection) {
 }
 
 pub live weak_spots = @shown?.weak_spots() else Set()
-pub live snagged = @inspection.map(it => stops.fold_onto_repeat(it.damage.before.pattern, it.snags))
-  else Set()
+
+pub live snagged =
+  @inspection.map(it => stops.fold_onto_repeat(it.damage.before.pattern, it.snags)) else Set()
+
 pub live has_any = @shown is some(shown) and not shown.is_empty()
 
 // It's none for a thread that lost no copies.

@@ -1,4 +1,5 @@
 // A flight in words: what each obstacle asks, and what it did.
+import ./rules/account { Entry }
 import ./rules/cloth { min_catches }
 import ./rules/course { Course }
 import ./rules/damage
@@ -122,14 +123,22 @@ pub fn explain(fall: Fall, trim: Trim) -> Text {
   }
 }
 
-pub fn stop_title(inspection: Inspection) -> Text {
-  "Stop {inspection.stop + 1}, {name(inspection.obstacle)}"
-}
+pub fn stop_title(stop: Size, obstacle: Obstacle) -> Text { "Stop {stop + 1}, {name(obstacle)}" }
 
 pub fn tally(inspection: Inspection) -> Text {
   opened = inspection.damage.opened().size.with_noun("crossing", "crossings")
   lost = inspection.damage.lost().size.with_noun("thread", "threads")
   "{opened} opened, {lost} lost"
+}
+
+pub fn name_thread(pattern: Pattern, thread: Thread) -> Text {
+  (kind, source) = (noun(thread.way()), damage.source(pattern, thread))
+  "Carpet {kind} {thread.index() + 1}, woven from {kind} {source.index + 1}"
+}
+
+pub fn tell_entry(entry: Entry) -> Text {
+  "{entry.to_openings} gone to opened crossings, {entry.to_losses} to lost threads. "
+    + "{if entry.is_freed { "Pulled free" } else { "Held" }} with {entry.left} left."
 }
 
 pub fn noun(way: Way) -> Str {

@@ -28,7 +28,10 @@ pub fn Fabric.new() -> Fabric {
 
 // Only the first `woven_rows` wefts are painted, as for a cloth that's still on the loom.
 pub fn Fabric.show(edit self, cloth: Cloth, face: Face, woven_rows: Int) {
-  if @painted is some(last) and last.0 == cloth and (last.1, last.2) == (face, woven_rows) { return }
+  if @painted is some(last) and last.0 == cloth and (last.1, last.2) == (face, woven_rows) {
+    return
+  }
+
   @painted = (cloth, face, woven_rows)
   pen = @image.get_context("2d") else return
   pen.clear_rect(0, 0, width, height)

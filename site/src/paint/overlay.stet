@@ -15,6 +15,7 @@ import ./pen { Pen, Point, box, line, oval }
 const alarm = "#ff7d8c"
 const hazard_color = "#ff9a3c"
 const underside_color = "#45d6ff"
+const followed_color = "#a6ff4d"
 const ink = "#1a0f22"
 
 // A dashed line shows where each lost thread ran, and a dot each crossing that was pulled open.
@@ -72,6 +73,24 @@ pub fn highlight(pen: Pen, threads: [Thread]) {
   }
 }
 
+// A ring runs round the whole thread, so that its yarn and its marks still show.
+pub fn followed(pen: Pen, thread: Thread) {
+  (from, to) = ends(thread, cell * 0.7)
+  reach = Point { x: cell * 0.6, y: cell * 0.6 }
+  (corner, size) = (from - reach, to - from + reach * 2.0)
+  box(pen, "{followed_color}38", corner.x, corner.y, size.x, size.y, radius: reach.x)
+  trace_outline(pen, followed_color)
+}
+
+// Strokes the pen's path, with a dark border that sets it off from any yarn.
+fn trace_outline(pen: Pen, color: Str) {
+  for (layer, thickness) in [(ink, 10.0), (color, 6.0)] {
+    pen.stroke_style = layer
+    pen.line_width = thickness
+    pen.stroke()
+  }
+}
+
 // The shuttle draws the next weft across, over the threads that are down and under those raised.
 pub fn shuttle(pen: Pen, cloth: Cloth, face: Face, woven_rows: F64) {
   row = woven_rows.to_int_clamped(0, rows - 1)
@@ -114,13 +133,12 @@ pub fn repeat(pen: Pen, pattern: Pattern) {
 
 // The outline lies just outside the patch, so that it hides none of the marks in it.
 pub fn target(pen: Pen, patch: Patch) {
-  (x, y) = (fabric.side_margin + F64(patch.left) * cell, fabric.end_margin + F64(patch.front) * cell)
+  (x, y) =
+    (fabric.side_margin + F64(patch.left) * cell, fabric.end_margin + F64(patch.front) * cell)
   (width, height) = (F64(patch.right - patch.left) * cell, F64(patch.back - patch.front) * cell)
-  for (color, thickness) in [(ink, 10.0), (hazard_color, 6.0)] {
-    pen.stroke_style = color
-    pen.line_width = thickness
-    pen.stroke_rect(x - 4.0, y - 4.0, width + 8.0, height + 8.0)
-  }
+  pen.begin_path()
+  pen.rect(x - 4.0, y - 4.0, width + 8.0, height + 8.0)
+  trace_outline(pen, hazard_color)
 }
 
 fn ends(thread: Thread, overhang: F64) -> (Point, Point) {

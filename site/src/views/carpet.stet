@@ -13,6 +13,7 @@ import ../rules/stops { Inspection }
 import ../story
 import ../trial
 import ../workshop
+import ./follower { Follower }
 import ./gauges { Gauges }
 
 pub view Carpet() {
@@ -31,13 +32,15 @@ pub view Carpet() {
       <FlatCarpet/>
       <Gauges/>
     </div>
+    <Follower/>
   </section>
 }
 
 view Caption(inspection: Inspection) {
   <div class="inspection">
     <p id="inspection" role="status">
-      <strong>"{story.stop_title(inspection)}: "</strong>{story.tally(inspection)}
+      <strong>"{story.stop_title(inspection.stop, inspection.obstacle)}: "</strong>
+      {story.tally(inspection)}
     </p>
     <button class="small" on.click={inspector.show_whole_flight()}>"Whole flight"</button>
   </div>
@@ -74,7 +77,14 @@ live cloth = @flown_stop?.damage.before else trial.cloth
 live marked = @flown_stop?.damage else damage.since_woven(trial.cloth)
 
 // All that the picture depends on.
-live subject = (@marked, marks.inspection, inspector.face, trial.woven_rows, marks.pointed_at)
+live subject = (
+  @marked,
+  marks.inspection,
+  inspector.face,
+  inspector.followed,
+  trial.woven_rows,
+  marks.pointed_at,
+)
 
 fn keep_painted(canvas: HTMLCanvasElement) {
   pen = canvas.get_context("2d") else return
@@ -99,6 +109,7 @@ fn paint(pen: CanvasRenderingContext2D, picture: Fabric) {
     overlay.shuttle(pen, @cloth, inspector.face, trial.woven_rows)
   }
 
+  if inspector.followed is some(thread) { overlay.followed(pen, thread) }
   pen.restore()
   if is_woven { overlay.front_label(pen) }
 }

@@ -92,6 +92,9 @@
 
 .weak::after { content: ""; position: relative; width: 9px; height: 9px; border-radius: 50%; background: var(--alarm); box-shadow: 0 0 0 2px #1a0f22; }
 
+.followed { z-index: 1; place-self: stretch; border-radius: 6px; box-shadow: 0 0 0 2px var(--followed), 0 0 0 3px #1a0f22, 0 0 10px 2px var(--followed); pointer-events: none; }
+.followed.across { align-self: end; height: var(--side); }
+
 /* While the loom works, these show the row that it's on and the frames that it has raised. */
 .shuttle { z-index: 1; grid-column: 1 / -1; place-self: end stretch; height: var(--side); border-radius: 4px; outline: 2px solid var(--gold); pointer-events: none; }
 .cord.raised b { translate: 0 -4px; background: var(--gold); color: #2a1c05; }

@@ -1,4 +1,5 @@
 // The squared paper on which the pattern is set.
+import ../inspector
 import ../marks
 import ../paint/dye
 import ../rules/damage { Source }
@@ -60,7 +61,27 @@ pub view Draft() {
         }
       }
     }
+    if inspector.followed is some(thread) {
+      <FollowedSource source={damage.source(@pattern, thread)}/>
+    }
   </div>
+}
+
+// A ring round the thread of the repeat, from its spool to its last crossing.
+view FollowedSource(source: Source) {
+  if source.way == :warp {
+    <span
+      class="followed"
+      style.grid-column="{source.index + 2}"
+      style.grid-row="1 / span {draft.height(workshop.pattern)}"
+    ></span>
+  } else {
+    <span
+      class="followed across"
+      style.grid-column="1 / span {1 + workshop.pattern.warps.size}"
+      style.grid-row="{draft.first_row_y + source.index + 1}"
+    ></span>
+  }
 }
 
 // Each cord leads from a frame's line of ties, round a corner, to its column of raises.

@@ -42,7 +42,8 @@ pub view Loom() {
     </div>
     if marks.has_any {
       <p class="hint key">
-        <strong>"{marks.inspection.map(story.stop_title) else "Last flight"}:"</strong>
+        title = marks.inspection.map(it => story.stop_title(it.stop, it.obstacle))
+        <strong>"{title else "Last flight"}:"</strong>
         <span><b>"−1"</b>"copies pulled free"</span>
         <span><i></i>"crossing pulled open"</span>
         if not marks.snagged.is_empty() {

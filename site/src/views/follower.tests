@@ -1,0 +1,133 @@
+import test_tabs { BrowserTab, css }
+import ../helpers {
+  color_at, fly_first_carpet, fly_to_end, inspect_stop, load, open_course, open_page, text_of,
+}
+
+with test_tabs
+
+fn follow(tab: BrowserTab, option: Str) { tab.type("Follow a thread", option) }
+fn followed(tab: BrowserTab) -> Text { text_of(tab, "#account h3") }
+fn lines(tab: BrowserTab) -> List<Text> { tab.texts(css("#account p")) }
+
+test "an account is there before a flight, and keeps up with the replay but not the inspection" {
+  set_time_limit(120s)
+  tab = open_page()
+  open_course(tab, "Thorn Valley")
+  follow(tab, "Row 29")
+  whole: List<Text> = [
+    "8 catches as woven.",
+    "Stop 4, Thorns: 4 gone to opened crossings, 0 to lost threads. Held with 4 left.",
+    "Stop 5, Crows: 2 gone to opened crossings, 0 to lost threads. Pulled free with 2 left.",
+  ]
+
+  expect followed(tab) == "Carpet row 29, woven from row 5" and lines(tab) == whole[..1]
+  fly_to_end(tab)
+  expect lines(tab) == whole
+  inspect_stop(tab, 2)
+  expect lines(tab) == whole
+  tab.type("Time in the flight", "13.5")
+  expect lines(tab) == whole[..2]
+  tab.click("Put down")
+  expect followed(tab) == "" and lines(tab) == [] and tab.value("Follow a thread") == ""
+}
+
+test "a thread that holds has lines only for the stops that cost it catches" {
+  tab = fly_first_carpet("Orchard Hop")
+  follow(tab, "Row 4")
+  expect lines(tab) == [
+    "12 catches as woven.",
+    "Stop 3, Crows: 0 gone to opened crossings, 4 to lost threads. Held with 8 left.",
+    "Stop 5, Crows: 0 gone to opened crossings, 4 to lost threads. Held with 4 left.",
+  ]
+  follow(tab, "Thread 18")
+  expect followed(tab) == "Carpet thread 18, woven from thread 2"
+  expect lines(tab) == ["9 catches as woven."]
+}
+
+test "a thread that was never caught pulls free at take-off" {
+  tab = open_page("/?course=orchard&pattern=g1r3g1r3-b12b13b12b1b12b3")
+  fly_to_end(tab)
+  follow(tab, "Row 2")
+  expect lines(tab) == [
+    "0 catches as woven.",
+    "Stop 1, Take-off: 0 gone to opened crossings, 0 to lost threads. Pulled free with 0 left.",
+  ]
+}
+
+test "the flight's lines stay, hide and return with the marks, and the thread is kept" {
+  set_time_limit(120s)
+  tab = fly_first_carpet("Orchard Hop")
+  follow(tab, "Thread 10")
+  tab.click("Row 4 raises frame 2")
+  mended: List<Text> = [
+    "9 catches as flown, and 18 as woven now.",
+    "Stop 5, Crows: 7 gone to opened crossings, 0 to lost threads. Pulled free with 2 left.",
+  ]
+
+  expect lines(tab) == mended
+  load(tab, "Twill")
+  expect lines(tab) == ["18 catches as woven."]
+  tab.click("Undo")
+  expect lines(tab) == mended
+  tab.click("Add a row")
+  expect lines(tab) == ["16 catches as woven."]
+  tab.click("Undo")
+  expect lines(tab) == mended
+  fly_to_end(tab)
+  expect followed(tab) == "Carpet thread 10, woven from thread 2"
+  expect lines(tab)[0] == "18 catches as woven."
+  tab.click("Add a thread")
+  expect followed(tab) == "Carpet thread 10, woven from thread 1"
+}
+
+test "another course ends both the inspection and the following" {
+  tab = fly_first_carpet("Orchard Hop")
+  inspect_stop(tab, 3)
+  follow(tab, "Row 1")
+  open_course(tab, "Orchard Hop")
+  expect tab.count(css("#inspection, #account h3, .followed")) == 3
+  open_course(tab, "Thorn Valley")
+  open_course(tab, "Orchard Hop")
+  expect tab.count(css("#inspection, #account h3, .followed")) == 0
+}
+
+// Whether the ring runs along the right of this column of the screen.
+fn is_ringed(tab: BrowserTab, column: Int) -> Bool {
+  color_at(tab, column, 20, aside: 0.55) == (166, 255, 77)
+}
+
+fn is_lit_on_loom(tab: BrowserTab, square: Str) -> Bool {
+  (ring, box) = (tab.bounding_box(css(".followed")), tab.bounding_box(square))
+  (x, y) = (box.x + box.width / 2.0, box.y + box.height / 2.0)
+  ring.x < x < ring.x + ring.width and ring.y < y < ring.y + ring.height
+}
+
+test "the thread is lit on either face of the carpet, and its source on the loom" {
+  set_time_limit(120s)
+  tab = open_page()
+  load(tab, "Twill")
+  follow(tab, "Thread 1")
+  expect is_ringed(tab, 0) and not is_ringed(tab, 4) and not is_ringed(tab, 23)
+  tab.click("Turn over")
+  expect is_ringed(tab, 23) and not is_ringed(tab, 0)
+  squares = ["Thread 2: Red", "Thread 2 over row 4", "Thread 4 over row 3", "Row 3: Blue"]
+  follow(tab, "Thread 6")
+  expect squares.map(it => is_lit_on_loom(tab, it)) == [true, true, false, false]
+  follow(tab, "Row 35")
+  expect squares.map(it => is_lit_on_loom(tab, it)) == [false, false, true, true]
+}
+
+test "the keys reach all 60 threads, and typing a name is no shortcut" {
+  tab = open_page()
+  tab.click("Weave and fly")
+  tab.click("Pause")
+  expect tab.count(css("#followed option")) == 1 + 60
+  tab.press_in("Follow a thread", "down")
+  expect followed(tab) == "Carpet thread 1, woven from thread 1"
+  tab.press("end")
+  expect followed(tab) == "Carpet row 36, woven from row 4"
+  tab.press("home")
+  expect followed(tab) == ""
+  for key in ["t", "h", "r", "e"] { tab.press(key) }
+  expect tab.is_visible("Resume")
+}
