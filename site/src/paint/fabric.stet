@@ -4,7 +4,7 @@ import browser
 import ../rules/cloth { Cloth }
 import ../rules/lift
 import ../rules/stretch { Face }
-import ../rules/thread { Spot, Thread, all_spots, all_threads, columns, rows }
+import ../rules/thread { Column, Row, Spot, Thread, all_spots, all_threads, columns, rows }
 import ./dye
 import ./pen { Pen, Point, box, curve, line, scatter }
 
@@ -56,13 +56,20 @@ pub fn center(spot: Spot) -> Point {
   }
 }
 
+// The column and the row that a pixel is in. Either is none out in the margin.
+pub fn place_of(pixel: Point) -> (Column?, Row?) {
+  column = ((pixel.x - side_margin) / cell).floor().to_int_clamped(-1, columns)
+  row = ((pixel.y - end_margin) / cell).floor().to_int_clamped(-1, rows)
+  (Column.of(column), Row.of(row))
+}
+
 // No daylight gets through a crossing that still grips.
 fn paint_shadow(pen: Pen, spot: Spot) {
   at = center(spot)
   box(pen, "#1a0f22", at.x - cell / 2.0, at.y - cell / 2.0, cell, cell)
 }
 
-fn paint_warp(pen: Pen, cloth: Cloth, face: Face, column: thread.Column, woven_rows: Int) {
+fn paint_warp(pen: Pen, cloth: Cloth, face: Face, column: Column, woven_rows: Int) {
   color = dye.of(cloth.yarn(:warp(column))).color
   x = center(Spot { column, row: 0 }).x
   woven_end = Point { x, y: end_margin + F64(woven_rows) * cell }

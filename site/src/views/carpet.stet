@@ -4,10 +4,12 @@ import icons { Icon }
 import ../inspector
 import ../sharing
 import ../paint/fabric { Fabric }
+import ../rules/lift
 import ../rules/stretch
-import ../rules/thread { rows }
+import ../rules/thread { Spot, Thread, rows }
 import ../marks
 import ../paint/overlay
+import ../paint/pen { point }
 import ../rules/damage
 import ../rules/stops { Inspection }
 import ../story
@@ -55,6 +57,7 @@ view FlatCarpet() {
       height={fabric.height}
       role="img"
       aria-label="The carpet from {if @is_face_up { "above" } else { "below" }}"
+      on.click={follow_clicked(event)}
       on.mount={await keep_painted(element)}
     ></canvas>
     <p class="sides">
@@ -75,6 +78,26 @@ view FlatCarpet() {
 live flown_stop = if trial.is_showing { marks.inspection } else { none }
 live cloth = @flown_stop?.damage.before else trial.cloth
 live marked = @flown_stop?.damage else damage.since_woven(trial.cloth)
+
+// Each fringe and margin has just one thread to give. A crossing gives its two in turn.
+fn follow_clicked(event: PointerEvent) {
+  from_left = if inspector.face == :top { event.x } else { event.width - event.x }
+  (column, row) = fabric.place_of(point(from_left, event.y) * (fabric.width / event.width))
+  threads: List<Thread> = match (column, row) {
+    (some(x), some(y)) => plainest_first(Spot { column: x, row: y })
+    (some(x), none) => [:warp(x)]
+    (none, some(y)) => [:weft(y)]
+    (none, none) => []
+  }
+
+  if threads.first_where(it => it != inspector.followed) is some(next) { inspector.follow(next) }
+}
+
+// A lost thread's dashed line is drawn over whatever shows there.
+fn plainest_first(spot: Spot) -> List<Thread> {
+  showing = lift.showing(@cloth, spot, inspector.face)
+  [spot.thread(:warp), spot.thread(:weft)].sorted_by(it => (not @marked.frees(it), it != showing))
+}
 
 // All that the picture depends on.
 live subject = (

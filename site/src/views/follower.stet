@@ -28,7 +28,7 @@ pub view Follower() {
       if inspector.followed is some(thread) { <Account thread={thread}/> }
     </div>
     if inspector.followed is none {
-      <p class="muted">"Or click one on the carpet, to see where its catches go."</p>
+      <p class="muted">"Or click one on the carpet. Click again for the one that crosses it."</p>
     }
   </div>
 }

@@ -131,3 +131,40 @@ test "the keys reach all 60 threads, and typing a name is no shortcut" {
   for key in ["t", "h", "r", "e"] { tab.press(key) }
   expect tab.is_visible("Resume")
 }
+
+// Columns count from the left of the screen, and may be out in the margin, as may rows.
+fn pixel_of(tab: BrowserTab, column: Int, row: Int) -> (F64, F64) {
+  scale = tab.bounding_box(css(".carpet canvas")).width / 26.0
+  ((F64(column) + 1.5) * scale, (F64(row) + 3.5) * scale)
+}
+
+fn click_carpet(tab: BrowserTab, column: Int, row: Int) -> Text {
+  (x, y) = pixel_of(tab, column, row)
+  tab.point_at(css(".carpet canvas"), x, y)
+  tab.pointer_down()
+  tab.pointer_up()
+  tab.value("Follow a thread")
+}
+
+test "a click follows the thread that shows, then the other, and a margin gives its own" {
+  tab = open_page()
+  load(tab, "Twill")
+  expect [0, 0, 0].map(x => click_carpet(tab, x, 0)) == ["Thread 1", "Row 1", "Thread 1"]
+  expect click_carpet(tab, 3, 4) == "Row 5"
+  expect [-1, 36].map(y => click_carpet(tab, 3, y)) == ["Thread 4", "Thread 4"]
+  expect click_carpet(tab, -1, 0) == "Row 1" and click_carpet(tab, 24, 35) == "Row 36"
+  expect click_carpet(tab, -1, -1) == "Row 36"
+  tab.click("Turn over")
+  expect click_carpet(tab, 0, 0) == "Thread 24" and click_carpet(tab, 23, -1) == "Thread 1"
+}
+
+test "on a phone, a tap on a lost thread's dashed line follows it" {
+  tab = fly_first_carpet("Orchard Hop")
+  tab.resize(360, 740)
+  tab.tap("Turn over")
+  (x, y) = pixel_of(tab, 23 - 2, 10)
+  tab.finger_down(css(".carpet canvas"), x, y)
+  tab.finger_up()
+  expect followed(tab) == "Carpet thread 3, woven from thread 3"
+  expect not tab.overflows_horizontally(css("html"))
+}
