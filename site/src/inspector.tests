@@ -14,9 +14,9 @@ fn caption(tab: BrowserTab) -> Text { text_of(tab, "#inspection") }
 fn dots(tab: BrowserTab) -> Int { tab.count(css(".weak")) }
 fn face_shown(tab: BrowserTab) -> Text { text_of(tab, ".sides strong") }
 
-fn marked_rows(tab: BrowserTab) -> List<Text> {
+fn marked_rows(tab: BrowserTab) -> Text {
   expect tab.count(css(".spool.warp.lost")) == 0
-  tab.texts(css(".spool.lost"))
+  tab.texts(css(".spool.lost, .toll")).join(" ")
 }
 
 // The columns of the screen that have the hazard's outline just to their left.
@@ -37,11 +37,11 @@ test "each of Thorn Valley's stops shows its own damage, and leaves the replay a
 
   inspect_stop(tab, 2)
   expect caption(tab) == "Stop 2, Thorns: 64 crossings opened, 1 thread lost"
-  expect dots(tab) == 36 and marked_rows(tab) == ["12 −1"] and replay(tab) == flown
+  expect dots(tab) == 36 and marked_rows(tab) == "12 −1" and replay(tab) == flown
 
   inspect_stop(tab, 4)
   expect caption(tab) == "Stop 4, Thorns: 66 crossings opened, 4 threads lost"
-  expect dots(tab) == 44 and marked_rows(tab) == ["4 −1", "6 −1", "7 −1", "9 −1"]
+  expect dots(tab) == 44 and marked_rows(tab) == "4 −1 6 −1 7 −1 9 −1"
   expect face_shown(tab) == "Underside" and outlined(tab) == [0] and replay(tab) == flown
 
   inspect_stop(tab, 5)
@@ -165,7 +165,7 @@ test "a gust's puffs are counted together, and its edge is outlined" {
 }
 
 fn stop_shown(tab: BrowserTab) -> List<Text> {
-  tab.texts(css("#inspection, .spool.lost, .weak, .stretch"))
+  tab.texts(css("#inspection, .spool.lost, .toll, .weak, .stretch"))
 }
 
 test "a stop's damage stays, hides and returns with the marks, until a new flight" {

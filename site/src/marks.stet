@@ -45,6 +45,14 @@ pub fn toll(source: Source) -> Toll? {
   if found.lost > 0 { found } else { none }
 }
 
+pub fn follow_first_lost(source: Source) {
+  if @log is some(log)
+      and @shown is some(shown)
+      and stops.first_to_go(log, shown, source) is some(thread) {
+    inspector.follow(thread)
+  }
+}
+
 // The square that the pointer or the focus came to last, whose threads light up in the carpet.
 pub var pointed_at: List<Source> = []
 

@@ -4,7 +4,9 @@ import ./helpers { fly_to_end, is_pressed, load, open_page, text_of }
 with test_tabs
 
 // All that a flight leaves on the page: lost threads, open crossings, their key and the notes.
-fn traces(tab: BrowserTab) -> List<Text> { tab.texts(css(".spool.lost, .weak, .hint.key, .note")) }
+fn traces(tab: BrowserTab) -> List<Text> {
+  tab.texts(css(".spool.lost, .toll, .weak, .hint.key, .note"))
+}
 
 fn open_thorn_valley() -> BrowserTab {
   tab = open_page()
@@ -82,7 +84,7 @@ test "rows are marked as threads are, and a rewind takes back what hasn't happen
   expect tab.is_visible("Thread 3: Red, 8 of 8 pulled free")
   expect tab.is_visible("Row 3: Blue, 12 of 12 pulled free")
   tab.type("Time in the flight", "4.6")
-  expect tab.texts(css(".spool.lost")) == ["3 −8"]
+  expect tab.texts(css(".spool.lost, .toll")) == ["3", "−8"]
   tab.type("Time in the flight", "4")
   expect traces(tab) == []
 }

@@ -8,7 +8,7 @@ pub data Source { way: Way, index: Size }
 
 // Which thread of the pattern the loom was on when it wove this one. Another may have the same
 // settings, and that one isn't to blame.
-spec fn is_woven_from(pattern: Pattern, thread: Thread, of: Source) -> Bool {
+pub spec fn is_woven_from(pattern: Pattern, thread: Thread, of: Source) -> Bool {
   match thread {
     :warp(column) => of.way == :warp and of.index == column % pattern.warps.size
     :weft(row) => of.way == :weft and of.index == row % pattern.wefts.size

@@ -1,6 +1,6 @@
 // A flight's damage, divided among its stops.
 import ./cloth { Cloth }
-import ./damage { Damage, is_copy_of }
+import ./damage { Damage, Source, is_copy_of, is_woven_from }
 import ./logbook { Logbook }
 import ./obstacle { Obstacle }
 import ./pattern { Pattern, Way }
@@ -87,6 +87,34 @@ pub fn inspect(log: Logbook, stop: Size) -> Inspection {
     damage: damage_at(log, stop),
     snags: snags_at(log, stop),
   }
+}
+
+// The first copy to go of those that some damage freed, and the leftmost or frontmost in a tie.
+pub fn first_to_go(log: Logbook, done: Damage, of: Source) -> Thread? {
+  claim (result is none) == (every thread: Thread {
+    not is_marked(done, of, thread) or log.steps.all(step => step.cloth.has(thread))
+  })
+
+  claim if result is some(first) {
+    is_marked(done, of, first)
+      and (every other: Thread {
+        not is_marked(done, of, other)
+          or (not outlasts(log, first, other)
+            and (first.index() <= other.index() or outlasts(log, other, first)))
+      })
+  }
+
+  lost = damage.copies(done.after.pattern, of).filter(thread => done.frees(thread))
+  step = try log.steps.first_where(it => lost.any(thread => not it.cloth.has(thread)))
+  lost.filter(thread => not step.cloth.has(thread)).min_by(thread => thread.index())
+}
+
+spec fn is_marked(done: Damage, of: Source, thread: Thread) -> Bool {
+  done.frees(thread) and is_woven_from(done.after.pattern, thread, of)
+}
+
+spec fn outlasts(log: Logbook, thread: Thread, other: Thread) -> Bool {
+  log.steps.any(step => step.cloth.has(thread) and not step.cloth.has(other))
 }
 
 // Whether the carpet has passed the stop or fallen there, by the step `seen`.

@@ -52,14 +52,16 @@ view FlatCarpet() {
   live is_face_up = inspector.face == :top
 
   <div>
-    <canvas
-      width={fabric.width}
-      height={fabric.height}
-      role="img"
-      aria-label="The carpet from {if @is_face_up { "above" } else { "below" }}"
-      on.click={follow_clicked(event)}
-      on.mount={await keep_painted(element)}
-    ></canvas>
+    // The keys choose a thread in the list below.
+    <div role="presentation" on.click={follow_clicked(event)}>
+      <canvas
+        width={fabric.width}
+        height={fabric.height}
+        role="img"
+        aria-label="The carpet from {if @is_face_up { "above" } else { "below" }}"
+        on.mount={await keep_painted(element)}
+      ></canvas>
+    </div>
     <p class="sides">
       <span>
         if @is_face_up { "← left" } else { "← right" }

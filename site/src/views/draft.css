@@ -69,18 +69,12 @@
 
 .spool.lost { border: 2px solid var(--alarm); }
 
-.spool small {
-  position: absolute;
-  inset: 50% calc(100% + 1px) auto auto;
-  translate: 0 -50%;
-  padding: 2px 3px;
-  border-radius: 4px;
-  background: var(--alarm);
-  color: #2b0710;
-  font-size: 0.68rem;
-}
-
-.spool.warp small { inset: auto auto calc(100% + 1px) 50%; translate: -50% 0; }
+/* A mark shares its spool's cell, and is moved out beside it. */
+.toll { display: grid; place-items: center; min-width: 0; min-height: 0; padding: 0; border-radius: 4px; line-height: 1; cursor: pointer; }
+.toll.warp { align-self: start; align-items: end; width: var(--side); height: 20px; padding-bottom: 1px; translate: 0 -100%; }
+.toll.weft { justify-self: start; justify-items: end; width: 28px; height: var(--side); padding-right: 1px; translate: -100% 0; }
+.toll small { padding: 0.18em 0.25em; border-radius: 4px; background: var(--alarm); color: #2b0710; font-size: min(0.68rem, var(--side) * 0.58); font-weight: 700; line-height: 1; }
+.toll:hover small { outline: 2px solid white; }
 
 /* Each crossing draws its part of a stretch. The dashes lie over the solid line, so both can show. */
 .stretch { position: absolute; border: solid #1a0f22; }

@@ -16,10 +16,15 @@ const first_place = Place { x: 1, y: 0 }
 // The paper is one stop for the Tab key, and the arrow keys move about on it.
 var cursor = first_place
 
-live tab_stop = if draft.square_at(workshop.pattern, @cursor) is none {
-  first_place
-} else {
-  @cursor
+live tab_stop = if has_button(@cursor) { @cursor } else { first_place }
+
+fn has_button(place: Place) -> Bool {
+  if draft.square_at(workshop.pattern, place) is not none { return true }
+
+  // A spool's mark is one step off the paper.
+  if min(place.x, place.y) != -1 { return false }
+  nearest = draft.square_at(workshop.pattern, Place { x: max(place.x, 0), y: max(place.y, 0) })
+  nearest is some(square) and spool_of(square) is some(source) and marks.toll(source) is not none
 }
 
 fn move_cursor(event: KeyEvent) {
@@ -33,9 +38,7 @@ fn move_cursor(event: KeyEvent) {
 
   event.prevent_default()
   next = Place { x: @tab_stop.x + dx, y: @tab_stop.y + dy }
-  if draft.square_at(workshop.pattern, next) is not none {
-    Window.focus("square-{next.x}-{next.y}")
-  }
+  if has_button(next) { Window.focus("square-{next.x}-{next.y}") }
 }
 
 pub view Draft() {
@@ -135,10 +138,34 @@ view SquareButton(place: Place, square: Square) {
     on.click={workshop.mend(:click(place, workshop.brush))}
   >
     if spool_of(square) is some(source) { "{source.index + 1}" }
-    if @toll is some(toll) { <small>"−{toll.lost}"</small> }
     for i, cover in @covers key i {
       <span class="stretch along-{cover.way.name} {cover.face.name}"></span>
     }
+  </button>
+  if spool_of(square) is some(source) and @toll is some(toll) {
+    <TollButton spool={place} source={source} lost={toll.lost}/>
+  }
+}
+
+view TollButton(spool: Place, source: Source, lost: Size) {
+  live place = if source.way == :warp { Place { ..spool, y: -1 } } else { Place { ..spool, x: -1 } }
+
+  <button
+    id="square-{@place.x}-{@place.y}"
+    class="plain toll {source.way.name}"
+    style.grid-column="{spool.x + 1}"
+    style.grid-row="{spool.y + 1}"
+    aria-label="−{lost} on {story.noun(source.way)} {source.index + 1}: follow the first to go"
+    tabindex={if @place == @tab_stop { 0 } else { -1 }}
+    on.focus={
+      @cursor = @place
+      marks.point_at([source])
+    }
+    on.blur={marks.point_at([])}
+    on.pointerenter={marks.point_at([source])}
+    on.click={marks.follow_first_lost(source)}
+  >
+    <small>"−{lost}"</small>
   </button>
 }
 

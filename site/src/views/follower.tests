@@ -1,4 +1,4 @@
-import test_tabs { BrowserTab, css }
+import test_tabs { BrowserTab, css, wait }
 import ../helpers {
   color_at, fly_first_carpet, fly_to_end, inspect_stop, load, open_course, open_page, text_of,
 }
@@ -167,4 +167,65 @@ test "on a phone, a tap on a lost thread's dashed line follows it" {
   tab.finger_up()
   expect followed(tab) == "Carpet thread 3, woven from thread 3"
   expect not tab.overflows_horizontally(css("html"))
+}
+
+fn mark(name: Str) -> Text { "{name}: follow the first to go" }
+
+test "a mark follows the copy that went at the inspected stop, and changes no yarn" {
+  tab = fly_first_carpet("Orchard Hop")
+  inspect_stop(tab, 5)
+  tab.click(mark("−1 on thread 2"))
+  expect followed(tab) == "Carpet thread 10, woven from thread 2"
+  expect lines(tab) == [
+    "9 catches as woven.",
+    "Stop 5, Crows: 7 gone to opened crossings, 0 to lost threads. Pulled free with 2 left.",
+  ]
+  expect tab.is_disabled("Undo")
+  tab.click("Thread 2: Red, 1 of 3 pulled free")
+  expect tab.is_visible("Thread 2: Magic, 1 of 3 pulled free")
+  tab.click(mark("−1 on thread 3"))
+  expect followed(tab) == "Carpet thread 11, woven from thread 3"
+}
+
+test "a mark follows the first of its copies to go, and the frontmost in a tie" {
+  set_time_limit(120s)
+  tab = fly_first_carpet("Grand Tour")
+  tab.click(mark("−3 on row 3"))
+  expect followed(tab) == "Carpet row 3, woven from row 3"
+  expect lines(tab) == [
+    "5 catches as woven.",
+    "Stop 3, Gust: 0 gone to opened crossings, 1 to lost threads. Held with 4 left.",
+    "Stop 7, Gust: 0 gone to opened crossings, 1 to lost threads. Pulled free with 3 left.",
+  ]
+  open_course(tab, "Thorn Valley")
+  load(tab, "Satin")
+  fly_to_end(tab)
+  tab.click(mark("−6 on row 2"))
+  expect followed(tab) == "Carpet row 26, woven from row 2"
+  expect text_of(tab, "#account .freed strong") == "Stop 2, Thorns:"
+  inspect_stop(tab, 4)
+  tab.click(mark("−4 on row 2"))
+  expect followed(tab) == "Carpet row 2, woven from row 2"
+}
+
+test "the arrow keys reach a mark from its spool" {
+  tab = fly_first_carpet("Thorn Valley")
+  tab.press_in("Thread 1: Magic", "up")
+  expect tab.is_focused("Thread 1: Magic")
+  for key in ["right", "up", "up", "enter"] { tab.press(key) }
+  expect followed(tab) == "Carpet thread 14, woven from thread 2"
+  tab.focus("Row 3: Blue")
+  for key in ["down", "left", "down", "enter", "right"] { tab.press(key) }
+  expect followed(tab) == "Carpet row 29, woven from row 5"
+  expect tab.is_focused("Row 5: Green, 1 of 3 pulled free") and tab.is_disabled("Undo")
+}
+
+test "on a phone, a mark can be tapped, and the loom leads to the account" {
+  tab = fly_first_carpet("Thorn Valley")
+  tab.resize(360, 640)
+  tab.tap(mark("−1 on row 5"))
+  tab.tap("See its account")
+  wait(600ms)
+  box = tab.bounding_box(css("#account"))
+  expect box.y > 0.0 and box.y + box.height < 641.0 and tab.is_disabled("Undo")
 }

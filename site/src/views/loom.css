@@ -16,3 +16,5 @@
 .key i { width: 9px; height: 9px; border-radius: 50%; background: var(--alarm); }
 .key .line { width: 20px; height: 4px; border-radius: 0; background: white; }
 .key .dashed { background: repeating-linear-gradient(90deg, var(--underside) 0 8px, transparent 8px 12px); }
+.key .ring { width: 20px; border: 2px solid var(--followed); border-radius: 5px; background: none; }
+.following button { font-size: inherit; }

@@ -1,6 +1,7 @@
 // The draft, with the tools for changing it.
 import icons { Icon }
 import widgets/menus
+import ../inspector
 import ../marks
 import ../paint/dye
 import ../rules/book { Weave }
@@ -50,6 +51,15 @@ pub view Loom() {
           <span><i class="line"></i>"stretch on top"</span>
           <span><i class="line dashed"></i>"stretch underneath"</span>
         }
+      </p>
+    }
+    if inspector.followed is some(thread) {
+      // On a small screen the account is a long way below the loom.
+      <p class="hint key following">
+        <span><i class="ring"></i>{story.name_thread(workshop.pattern, thread)}</span>
+        <button class="link" on.click={Window.scroll_into_view("follower")}>
+          "See its account"
+        </button>
       </p>
     }
     <p class="hint">
