@@ -2,8 +2,9 @@
 import ./rules/cloth { Cloth, min_catches }
 import ./rules/flight { Flight }
 import ./rules/lift
-import ./rules/obstacle { Obstacle }
+import ./rules/obstacle { Fall, Obstacle, max_tilt, min_lift }
 import ./rules/stretch { Stretch }
+import ./rules/thread { Thread }
 import ./story
 
 pub fn title(flight: Flight) -> Str {
@@ -28,6 +29,50 @@ pub fn summary(flight: Flight) -> Text {
 
   lost = flight.remains().lost_threads().size
   if lost == 0 { ending } else { "{ending} Lost {lost.with_noun("thread", "threads")}." }
+}
+
+// `woven` is the lift or the tilt that the carpet left the loom with.
+data Miss { fall: Fall, woven: Int, limit: Int }
+
+// How a carpet that lost threads would have failed at the same stop without any damage.
+fn miss_as_woven(flight: Flight) -> Miss? {
+  spec as_woven = lift.trim(flight.log.steps[0].cloth)
+  claim (result is not none)
+    == ((any thread: Thread { not flight.remains().has(thread) })
+      and flight.log.last().event is :fell(at, _)
+      and at.ruling(as_woven) is not none)
+
+  // The player is never told of a limit that their weave meets.
+  claim if result is some(miss) and flight.log.last().event is :fell(at, _) {
+    match miss.fall {
+      :sank => miss.woven == as_woven.lift < miss.limit == 150
+      :overturned => 20 == miss.limit < miss.woven == as_woven.tilt()
+      :hit_wall => miss.woven == as_woven.lift < miss.limit and at == :wall(miss.limit)
+      :clipped_gate => miss.limit < miss.woven == as_woven.tilt() and at == :gate(miss.limit)
+    }
+  }
+
+  :fell(obstacle, _) = flight.log.last().event else return none
+  if flight.remains().lost_threads().is_empty() { return none }
+  trim = lift.trim(flight.woven())
+  fall = try obstacle.fall(trim)
+  match (fall, obstacle) {
+    (:hit_wall, :wall(limit)) => Miss { fall, woven: trim.lift, limit }
+    (:clipped_gate, :gate(limit)) => Miss { fall, woven: trim.tilt(), limit }
+    (:sank, _) => Miss { fall, woven: trim.lift, limit: min_lift }
+    else => Miss { fall, woven: trim.tilt(), limit: max_tilt }
+  }
+}
+
+// This comes before the advice, since mending the snags alone wouldn't save such a carpet.
+pub fn shortfall(flight: Flight) -> Text? {
+  Miss { fall, woven, limit } = try miss_as_woven(flight)
+  "Even undamaged, this carpet " + match fall {
+    :sank => "has {woven} lift, and it takes {limit} to stay up."
+    :overturned => "tilts {woven}°, and it can bear {limit}°."
+    :hit_wall => "has {woven} lift, for a wall of {limit}."
+    :clipped_gate => "tilts {woven}°, where the gate allows {limit}°."
+  }
 }
 
 // Points at the first thing that went wrong. It's none if nothing did.

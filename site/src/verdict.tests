@@ -32,3 +32,24 @@ test "crows aren't blamed for a stretch that a gust made" {
   expect stretch.longest(stretch.on_face(flight.woven(), :top)) < 7
   expect (advice(flight) else "").first_bytes(19) == "Weave the left edge"
 }
+
+fn shortfall_at(code: Str, obstacle: Obstacle) -> Text? {
+  shortfall(fly(known(code), [:take_off, :gust(3, :right), obstacle, :home]))
+}
+
+test "a shortfall is told only of a carpet that lost threads, and would have fallen there anyway" {
+  // The gust takes threads from this twill, which has 648 lift, and none from the plain weave.
+  twill = "g1g2g3g4-b123b234b134b124"
+  expect shortfall_at(twill, :wall(649))
+    == "Even undamaged, this carpet has 648 lift, for a wall of 649."
+  expect shortfall_at(twill, :wall(648)) is none and shortfall_at(twill, :gate(0)) is none
+  expect shortfall_at(twill, :star(649)) is none and shortfall_at("g1g2-b1b2", :wall(649)) is none
+}
+
+test "a shortfall can be of what it takes to fly at all" {
+  // The last thread of each is never raised, and goes at take-off.
+  expect shortfall_at("g1r2r1r3-b1b2", :home)
+    == "Even undamaged, this carpet has 108 lift, and it takes 150 to stay up."
+  expect shortfall_at("g1g1g1g1g1g1r2r3r2r3r2r4-b12b13b12b13b12b3", :home)
+    == "Even undamaged, this carpet tilts 21°, and it can bear 20°."
+}

@@ -5,6 +5,7 @@ h2 { margin: 0; font-family: var(--font-heading); font-size: 1.5rem; line-height
 
 p { margin: 0; font-size: 0.9rem; line-height: 1.3; }
 .advice { color: var(--muted-foreground); }
+.advice strong { color: var(--foreground); }
 
 ul { display: flex; flex-wrap: wrap; gap: 2px 14px; margin: 0; padding: 0; list-style: none; }
 li { display: flex; gap: 4px; align-items: center; margin: 0; font-size: 0.82rem; color: var(--muted-foreground); }

@@ -23,7 +23,12 @@ pub view ResultCard(flight: Flight) {
         </li>
       }
     </ul>
-    if verdict.advice(flight) is some(advice) { <p class="advice">{advice}</p> }
+    if verdict.advice(flight) is some(advice) {
+      <p class="advice">
+        if verdict.shortfall(flight) is some(shortfall) { <strong>"{shortfall} "</strong> }
+        {advice}
+      </p>
+    }
     if flight.is_home() and Course.all.get(Int(workshop.course) + 1) is some(next) {
       <button class="primary small" on.click={go_on_to(next)}>
         "On to {next.title}"<Icon name={icons.arrow_right}/>

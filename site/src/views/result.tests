@@ -1,5 +1,5 @@
 import test_tabs { BrowserTab, css, wait }
-import ../helpers { fly_to_end, load, open_page, text_of }
+import ../helpers { fly_first_carpet, fly_to_end, load, open_page, text_of }
 
 with test_tabs
 
@@ -68,4 +68,28 @@ test "a carpet that has landed keeps its awards, even if the player moves on bef
   expect tab.is_visible("Landed with 294 lift.") and tab.count(css(".result")) == 0
   tab.click("Row 4 raises frame 2")
   expect orchard_awards(tab) == "2 of 3 awards"
+}
+
+test "the advice starts with what the carpet would have missed even undamaged" {
+  tab = fly_first_carpet("Thorn Valley")
+  expect text_of(tab, ".advice")
+    .starts_with("Even undamaged, this carpet has 288 lift, for a wall of 330. Thorns take the")
+  tab.visit("/?course=bazaar&pattern=g1r2j3-b123b23b134b124")
+  fly_to_end(tab)
+  expect text_of(tab, "#summary").ends_with("Lost 9 threads.")
+  expect tab.has_text(css(".log li:nth-child(4)"), "Clipped the gate")
+  expect text_of(tab, ".advice")
+    .starts_with("Even undamaged, this carpet tilts 4°, where the gate allows 2°. Each thread")
+}
+
+test "it says no such thing of a carpet that only its damage brought down" {
+  expect text_of(fly_first_carpet("Orchard Hop"), ".advice").starts_with("Between the pink dots")
+}
+
+test "the longest card leaves the controls clear" {
+  tab = fly_first_carpet("Thorn Valley")
+  for (width, height) in [(900, 600), (1280, 640), (1280, 800)] {
+    tab.resize(width, height)
+    expect not tab.bounding_box(css(".result")).overlaps(tab.bounding_box("Time in the flight"))
+  }
 }
