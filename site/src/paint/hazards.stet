@@ -21,37 +21,54 @@ fn aim(sheet: Sheet, patch: Patch, seed: Int) -> Point {
   sheet.at(point(fabric.side_margin, fabric.end_margin) + point(column, row) * fabric.cell)
 }
 
-pub fn crows(pen: Pen, sheet: Sheet, patch: Patch, x: F64, since: F64) {
+pub fn crows(pen: Pen, sheet: Sheet, patch: Patch, x: F64, since: F64, is_night: Bool) {
   for i in 0..6 {
     turn = sheet.clock * 0.8 + F64(i) * tau / 6.0 + F64(patch.left)
     circling = point(x + turn.cos() * 40.0, 44.0 + F64(i) * 15.0 + turn.sin() * 9.0)
     pecking = aim(sheet, patch, i) - point(-8.0, 9.0 + (sheet.clock * 9.0 + F64(i)).sin() * 4.0)
     dive = attack(since + F64(i) * 0.04, 0.9)
-    crow(pen, circling + (pecking - circling) * dive, dive, sheet.clock * 10.0 + F64(i) * 2.0)
+    beat = sheet.clock * 10.0 + F64(i) * 2.0
+    crow(pen, circling + (pecking - circling) * dive, dive, beat, is_night)
   }
 }
 
-fn crow(pen: Pen, at: Point, dive: F64, beat: F64) {
-  black = "#1b1230"
+fn crow(pen: Pen, at: Point, dive: F64, beat: F64, is_night: Bool) {
   pen.save()
   pen.translate(at.x, at.y)
   pen.rotate(-0.6 * dive)
-  oval(pen, black, 0.0, 0.0, 9.0, 4.0)
-  oval(pen, black, -8.5, -2.0, 3.8, 3.4)
+
+  // Only a rim of moonlight sets a black bird off from the night.
+  if is_night { silhouette(pen, "#dfe6ff", beat, rim: 3.4) }
+  silhouette(pen, "#1b1230", beat)
   polygon(pen, "#e8a54a", [point(-11.0, -3.4), point(-17.5, -1.2), point(-11.0, -0.2)])
-  polygon(pen, black, [point(6.0, -2.0), point(17.0, -3.0), point(16.0, 3.0), point(6.0, 2.0)])
+  oval(pen, "white", -9.3, -2.8, 0.9, 0.9)
+  pen.restore()
+}
+
+fn silhouette(pen: Pen, color: Str, beat: F64, rim: F64? = none) {
+  oval(pen, color, 0.0, 0.0, 9.0, 4.0)
+  widen(pen, color, rim)
+  oval(pen, color, -8.5, -2.0, 3.8, 3.4)
+  widen(pen, color, rim)
+  polygon(pen, color, [point(6.0, -2.0), point(17.0, -3.0), point(16.0, 3.0), point(6.0, 2.0)])
+  widen(pen, color, rim)
   for lag in [0.0, 0.6] {
     tip = point(6.0 - lag * 9.0, -3.0 - (beat + lag).sin() * 16.0)
-    polygon(pen, black, [
+    polygon(pen, color, [
       point(-5.0, -1.0),
       point(tip.x - 9.0, tip.y * 0.65),
       tip + point(6.0, 0.0),
       point(4.0, 0.0),
     ])
+    widen(pen, color, rim)
   }
+}
 
-  oval(pen, "white", -9.3, -2.8, 0.9, 0.9)
-  pen.restore()
+// Strokes the shape that has just been filled.
+fn widen(pen: Pen, color: Str, rim: F64?) {
+  pen.line_width = rim else return
+  pen.stroke_style = color
+  pen.stroke()
 }
 
 // The briars stretch up to whatever flies over them, so no carpet can climb out of their reach.

@@ -56,6 +56,8 @@ fn theme(course: Course) -> Theme {
   }
 }
 
+pub fn is_night(course: Course) -> Bool { theme(course).is_night }
+
 pub fn paint(pen: Pen, course: Course, camera: Camera, clock: F64) {
   look = theme(course)
   wash(pen, look.sky, 0.0, horizon, camera.width)

@@ -1,5 +1,6 @@
 // One frame of the sky: the course, and the carpet on it.
 import browser
+import ../rules/course { Course }
 import ../rules/obstacle { Obstacle }
 import ../rules/thread { columns, rows }
 import ../story
@@ -38,8 +39,8 @@ pub fn paint(pen: Pen, scene: Scene, width: F64, edit picture: Fabric) {
   paint_carpet(pen, scene, pose, sheet, picture)
   picks_star = scene.picks_star()
   for station in stations {
-    paint_in_front(pen, station, sheet, picks_star)
-    paint_label(pen, station.obstacle, station.x, camera.zoom)
+    paint_in_front(pen, station, sheet, scene.course, picks_star)
+    paint_label(pen, station.obstacle, station.x, camera)
   }
 }
 
@@ -82,29 +83,33 @@ fn paint_behind(pen: Pen, station: Station, sheet: Sheet) {
   }
 }
 
-fn paint_in_front(pen: Pen, station: Station, sheet: Sheet, picks_star: Bool) {
+fn paint_in_front(pen: Pen, station: Station, sheet: Sheet, course: Course, picks_star: Bool) {
   Station { obstacle, x, since } = station
   match obstacle {
     :gate(_) => buildings.gate_near_post(pen, x)
-    :crows(_, patch) => hazards.crows(pen, sheet, patch, x, since)
+    :crows(_, patch) => hazards.crows(pen, sheet, patch, x, since, landscape.is_night(course))
     :gust(_, edge) => hazards.gust(pen, sheet, edge, x, since)
     :star(lift) => hazards.star(pen, sheet, lift, x, since, picks_star)
     else => return
   }
 }
 
-fn paint_label(pen: Pen, obstacle: Obstacle, x: F64, zoom: F64) {
+fn paint_label(pen: Pen, obstacle: Obstacle, x: F64, camera: Camera) {
   (figure, shift) = match obstacle {
     :crows(reach, _) | :thorns(reach, _) | :gust(reach, _) => (" {reach}+", 0.0)
     :wall(lift) => (" {lift}", 17.0)
     :star(lift) => (" {lift}", 0.0)
     :gate(tilt) => (" {tilt}°", 0.0)
     :take_off => ("", 0.0)
-    :home => ("", -100.0 * (1.0 - zoom))
+    :home => ("", -100.0 * (1.0 - camera.zoom))
   }
 
   pen.font = "600 13px system-ui, sans-serif"
   pen.text_align = :center
-  pen.fill_style = "#f3ecdf"
-  pen.fill_text("{story.name(obstacle)}{figure}", x + shift, (ground + height) / 2.0 + 6.0)
+  label = "{story.name(obstacle)}{figure}"
+
+  // The preview leaves out a label that its edge would cut. In flight they slide in and out.
+  is_cut = x + shift + pen.measure_text(label).width / 2.0 > camera.width
+  pen.fill_style = "rgb(243 236 223 / {(if is_cut { camera.zoom } else { 1.0 }).to_fixed(3)})"
+  pen.fill_text(label, x + shift, (ground + height) / 2.0 + 6.0)
 }

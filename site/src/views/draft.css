@@ -29,6 +29,7 @@
 
 .spool { justify-self: start; border: 1px solid var(--card); border-radius: 50%; background: var(--dye); color: white; }
 .spool.warp { align-self: start; }
+.spool.two-digits { font-size: min(0.72rem, var(--side) * 0.57); letter-spacing: -0.04em; }
 .spool.pale { color: #2a1c05; }
 
 .tie, .raise { background: var(--well); box-shadow: inset 0 0 0 0.5px var(--border); }

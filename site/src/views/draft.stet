@@ -120,6 +120,7 @@ view SquareButton(place: Place, square: Square) {
     id="square-{place.x}-{place.y}"
     class="plain square {@look.kind}"
     class.warp={square is :warp_yarn(_)}
+    class.two-digits={spool_of(square) is some(source) and source.index + 1 >= 10}
     class.lost={@toll is not none}
     class.weak={@is_weak}
     style.grid-column="{place.x + 1}"

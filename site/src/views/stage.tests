@@ -1,5 +1,5 @@
 import test_tabs { BrowserTab, TestColor, css, wait }
-import ../helpers { load, open_page }
+import ../helpers { load, open_course, open_page }
 
 with test_tabs
 
@@ -41,4 +41,29 @@ test "a carpet that has unraveled is gone from the sky" {
   expect has_carpet_at(tab, 170.0, x: 440.0)
   tab.click("Skip to the end")
   expect not has_carpet_at(tab, 170.0, x: 440.0)
+}
+
+// Counts the pale pixels along a line of the sky. All three numbers are in pixels of the screen.
+fn pale_pixels(tab: BrowserTab, from: Int, to: Int, y: F64) -> Int {
+  List
+    .filled_by(to - from, i => tab.color_at(css("#sky"), F64(from + i), y))
+    .count(it => it.g > 150)
+}
+
+test "on a phone, Grand Tour's preview ends in a whole label" {
+  set_time_limit(120s)
+  tab = open_page()
+  tab.resize(390, 740)
+  open_course(tab, "Grand Tour")
+  wait(400ms)
+  expect pale_pixels(tab, 295, 315, 202.0) > 0 and pale_pixels(tab, 350, 370, 202.0) == 0
+}
+
+test "Grand Tour's crows stand out against the night" {
+  set_time_limit(120s)
+  tab = open_page()
+  tab.set_reduced_motion(true)
+  open_course(tab, "Grand Tour")
+  wait(400ms)
+  expect pale_pixels(tab, 575, 605, 33.0) > 5
 }
