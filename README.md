@@ -17,6 +17,8 @@ It's a web page written in Stet, whose pages are experimental. It has only been 
 2. Look at the loom. It marks the threads that pulled free and the crossings that were pulled open,
    and the log says where each went. You can rewind the flight, or replay any stop from the log.
    Point at a square, or move to it with the keys, to light up its threads in the carpet.
+   **Turn over** shows the underside, **Inspect** in the log shows one stop's damage, and **Follow a
+   thread** tells where its catches went.
 3. Mend the pattern. Tie threads to frames, choose the frames that rise for each row, change the
    yarns and the size of the repeat, or start from the pattern book. Then fly again.
 

@@ -1,4 +1,4 @@
-.follower { padding-top: 10px; border-top: 1px solid var(--border); outline: 0; }
+.follower { padding-top: 10px; border-top: 1px solid var(--border); outline: 0; scroll-margin: 14px; }
 
 .picker { display: flex; gap: 8px; align-items: center; margin-bottom: 6px; }
 label { margin: 0; font-size: 0.85rem; white-space: nowrap; }

@@ -36,6 +36,22 @@ pub view Help(children: view(), on.close) {
       "threads that crossed it lose a crossing each, so they may follow. Where wool has gone, any magic "
       "that it covered shows through."
     </p>
+    <p>
+      <strong>"Turn over "</strong>
+      "shows the carpet's underside, where thorns bite. Its own left is then on your right."
+    </p>
+    <p>
+      <strong>"Inspect "</strong>
+      "is in the log at each stop that did damage. It shows the carpet as it got there, with the "
+      "hazard's patch in orange, and only that stop's marks. Stretches that snagged on top are solid "
+      "white, and those underneath are dashed blue. “Whole flight” goes back."
+    </p>
+    <p>
+      <strong>"Follow a thread "</strong>
+      "to ring it in green, and read where its catches went. Click or tap it on the carpet, or pick it "
+      "from the list below that. A mark such as −2 on the loom follows the first of those copies to "
+      "go, and the arrow keys reach it from its spool. “Put down” lets go."
+    </p>
     children()
     <footer><button class="primary" on.click={on.close()}>"To the loom"</button></footer>
   </dialog.Dialog>
