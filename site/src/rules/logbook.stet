@@ -127,6 +127,26 @@ pub fn Logbook.new(take pattern: Pattern, take route: List<Obstacle>) -> Logbook
 
 pub fn Logbook.last(self) -> read Step { @steps[@steps.size - 1] }
 
+// Over any number of steps, the stops go forward and nothing is mended.
+pub proof fn nothing_mends(log: Logbook, last: Int) {
+  require 0 <= last < log.steps.size
+  claim every j in 0..=last {
+    every i in 0..=j { leads_to(log.steps[i], log.steps[j]) }
+  }
+
+  if last > 0 {
+    nothing_mends(log, last - 1)
+    prove leads_to(log.steps[last - 1], log.steps[last])
+    prove every i in 0..last { leads_to(log.steps[i], log.steps[last - 1]) }
+  }
+}
+
+pub spec fn leads_to(earlier: Step, later: Step) -> Bool {
+  earlier.stop <= later.stop
+    and (every thread: Thread { earlier.cloth.has(thread) or not later.cloth.has(thread) })
+    and (every spot: Spot { later.cloth.is_open(spot) or not earlier.cloth.is_open(spot) })
+}
+
 // Flies into the next obstacle, and returns whether the carpet came through.
 pub fn Logbook.meet(edit self, stop: Size) -> Bool {
   proved require @has_logged(stop, 0)

@@ -1,7 +1,7 @@
 // A flight's damage, divided among its stops.
 import ./cloth { Cloth }
 import ./damage { Damage, Source, is_copy_of, is_woven_from }
-import ./logbook { Logbook }
+import ./logbook { Logbook, nothing_mends }
 import ./obstacle { Obstacle }
 import ./pattern { Pattern, Way }
 import ./stretch { Face, Stretch, is_whole }
@@ -9,10 +9,32 @@ import ./thread { Spot, Thread }
 
 // The last step before the carpet got to a stop.
 fn step_before(log: Logbook, stop: Int) -> Size {
+  claim result < log.steps.size
+  claim every i in 1..log.steps.size { (i <= result) == (log.steps[i].stop < stop) }
+
+  proof nothing_mends(log, log.steps.size - 1)
   log.steps.find_last_where(step => step.stop < stop) else 0
 }
 
 pub fn damage_at(log: Logbook, stop: Size) -> Damage {
+  // Whatever a step did is put down to that step's stop, and to no other.
+  claim every i in 1..log.steps.size {
+    every thread: Thread {
+      if log.steps[i - 1].cloth.has(thread) and not log.steps[i].cloth.has(thread) {
+        result.frees(thread) == (log.steps[i].stop == stop)
+      }
+    }
+  }
+
+  claim every i in 1..log.steps.size {
+    every spot: Spot {
+      if log.steps[i].cloth.is_open(spot) and not log.steps[i - 1].cloth.is_open(spot) {
+        result.opens(spot) == (log.steps[i].stop == stop)
+      }
+    }
+  }
+
+  proof nothing_mends(log, log.steps.size - 1)
   Damage {
     before: log.steps[step_before(log, stop)].cloth,
     after: log.steps[step_before(log, stop + 1)].cloth,
@@ -30,6 +52,10 @@ fn snags_at(log: Logbook, stop: Size) -> List<Snag> {
 
   var found = List<Snag>()
   for i in 1..log.steps.size {
+    invariant every snag: Snag {
+      found.has(snag) == (any j in 1..i { is_taken(log, j, stop, snag) })
+    }
+
     if log.steps[i].stop == stop and log.steps[i].event is :snagged(stretches) {
       found.extend(with_faces(log.steps[i - 1].cloth, stretches))
     }
@@ -48,6 +74,12 @@ spec fn is_taken(log: Logbook, step: Int, stop: Size, snag: Snag) -> Bool {
 }
 
 fn with_faces(cloth: Cloth, stretches: [Stretch]) -> List<Snag> {
+  claim every snag: Snag {
+    result.has(snag)
+      == (stretches.has(snag.stretch)
+        and (snag.face == :top) == is_whole(cloth, :top, snag.stretch))
+  }
+
   stretches.map(it => {
     is_on_top = stretch.along(cloth, it.thread, :top).has(it)
     Snag { stretch: it, face: if is_on_top { :top } else { :underside } }
@@ -104,6 +136,7 @@ pub fn first_to_go(log: Logbook, done: Damage, of: Source) -> Thread? {
       })
   }
 
+  proof nothing_mends(log, log.steps.size - 1)
   lost = damage.copies(done.after.pattern, of).filter(thread => done.frees(thread))
   step = try log.steps.first_where(it => lost.any(thread => not it.cloth.has(thread)))
   lost.filter(thread => not step.cloth.has(thread)).min_by(thread => thread.index())
@@ -131,6 +164,10 @@ pub proof fn each_loss_has_one_stop(log: Logbook, thread: Thread) {
       if damage_at(log, a).frees(thread) and damage_at(log, b).frees(thread) { a == b }
     }
   }
+
+  nothing_mends(log, log.steps.size - 1)
+  stops_are_in_order(log)
+  some_stop_frees(log, thread, log.last().stop + 1)
 }
 
 pub proof fn each_opening_has_one_stop(log: Logbook, spot: Spot) {
@@ -139,5 +176,39 @@ pub proof fn each_opening_has_one_stop(log: Logbook, spot: Spot) {
     every b: Size {
       if damage_at(log, a).opens(spot) and damage_at(log, b).opens(spot) { a == b }
     }
+  }
+
+  nothing_mends(log, log.steps.size - 1)
+  stops_are_in_order(log)
+  some_stop_opens(log, spot, log.last().stop + 1)
+}
+
+proof fn stops_are_in_order(log: Logbook) {
+  claim every a: Int {
+    every b: Int { a > b or step_before(log, a) <= step_before(log, b) }
+  }
+
+  claim step_before(log, log.last().stop + 1) == log.steps.size - 1
+}
+
+proof fn some_stop_frees(log: Logbook, thread: Thread, end: Size) {
+  claim log.steps[step_before(log, end)].cloth.has(thread)
+    or (any stop: Size { damage_at(log, stop).frees(thread) })
+
+  prove log.steps[0].cloth.grips(thread.spot(0))
+
+  if end > 0 {
+    some_stop_frees(log, thread, end - 1)
+    prove damage_at(log, end - 1).after == log.steps[step_before(log, end)].cloth
+  }
+}
+
+proof fn some_stop_opens(log: Logbook, spot: Spot, end: Size) {
+  claim not log.steps[step_before(log, end)].cloth.is_open(spot)
+    or (any stop: Size { damage_at(log, stop).opens(spot) })
+
+  if end > 0 {
+    some_stop_opens(log, spot, end - 1)
+    prove damage_at(log, end - 1).after == log.steps[step_before(log, end)].cloth
   }
 }
