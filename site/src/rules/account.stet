@@ -27,7 +27,6 @@ pub fn entries(log: Logbook, thread: Thread, seen: Size) -> List<Entry> {
   claim every entry in result { is_worth_telling(entry) }
   claim every k in 1..result.size { result[k - 1].stop < result[k].stop }
 
-  proof nothing_mends(log, seen)
   var found = List<Entry>()
   for i in 1..=seen {
     invariant remainder(log, thread, found) == held(log, thread, i - 1)
@@ -37,7 +36,6 @@ pub fn entries(log: Logbook, thread: Thread, seen: Size) -> List<Entry> {
 
     invariant (found.last() is some(last) and last.is_freed)
       == not log.steps[i - 1].cloth.has(thread)
-    invariant every entry in found { is_worth_telling(entry) }
     invariant every k in 1..found.size { found[k - 1].stop < found[k].stop }
 
     entry = entry_for_step(log, thread, i) else continue

@@ -137,7 +137,6 @@ pub proof fn nothing_mends(log: Logbook, last: Int) {
   if last > 0 {
     nothing_mends(log, last - 1)
     prove leads_to(log.steps[last - 1], log.steps[last])
-    prove every i in 0..last { leads_to(log.steps[i], log.steps[last - 1]) }
   }
 }
 

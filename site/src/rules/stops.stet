@@ -12,6 +12,7 @@ fn step_before(log: Logbook, stop: Int) -> Size {
   claim result < log.steps.size
   claim every i in 1..log.steps.size { (i <= result) == (log.steps[i].stop < stop) }
 
+  // The stops come in order, so this step divides the log in two.
   proof nothing_mends(log, log.steps.size - 1)
   log.steps.find_last_where(step => step.stop < stop) else 0
 }
@@ -195,20 +196,15 @@ proof fn some_stop_frees(log: Logbook, thread: Thread, end: Size) {
   claim log.steps[step_before(log, end)].cloth.has(thread)
     or (any stop: Size { damage_at(log, stop).frees(thread) })
 
+  // Every thread is there at first, since every crossing grips.
   prove log.steps[0].cloth.grips(thread.spot(0))
 
-  if end > 0 {
-    some_stop_frees(log, thread, end - 1)
-    prove damage_at(log, end - 1).after == log.steps[step_before(log, end)].cloth
-  }
+  if end > 0 { some_stop_frees(log, thread, end - 1) }
 }
 
 proof fn some_stop_opens(log: Logbook, spot: Spot, end: Size) {
   claim not log.steps[step_before(log, end)].cloth.is_open(spot)
     or (any stop: Size { damage_at(log, stop).opens(spot) })
 
-  if end > 0 {
-    some_stop_opens(log, spot, end - 1)
-    prove damage_at(log, end - 1).after == log.steps[step_before(log, end)].cloth
-  }
+  if end > 0 { some_stop_opens(log, spot, end - 1) }
 }
