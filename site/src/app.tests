@@ -42,7 +42,8 @@ test "the largest pattern and its result fit a phone" {
   expect not tab.overflows_horizontally(css("html"))
   last = tab.bounding_box("Row 12 raises frame 6")
   expect last.x + last.width <= 360.0
-  expect not tab.overflows_horizontally(css(".spool"))
+  tab.resize(320, 640)
+  expect not tab.overflows_horizontally(css("html, .spool"))
 }
 
 test "no run of clicks and keys breaks the page" {

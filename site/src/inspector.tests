@@ -196,3 +196,37 @@ test "on a phone, inspecting a stop brings the carpet and its caption into view"
   expect tab.bounding_box(css("#inspection")).y > -1.0
   expect not tab.overflows_horizontally(css("html"))
 }
+
+fn kept(tab: BrowserTab) -> List<Text> {
+  saved = tab.stored_keys(:local).map(key => tab.stored(:local, key) else "")
+  replay(tab) + saved + tab.texts(css(".awards .won"))
+}
+
+test "looking closer changes no pattern, no step of Undo, no flight and no award" {
+  set_time_limit(120s)
+  tab = open_page()
+  tab.click("Row 1 raises frame 3")
+  fly_to_end(tab)
+  tab.click("Row 4 raises frame 2")
+  tab.click("Undo")
+  before = kept(tab)
+  expect tab.count(css(".awards .won")) == 1
+  looks: List<Text> = [
+    "Turn over",
+    inspect_button(3),
+    css(".carpet canvas"),
+    "−1 on thread 2: follow the first to go",
+    "See its account",
+    inspect_button(5),
+    "Whole flight",
+    "Put down",
+  ]
+
+  for target in looks {
+    tab.click(target)
+    expect kept(tab) == before and tab.is_enabled("Redo")
+  }
+
+  tab.click("Undo")
+  expect tab.is_disabled("Undo")
+}
