@@ -83,10 +83,11 @@ Nothing here changes a pattern, Undo, a flight or an award, and none of it is sa
   thread of the carpet that's drawn. Rewinding to before the stop finished ends the inspection, as do
   a new flight and another course.
 - **Following** a thread lights it on the carpet, and its source on the loom, until it's put down or
-  another course is opened. Choose it from the list under the carpet, or on the carpet itself. There a
-  crossing gives the thread that's marked as lost, or else the one that shows, or the other if that
-  one is already followed. A "−N" mark on the loom gives the first of those copies to go, the leftmost
-  or frontmost in a tie. The arrow keys reach a mark from its spool.
+  another course is opened. Choose it from the list under the carpet, where letters pick a thread and
+  aren't shortcuts, or on the carpet itself. There a crossing gives the thread that's marked as lost,
+  or else the one that shows, or the other if that one is already followed. A "−N" mark on the loom
+  gives the first of those copies to go, the leftmost or frontmost in a tie. The arrow keys reach a
+  mark from its spool.
 - **An account** gives a thread's catches as woven, and a line for each stop that cost it catches or
   freed it, as far as the replay has got, even partway through a stop. A catch goes either to a
   crossing that was pulled open or to another thread that pulled free, and threads that go in the same
@@ -173,6 +174,19 @@ breaks a proof.
 - Each lost thread is counted against the thread of the pattern that it was woven from, and not one
   that's merely alike, and the counts are exact. A crossing of the pattern counts as pulled open
   exactly when one of its copies is.
+- On either face, a crossing shows its nearer thread, or the other if that has gone.
+- Each opened crossing and lost thread belongs to exactly one stop, the one where it happened. A stop's
+  stretches are just those taken there, in any puff, and each counts as on top exactly when it lay
+  there. They cover a crossing of the pattern exactly when they run through one of its copies.
+- At every step of a replay, a thread's woven catches, less those that its account lists as gone, are
+  exactly what it has, or had when it pulled free. The last line gives that number, and says that the
+  thread pulled free exactly when it has. The lines are in order, no stop has two, and each tells of a
+  cost or a freeing. Which stop and which cause each catch is put down to is only tested.
+- Of the copies that a mark counts, the one that's picked is the first to go, and the leftmost or
+  frontmost in a tie. That choosing the mark follows it is only tested.
+- A carpet is found to have been bound to fall exactly when it lost threads and would have failed the
+  same stop undamaged. The figures are then its woven lift or tilt, and a limit that this misses there.
+  The card's words are only tested.
 - A mend changes one thread or row at most. A pattern's lineage is itself and those that it was mended
   from, and it takes marks from just those that have its size.
 - Loading a pattern loses none: each that was on a loom or set aside is still on it, set aside or in
@@ -197,6 +211,9 @@ checked at run time wherever the compiler can't prove them.
 
 - Whole flights agree with a second, plain version of the rules, on generated patterns: the lost
   threads, open crossings, lift and tilt at each stop, and the fall and the awards.
+- All 60 threads' accounts agree with that version too, line by line.
+- That turning over, inspecting and following change no pattern, Undo, flight or award. When each is
+  offered, hides and ends, what's outlined, and which thread a click on the carpet gives.
 - The courses themselves: that their spools and stops are as listed above, that all three awards can
   be won on each, and that no first carpet comes home.
 - That the page keeps each pattern with its lineage through Undo, Redo, loads and another tab's
@@ -213,12 +230,15 @@ checked at run time wherever the compiler can't prove them.
 
 | In site/src | |
 |-|-|
-| rules/ | The pattern, its lineage, the saved looms and bests, the cloth and the flight, with no vars or views |
+| rules/ | The pattern, its lineage, the saved looms and bests, the cloth, the flight and its accounts, with no vars or views |
 | timeline, story, verdict | A flight as movement and as words |
-| workshop, trial, marks, trophies, sharing, sound | The page's state |
+| workshop, trial, marks, inspector, trophies, sharing, sound | The page's state |
 | paint/ | The two canvases |
 | views/ | The markup and its styles |
 
 The page uses Stet's look, icons, tabs, menus, dialog, toasts, shortcuts and undo. The loom's grid is
 its own: extra/data_table is for rows of records and widgets/list_keys moves along one axis, where a
-weaver's draft is several blocks of buttons that have to line up both ways.
+weaver's draft is several blocks of buttons that have to line up both ways. The thread to follow is
+picked in the browser's own select, since widgets/combobox would bring up a phone's keyboard over the
+carpet. An account is a few sentences, so it's no table. The carpet isn't in extra/zoomable, since all
+of it fits a phone and a drag there should scroll the page.
