@@ -50,3 +50,9 @@ test "the carpet in the sky stays face up" {
   load(tab, "Twill")
   expect carpet_in_sky(tab) != face_up
 }
+
+test "the carpet's buttons keep to one line on a small phone" {
+  tab = open_page()
+  tab.resize(320, 640)
+  expect tab.bounding_box("Turn over").y == tab.bounding_box("Share").y
+}
