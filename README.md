@@ -15,12 +15,12 @@ It's a web page written in Stet, whose pages are experimental. It has only been 
 
 1. Press **Weave and fly**. The first carpet on each of the five courses has a flaw.
 2. Look at the loom. It marks the threads that pulled free and the crossings that were pulled open,
-   and the log says where each went. You can rewind the flight, or replay any stop from the log.
+   and the log numbers the stops and says where each went. You can rewind, or replay any stop from it.
    Point at a square, or move to it with the keys, to light up its threads in the carpet.
    **Turn over** shows the underside, **Inspect** in the log shows one stop's damage, and **Follow a
    thread** tells where its catches went.
 3. Mend the pattern. Tie threads to frames, choose the frames that rise for each row, change the
-   yarns and the size of the repeat, or start from the pattern book. Then fly again.
+   yarns and the size of the repeat, slide it along, or start from the pattern book. Then fly again.
 
 Each course has three awards: come home, lose no thread, and bring back the star. They're given as
 the carpet lands. The browser keeps your pattern and your best carpet for each course, and **Share**
@@ -52,11 +52,19 @@ The carpet is 24 threads wide and 36 rows long. Nobody steers, and nothing is ra
 - **The spool.** The brief sets no limit on magic yarn, but an all-magic plain weave would win every
   course. So each course has a spool, and a pattern that needs more can't be flown. Each magic thread
   of the carpet takes 36, and each magic row 24.
+- **Sliding** changes only where the repeat starts. Left and right move every lengthwise thread one
+  place, with its yarn and frame, and forward and back move every row, with its yarn and raised frames.
+  The one at the end goes round to the other end. Left and right are the loom's, even while the carpet
+  is turned over. A slide is a mend, and one that leaves the pattern as it was does nothing at all.
 - **The marks.** The last flight's marks and notes show only on the pattern that flew, and on those
   that were mended from it. Going to any other, by Undo, Redo or the pattern book, only hides them.
   Going back by Undo or Redo, or loading the very pattern that flew, shows them as they were, and on
   that pattern the result card too. The marks also hide while the repeat has another size. Opening
   another course drops the flight, and a new flight replaces it.
+- **Marks slide with their threads,** so that none comes to blame a neighbor. The log's notes, the
+  accounts and the thread that a "−N" mark follows keep the places that they had in flight, and the
+  loom's key says so. On the very pattern that flew, the marks are where that flight left them, however
+  it was reached. A thread that's added in place of one that was removed takes that one's marks.
 - **Undo.** Each course has its own steps for Undo. They last until the page is reloaded, or another
   tab changes that course's loom.
 - **Your best.** A carpet becomes a course's best only when it wins more awards than the best so far.
@@ -66,7 +74,8 @@ The carpet is 24 threads wide and 36 rows long. Nobody steers, and nothing is ra
   that one is added to the end of the course's pattern book, unless it's already there as a weave or
   set aside. They all stay, with no limit and no way to remove one.
 - **The advice.** If a carpet lost threads and fell at a stop that it would also have failed undamaged,
-  the card's advice says so first, with the woven lift or tilt and the limit that it misses.
+  the card's advice says so first, with the woven lift or tilt and the limit that it misses. Advice
+  about thorns points to **Turn over**.
 
 ## Looking closer
 
@@ -87,7 +96,7 @@ Nothing here changes a pattern, Undo, a flight or an award, and none of it is sa
   aren't shortcuts, or on the carpet itself. There a crossing gives the thread that's marked as lost,
   or else the one that shows, or the other if that one is already followed. A "−N" mark on the loom
   gives the first of those copies to go, the leftmost or frontmost in a tie. The arrow keys reach a
-  mark from its spool.
+  mark from its spool. Through a slide, a followed thread keeps its place on the carpet.
 - **An account** gives a thread's catches as woven, and a line for each stop that cost it catches or
   freed it, as far as the replay has got, even partway through a stop. A catch goes either to a
   crossing that was pulled open or to another thread that pulled free, and threads that go in the same
