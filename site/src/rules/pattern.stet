@@ -77,3 +77,39 @@ pub fn Pattern.shrink(edit self, way: Way) {
     :weft => @wefts.truncate(@wefts.size - 1)
   }
 }
+
+// Left and right are the loom's, and forward is toward row 0.
+pub table Direction | way: Way {
+  left              | :warp
+  right             | :warp
+  forward           | :weft
+  back              | :weft
+}
+
+// Starts the repeat one thread later or earlier. The thread at one end goes round to the other.
+pub fn Pattern.slide(edit self, direction: Direction) {
+  claim is_slid(self, old self, direction)
+
+  (across, along) = (@warps.size, @wefts.size)
+  match direction {
+    :left => @warps = List.filled_by(across, i => @warp(i + 1))
+    :right => @warps = List.filled_by(across, i => @warp(i + across - 1))
+    :forward => @wefts = List.filled_by(along, i => @weft(i + 1))
+    :back => @wefts = List.filled_by(along, i => @weft(i + along - 1))
+  }
+}
+
+pub spec fn is_slid(after: Pattern, before: Pattern, direction: Direction) -> Bool {
+  match direction {
+    :left => after.wefts == before.wefts and after.warps == first_to_last(before.warps)
+    :right => after.wefts == before.wefts and before.warps == first_to_last(after.warps)
+    :forward => after.warps == before.warps and after.wefts == first_to_last(before.wefts)
+    :back => after.warps == before.warps and before.wefts == first_to_last(after.wefts)
+  }
+}
+
+spec fn first_to_last<T>(threads: [T]) -> [T] {
+  require not threads.is_empty()
+
+  threads[1..] + threads[..1]
+}
