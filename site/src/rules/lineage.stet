@@ -1,9 +1,13 @@
 // A pattern, and those that it was mended from. A flight has nothing to say about any other.
+import ./damage { Source }
 import ./draft { Place }
-import ./pattern { Pattern, Way, Yarn }
+import ./pattern { Direction, Pattern, Way, Yarn, is_slid }
+
+// An earlier pattern, and the mend that was made to it.
+data Version { pattern: Pattern, mend: Mend }
 
 // Undo keeps a lineage for each step, so they share the earlier patterns.
-pub type Lineage { pub readonly pattern: Pattern, earlier: List<Frozen<Pattern>> = [] }
+pub type Lineage { pub readonly pattern: Pattern, earlier: List<Frozen<Version>> = [] }
 
 // A pattern from elsewhere, such as the pattern book or a link.
 pub fn Lineage.new(take pattern: Pattern) -> Lineage {
@@ -14,10 +18,10 @@ pub fn Lineage.new(take pattern: Pattern) -> Lineage {
 }
 
 pub fn Lineage.has(self, pattern: Pattern) -> Bool {
-  pattern == @pattern or @earlier.any(it => it.value == pattern)
+  pattern == @pattern or @earlier.any(it => it.pattern == pattern)
 }
 
-pub type Mend = click(place: Place, brush: Yarn) | grow(Way) | shrink(Way)
+pub type Mend = click(place: Place, brush: Yarn) | grow(Way) | shrink(Way) | slide(Direction)
 
 // This is the only way for a lineage to get longer.
 pub fn Lineage.mend(edit self, mend: Mend) {
@@ -26,14 +30,19 @@ pub fn Lineage.mend(edit self, mend: Mend) {
 
   // A mend can't bring in a pattern from elsewhere.
   spec before = old @pattern
-  claim (@pattern.wefts == before.wefts and differs_by_one(@pattern.warps, before.warps))
-    or (@pattern.warps == before.warps and differs_by_one(@pattern.wefts, before.wefts))
+  claim if mend is :slide(direction) {
+    is_slid(@pattern, before, direction)
+  } else {
+    (@pattern.wefts == before.wefts and differs_by_one(@pattern.warps, before.warps))
+      or (@pattern.warps == before.warps and differs_by_one(@pattern.wefts, before.wefts))
+  }
 
-  @earlier.push(Frozen.of(@pattern))
+  @earlier.push(Frozen.of(Version { pattern: @pattern, mend }))
   match mend {
     :click(place, brush) => draft.click(edit @pattern, place, brush)
     :grow(way) => @pattern.grow(way)
     :shrink(way) => @pattern.shrink(way)
+    :slide(direction) => @pattern.slide(direction)
   }
 }
 
@@ -56,4 +65,26 @@ pub fn Lineage.takes_marks_from(self, flown: Pattern) -> Bool {
   claim result == (@has(flown) and lines_up)
 
   @has(flown) and Way.all.all(way => flown.size(way) == @pattern.size(way))
+}
+
+// Where a thread of the repeat lay in an earlier pattern, before any slides since then. Slides can
+// come back to a pattern with its threads in other places, so the latest time counts.
+pub fn Lineage.origin(self, flown: Pattern, source: Source) -> Source {
+  if @pattern == flown { return source }
+  var found = source
+  for version in reverse @earlier {
+    found = version.place_before_mend(found)
+    if version.pattern == flown { break }
+  }
+
+  found
+}
+
+// A slide leaves alone a place that's past the end of the repeat, where a thread was added later.
+fn Version.place_before_mend(self, source: Source) -> Source {
+  :slide(direction) = @mend else return source
+  size = @pattern.size(direction.way)
+  if source.way != direction.way or source.index >= size { return source }
+  step = if direction is :left | :forward { 1 } else { size - 1 }
+  Source { ..source, index: (source.index + step) % size }
 }
