@@ -3,6 +3,7 @@ import test_tabs { css }
 import ./helpers { fly_to_end, load, open_page, saved_pattern, text_of }
 import ./rules/book { Weave }
 import ./rules/lift
+import ./rules/pattern { Direction }
 
 with test_tabs
 
@@ -82,9 +83,11 @@ test "the loom still works when nothing can be saved" {
   expect text_of(tab, "#lift") == "324" and tab.is_visible("Thread 2: Magic")
 }
 
-type Move = mend | load | undo | redo | turn | reload
+type Move = mend | slide | load | undo | redo | turn | reload
 
-const moves: List<Move> = [:mend, :mend, :mend, :load, :undo, :undo, :redo, :turn, :turn, :reload]
+const moves: List<Move> = [
+  :mend, :mend, :mend, :slide, :load, :undo, :undo, :redo, :turn, :turn, :reload,
+]
 
 // The model of one loom. Only the tab that changed it last may go back and forth through its
 // versions.
@@ -114,6 +117,13 @@ test "whatever two tabs do on two courses, each can undo just its own latest wor
         var mended = copy loom.all[loom.at]
         mended.toggle(row, frame)
         loom.add(who, mended)
+      }
+      :slide => {
+        direction = Direction.all[rng.below(4)]
+        tab.click("Slide {direction.name}")
+        var slid = copy loom.all[loom.at]
+        slid.slide(direction)
+        loom.add(who, slid)
       }
       :load => {
         chosen = Weave.all[rng.below(3)]

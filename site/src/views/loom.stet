@@ -10,6 +10,7 @@ import ../story
 import ../trophies
 import ../workshop
 import ./draft { Draft }
+import ./slides { Slides }
 
 pub view Loom() {
   <section class="loom card" aria-labelledby="loom-title">
@@ -40,6 +41,7 @@ pub view Loom() {
         <RepeatSize way={:warp} noun="thread"/>
         <RepeatSize way={:weft} noun="row"/>
       </div>
+      <Slides/>
     </div>
     if marks.has_any {
       <p class="hint key">
