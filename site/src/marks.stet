@@ -1,8 +1,10 @@
-// What the last flight left on the draft. The marks stay while the pattern is mended.
+// What the last flight left on the draft. The marks stay while the pattern is mended, and go along
+// with their threads when it slides.
 import ./inspector
 import ./rules/damage { Damage, Source, Toll }
 import ./rules/logbook { Logbook }
-import ./rules/stops { Inspection }
+import ./rules/pattern { Way }
+import ./rules/stops { Cover, Inspection }
 import ./trial
 import ./workshop
 
@@ -32,23 +34,57 @@ live shown: Damage? = if @inspection is some(inspection) {
   @log.map(it => damage.since_woven(it.steps[trial.step].cloth))
 }
 
-pub live weak_spots = @shown?.weak_spots() else Set()
+// Where each thread and each row of the repeat lay in the pattern that flew.
+live flown_columns = flown_places(:warp)
+live flown_rows = flown_places(:weft)
+
+fn flown_places(way: Way) -> List<Size> {
+  flown = @log?.steps[0].cloth.pattern else return []
+  List.filled_by(
+    flown.size(way),
+    index => workshop.lineage.origin(flown, Source { way, index }).index,
+  )
+}
+
+fn as_flown(source: Source) -> Source? {
+  places = if source.way == :warp { @flown_columns } else { @flown_rows }
+  Source { ..source, index: try places.get(source.index) }
+}
+
+fn crossing_as_flown(column: Size, row: Size) -> (Size, Size)? {
+  (try @flown_columns.get(column), try @flown_rows.get(row))
+}
+
+pub live has_slid =
+  [@flown_columns, @flown_rows].any(places => places != List.filled_by(places.size, i => i))
+
+live weak_spots = @shown?.weak_spots() else Set()
 
 pub live snagged =
   @inspection.map(it => stops.fold_onto_repeat(it.damage.before.pattern, it.snags)) else Set()
 
 pub live has_any = @shown is some(shown) and not shown.is_empty()
 
+pub fn is_weak(column: Size, row: Size) -> Bool {
+  crossing_as_flown(column, row) is some(flown) and @weak_spots.has(flown)
+}
+
+pub fn is_snagged(cover: Cover) -> Bool {
+  (column, row) = crossing_as_flown(cover.column, cover.row) else return false
+  @snagged.has(Cover { ..cover, column, row })
+}
+
 // It's none for a thread that lost no copies.
 pub fn toll(source: Source) -> Toll? {
-  found = try @shown?.toll(source)
+  found = try @shown?.toll(try as_flown(source))
   if found.lost > 0 { found } else { none }
 }
 
 pub fn follow_first_lost(source: Source) {
   if @log is some(log)
       and @shown is some(shown)
-      and stops.first_to_go(log, shown, source) is some(thread) {
+      and as_flown(source) is some(flown)
+      and stops.first_to_go(log, shown, flown) is some(thread) {
     inspector.follow(thread)
   }
 }

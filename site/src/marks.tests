@@ -1,5 +1,5 @@
 import test_tabs { BrowserTab, css, wait }
-import ./helpers { fly_to_end, is_pressed, load, open_page, text_of }
+import ./helpers { fly_to_end, inspect_stop, is_pressed, load, open_page, text_of }
 
 with test_tabs
 
@@ -164,6 +164,88 @@ test "a flight that's hidden in mid-air waits, and wins nothing meanwhile" {
   expect tab.is_visible("Pause") and tab.count(css(".result")) == 0
   wait(5s)
   expect tab.count(css(".result .won")) == 2 and tab.count(css(".awards .won")) == 2
+}
+
+fn marked_spools(tab: BrowserTab) -> Text { text_of(tab, ".spool.lost") }
+
+// The crossings of the draft that have a mark, each as its thread and its row.
+fn crossings_with(tab: BrowserTab, mark: Str, size: Int) -> List<(Int, Int)> {
+  var found = List<(Int, Int)>()
+  for row in 1..=size {
+    for thread in 1..=size {
+      if tab.count(css("#square-{thread}-{row + 6}{mark}")) == 1 { found.push((thread, row)) }
+    }
+  }
+
+  found
+}
+
+test "marks slide with their threads, through other mends, and come back with them" {
+  set_time_limit(120s)
+  tab = open_page()
+  flown = fly_first_carpet(tab)
+  notes = text_of(tab, ".note")
+  tab.click("Slide left")
+  expect marked_spools(tab) == "1 | 2 | 5 | 6" and text_of(tab, ".note") == notes
+  expect text_of(tab, "#slid").starts_with("The marks have slid with their threads.")
+  for label in ["Row 1 raises frame 6", "Slide forward", "Slide left"] { tab.click(label) }
+  expect marked_spools(tab) == "1 | 4 | 5 | 8"
+  expect crossings_with(tab, ".weak", 8)
+    == [(1, 3), (4, 3), (1, 4), (4, 4), (5, 7), (8, 7), (5, 8), (8, 8)]
+  tab.click("Add a thread")
+  expect marked_spools(tab) == "" and text_of(tab, "#slid") == ""
+  for label in ["Remove a thread", "Slide right", "Slide right"] { tab.click(label) }
+  expect marked_spools(tab) == "2 | 3 | 6 | 7" and text_of(tab, "#slid") != ""
+  tab.click("Slide back")
+  expect text_of(tab, "#slid") == "" and tab.count(css(".result")) == 0
+  tab.click("Row 1 raises frame 6")
+  expect outcome(tab) == flown
+  for _ in 0..3 { tab.click("Undo") }
+  expect marked_spools(tab) == "1 | 2 | 5 | 6"
+  fly_to_end(tab)
+  expect text_of(tab, "#slid") == ""
+}
+
+test "a slid mark follows the copy that it counts, whose account has both weaves" {
+  tab = open_page()
+  fly_to_end(tab)
+  tab.click("Slide left")
+  tab.press_in("Thread 2: Magic, 2 of 3 pulled free", "up")
+  tab.press("enter")
+  expect text_of(tab, "#account h3") == "Carpet thread 3, woven from thread 3"
+  expect tab.texts(css("#account p"))[0] == "9 catches as flown, and 18 as woven now."
+  expect text_of(tab, "#account .freed strong") == "Stop 3, Crows:"
+}
+
+test "an inspected stop's rows and stretches slide too" {
+  set_time_limit(120s)
+  tab = open_thorn_valley()
+  fly_to_end(tab)
+  inspect_stop(tab, 4)
+  kinds = [".weak", " .along-warp.underside", " .along-weft.underside"]
+  before = kinds.map(kind => crossings_with(tab, kind, 12))
+  rows = ".spool.lost:not(.warp)"
+  expect text_of(tab, rows) == "4 | 6 | 7 | 9"
+  tab.click("Slide right")
+  tab.click("Slide back")
+  for i, kind in kinds {
+    moved = before[i].map(((thread, row)) => (thread % 12 + 1, row % 12 + 1))
+    expect not moved.is_empty() and crossings_with(tab, kind, 12).sorted() == moved.sorted()
+  }
+
+  expect text_of(tab, rows) == "5 | 7 | 8 | 10"
+}
+
+test "a slide onto the very pattern that flew shows its marks as they were" {
+  // The halves of this repeat are alike, but the gusts take different numbers of their copies.
+  tab = open_page("/?course=strait&pattern=g1r3g1r3-b23b12b13b12b13b1")
+  fly_to_end(tab)
+  flown = outcome(tab)
+  expect text_of(tab, ".toll.warp") == "−1 | −2 | −2 | −1"
+  tab.click("Slide left")
+  expect text_of(tab, ".toll.warp") == "−2 | −2 | −1 | −1"
+  tab.click("Slide left")
+  expect outcome(tab) == flown and text_of(tab, "#slid") == ""
 }
 
 type Move = mend | load | fly | undo | redo

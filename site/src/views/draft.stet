@@ -106,7 +106,7 @@ view FrameCords(first_x: Int) {
 view SquareButton(place: Place, square: Square) {
   live look = look_of(workshop.pattern, square)
   live toll = if spool_of(square) is some(source) { marks.toll(source) } else { none }
-  live is_weak = square is :crossing(column, row) and marks.weak_spots.has((column, row))
+  live is_weak = square is :crossing(column, row) and marks.is_weak(column, row)
   live covers = covers_of(square)
   live note = if @toll is some(toll) {
     ", {toll.lost} of {toll.woven} pulled free"
@@ -174,7 +174,7 @@ fn covers_of(square: Square) -> List<Cover> {
   :crossing(column, row) = square else return []
   Face.all
     .flat_map(face => Way.all.map(way => Cover { column, row, way, face }))
-    .filter(cover => marks.snagged.has(cover))
+    .filter(cover => marks.is_snagged(cover))
 }
 
 fn describe_cover(cover: Cover) -> Text {

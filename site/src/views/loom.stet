@@ -54,6 +54,12 @@ pub view Loom() {
           <span><i class="line dashed"></i>"stretch underneath"</span>
         }
       </p>
+      if marks.has_slid {
+        <p id="slid" class="hint">
+          "The marks have slid with their threads. The log and the accounts still number threads "
+          "as they flew."
+        </p>
+      }
     }
     if inspector.followed is some(thread) {
       // On a small screen the account is a long way below the loom.
