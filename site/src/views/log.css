@@ -1,8 +1,10 @@
 small { color: var(--muted-foreground); }
 
 ol { display: grid; gap: 7px; margin: 0; padding: 0; list-style: none; }
-li { display: grid; grid-template-columns: 28px 1fr; gap: 10px; margin: 0; color: var(--foreground); }
-li > div { align-self: center; }
+li { display: grid; grid-template-columns: 1.1rem 28px 1fr; gap: 6px; margin: 0; color: var(--foreground); }
+li > div { align-self: center; padding-inline-start: 2px; }
+
+.stop-number { font-size: 0.85rem; font-weight: 700; line-height: 28px; text-align: center; }
 
 .watch { display: grid; place-items: center; width: 28px; height: 28px; min-height: 0; padding: 0; border-radius: 50%; background: var(--muted); color: var(--tone, var(--muted-foreground)); }
 .watch:disabled { opacity: 1; cursor: default; }

@@ -34,6 +34,7 @@ view Stop(stop: Size, obstacle: Obstacle) {
   live lines = story.account(trial.steps_seen_at(stop))
 
   <li class={@lines.last()?.tone.name}>
+    <span class="stop-number">"{stop + 1}"</span>
     <button
       class="plain icon watch"
       aria-label="Watch stop {stop + 1}: {story.name(obstacle)}"

@@ -1,5 +1,5 @@
 import test_tabs { css, wait }
-import ../helpers { fly_to_end, open_page, text_of }
+import ../helpers { fly_to_end, inspect_stop, open_course, open_page, text_of }
 
 with test_tabs
 
@@ -19,6 +19,20 @@ test "Windy Strait's crows are at the back" {
   tab = open_page()
   tab.click(css("[role=tab]", showing: "Windy Strait"))
   expect tab.texts(css(".demand"))[2] == "Crows snag stretches of 7+ on top, at the back"
+}
+
+test "the log numbers its stops as the captions do" {
+  tab = open_page()
+  tab.click("Slide left")
+  fly_to_end(tab)
+  expect text_of(tab, ".stop-number, .demand strong").replace(" | ", " ")
+    == "1 Take-off 2 Wall 3 Crows 4 Star 5 Crows 6 Wall 7 Home"
+  inspect_stop(tab, 5)
+  expect text_of(tab, "#inspection strong") == "Stop 5, Crows:"
+  open_course(tab, "Grand Tour")
+  expect tab.texts(css(".stop-number")) == List.filled_by(10, i => "{i + 1}")
+  tab.resize(320, 640)
+  expect not tab.overflows_horizontally(css("html, .stop-number"))
 }
 
 // Each flock takes two magic threads, of which 27 crossings show.
