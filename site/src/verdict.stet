@@ -116,8 +116,8 @@ fn remedy(obstacle: Obstacle) -> Text {
         + "Click a crossing there to tuck it under."
     }
     :thorns(reach, _) => {
-      "Thorns take the side that you can't see. Between the pink dots on the loom, yarn stays "
-        + "under for {reach} crossings or more. Bring it up sooner."
+      "Thorns take the underside, which “Turn over” shows. Between the pink dots on the loom, yarn "
+        + "stays under for {reach} crossings or more. Bring it up sooner."
     }
     :gust(reach, edge) => {
       "Weave the {edge.name} edge tightly, so that it never stays over or under for {reach} "

@@ -86,6 +86,14 @@ test "it says no such thing of a carpet that only its damage brought down" {
   expect text_of(fly_first_carpet("Orchard Hop"), ".advice").starts_with("Between the pink dots")
 }
 
+test "the advice on thorns points to the button that shows the underside" {
+  tab = fly_first_carpet("Thorn Valley")
+  expect text_of(tab, ".advice").ends_with(
+    "Thorns take the underside, which “Turn over” shows. Between the pink dots on the loom, yarn "
+      + "stays under for 4 crossings or more. Bring it up sooner."
+  )
+}
+
 test "the longest card leaves the controls clear" {
   tab = fly_first_carpet("Thorn Valley")
   for (width, height) in [(900, 600), (1280, 640), (1280, 800)] {
