@@ -8,6 +8,7 @@ test "the rules open and close" {
   tab.click("How to play")
   expect tab.has_text(role(:dialog), "fewer than 4 catches")
   expect ["Turn over", "Inspect", "Follow a thread"].all(it => tab.has_text(role(:dialog), it))
+  expect ["left", "right", "forward", "back"].all(it => tab.has_text(role(:dialog), "Slide {it}"))
   tab.click("To the loom")
   expect tab.count(role(:dialog)) == 0
 }

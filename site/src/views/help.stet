@@ -37,6 +37,12 @@ pub view Help(children: view(), on.close) {
       "that it covered shows through."
     </p>
     <p>
+      <strong>"Slide "</strong>
+      "changes where the repeat starts, and so which threads lie on the edges and which side hangs "
+      "low. “Slide left” and “Slide right” move every lengthwise thread one place along the loom, and "
+      "“Slide forward” and “Slide back” move every row. The one at the end goes round to the other end."
+    </p>
+    <p>
       <strong>"Turn over "</strong>
       "shows the carpet's underside, where thorns bite. Its own left is then on your right."
     </p>
