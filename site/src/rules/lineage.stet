@@ -37,6 +37,27 @@ pub fn Lineage.mend(edit self, mend: Mend) {
       or (@pattern.warps == before.warps and differs_by_one(@pattern.wefts, before.wefts))
   }
 
+  // Marks go with their threads in a slide, and no other mend moves them.
+  claim every flown: Pattern {
+    if (old self).has(flown) and flown != @pattern {
+      every source: Source {
+        @origin(flown, source) == (old self).origin(flown, moved_from(before, mend, source))
+      }
+    }
+  }
+
+  // So a mark never passes to a thread that has another yarn or other frames.
+  claim if mend is :slide(_) {
+    (every index in 0..@pattern.warps.size {
+      @pattern.warps[index]
+        == before.warps[moved_from(before, mend, Source { way: :warp, index }).index]
+    })
+      and (every index in 0..@pattern.wefts.size {
+        @pattern.wefts[index]
+          == before.wefts[moved_from(before, mend, Source { way: :weft, index }).index]
+      })
+  }
+
   @earlier.push(Frozen.of(Version { pattern: @pattern, mend }))
   match mend {
     :click(place, brush) => draft.click(edit @pattern, place, brush)
@@ -58,6 +79,23 @@ spec fn differs_by_one<T: Equal>(a: [T], b: [T]) -> Bool {
   }
 }
 
+// The place that a thread had before a mend.
+spec fn moved_from(before: Pattern, mend: Mend, source: Source) -> Source {
+  (index, last) = (source.index, before.size(source.way) - 1)
+  if index > last { return source }
+  match (mend, source.way) {
+    (:slide(:left), :warp) | (:slide(:forward), :weft) => Source {
+      ..source,
+      index: if index == last { 0 } else { index + 1 },
+    }
+    (:slide(:right), :warp) | (:slide(:back), :weft) => Source {
+      ..source,
+      index: if index == 0 { last } else { index - 1 },
+    }
+    else => source
+  }
+}
+
 // Marks would point at the wrong threads of a repeat that has another size.
 pub fn Lineage.takes_marks_from(self, flown: Pattern) -> Bool {
   spec lines_up =
@@ -70,14 +108,25 @@ pub fn Lineage.takes_marks_from(self, flown: Pattern) -> Bool {
 // Where a thread of the repeat lay in an earlier pattern, before any slides since then. Slides can
 // come back to a pattern with its threads in other places, so the latest time counts.
 pub fn Lineage.origin(self, flown: Pattern, source: Source) -> Source {
+  claim never panics
+  claim result == if @pattern == flown { source } else { traced(@earlier, flown, source) }
+
   if @pattern == flown { return source }
   var found = source
-  for version in reverse @earlier {
+  for i, version in reverse @earlier {
+    invariant traced(@earlier[..i], flown, found) == traced(@earlier, flown, source)
+
     found = version.place_before_mend(found)
     if version.pattern == flown { break }
   }
 
   found
+}
+
+spec fn traced(versions: [Frozen<Version>], flown: Pattern, source: Source) -> Source {
+  last = versions.last() else return source
+  found = moved_from(last.pattern, last.mend, source)
+  if last.pattern == flown { found } else { traced(versions[..versions.size - 1], flown, found) }
 }
 
 // A slide leaves alone a place that's past the end of the repeat, where a thread was added later.

@@ -90,6 +90,9 @@ pub table Direction | way: Way {
 pub fn Pattern.slide(edit self, direction: Direction) {
   claim is_slid(self, old self, direction)
 
+  // No thread or row is added, dropped or altered.
+  claim is_permutation(@warps, old @warps) and is_permutation(@wefts, old @wefts)
+
   (across, along) = (@warps.size, @wefts.size)
   match direction {
     :left => @warps = List.filled_by(across, i => @warp(i + 1))
@@ -112,4 +115,16 @@ spec fn first_to_last<T>(threads: [T]) -> [T] {
   require not threads.is_empty()
 
   threads[1..] + threads[..1]
+}
+
+pub proof fn opposite_slides_cancel(
+  start: Pattern,
+  slid: Pattern,
+  end: Pattern,
+  there: Direction,
+  back: Direction,
+) {
+  require there.way == back.way and there != back
+  require is_slid(slid, start, there) and is_slid(end, slid, back)
+  claim end == start
 }
