@@ -196,8 +196,13 @@ breaks a proof.
 - A carpet is found to have been bound to fall exactly when it lost threads and would have failed the
   same stop undamaged. The figures are then its woven lift or tilt, and a limit that this misses there.
   The card's words are only tested.
-- A mend changes one thread or row at most. A pattern's lineage is itself and those that it was mended
-  from, and it takes marks from just those that have its size.
+- A slide moves every thread, or every row, one place in its direction, and the one at the end goes
+  round. None is added, dropped or altered, and the opposite slide gives back the same pattern.
+- Any other mend changes one thread or row at most. A pattern's lineage is itself and those that it was
+  mended from, and it takes marks from just those that have its size.
+- Each thread and row is traced back to its place in the pattern that flew. A slide carries that place
+  along with the thread, and no other mend moves it, except that on the very pattern that flew each has
+  its own. That the loom draws its marks by those places is only tested.
 - Loading a pattern loses none: each that was on a loom or set aside is still on it, set aside or in
   the book. Saving a mend changes that loom alone. That the page loads links and weaves this way, and
   lists what was set aside, is only tested.
@@ -227,6 +232,9 @@ checked at run time wherever the compiler can't prove them.
   be won on each, and that no first carpet comes home.
 - That the page keeps each pattern with its lineage through Undo, Redo, loads and another tab's
   changes, and shows the marks and notes by it.
+- That each slide button slides its own way, by pointer, touch and keys, and is saved as one step for
+  Undo. A flight is worked out from the pattern and the route alone, and a test flies the same pattern
+  both slid and set by hand.
 - Undo and Redo, against a plain model of two tabs on two courses.
 - The bests, the awards and the order of what's set aside, against another such model.
 - That a carpet which has been seen to land has its awards. Each page test checks it after every event.
