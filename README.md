@@ -161,65 +161,80 @@ hazard its reach and its place. A test reads this list, and fails if the program
 
 ## What's proved
 
-These hold for every pattern and every route. The claims are in site/src/rules and verdict.stet. They
-give the numbers for catches, lift, tilt and puffs in figures of their own, so a slip in a constant
-breaks a proof.
+These hold for every pattern, on any route. The claims are in site/src/rules and verdict.stet.
+
+The proofs stop at the rules. That the page gives a rule the right pattern, flight and course, and then
+shows its answer, is only tested. So are the words of the log, the card and the advice.
+
+**The carpet**
 
 - Every crossing is over or under as the loom's settings say, and no damage turns one over. Raising
   or lowering a frame for a row turns over that frame's crossings in that row, and no others.
+- On either face, a crossing shows its nearer thread, or the other if that has gone.
 - Lift, roll and pitch are just as the rules above say. With no magic yarn left there are none, and a
   carpet of wool alone never comes home.
-- A thread is lost only if it had fewer than 4 catches a step before, and it never comes back. Damage
-  never adds a catch. Every thread with too few has gone before the carpet is judged at an obstacle.
-  The count of the threads lost in each wave, and in all, is exact.
-- Each snag in a flight's log is of exactly the stretches that the obstacle at that stop takes, by
-  their length, face and place. It opens the crossings at their ends, and nothing else opens one. A
-  gust strikes three times and anything else once, or fewer only if there's nothing to take.
-- A carpet meets its route's obstacles in order, and passes each exactly when its lift and tilt allow.
-  One that comes home has passed them all, a fall has the right cause, and every flight ends.
+
+**A flight**
+
+- A course refuses to fly a pattern exactly when it needs more than the spool holds.
+- A hazard snags exactly the stretches that the rules say, by their length, face and place. That opens
+  the crossings at their ends, and nothing else opens one. A gust strikes three times and any other
+  hazard once, or fewer only if there's nothing to take.
+- A thread is lost only when it has fewer than 4 catches, and it never comes back. Damage never adds a
+  catch. Every thread with too few has gone before the carpet is judged at a stop, and the count of
+  lost threads is exact.
+- A carpet meets the stops in order, and passes each exactly when its lift and tilt allow. One that
+  comes home has passed them all, a fall has the right cause, and every flight ends.
 - A carpet that doesn't come home wins nothing. One that does wins "Lose no thread" exactly when it
   has them all, and the star exactly when it had the lift for it at the star's stop.
-- A course refuses to fly a pattern exactly when it needs more than the spool holds.
-- Each lost thread is counted against the thread of the pattern that it was woven from, and not one
-  that's merely alike, and the counts are exact. A crossing of the pattern counts as pulled open
-  exactly when one of its copies is.
-- On either face, a crossing shows its nearer thread, or the other if that has gone.
+
+**What went wrong**
+
+- Each lost thread is counted once, against the thread of the pattern that it was woven from. A
+  crossing of the pattern counts as pulled open exactly when one of its copies is.
 - Each opened crossing and lost thread belongs to exactly one stop, the one where it happened. A stop's
-  stretches are just those taken there, in any puff, and each counts as on top exactly when it lay
-  there. They cover a crossing of the pattern exactly when they run through one of its copies.
-- At every step of a replay, a thread's woven catches, less those that its account lists as gone, are
-  exactly what it has, or had when it pulled free. The last line gives that number, and says that the
-  thread pulled free exactly when it has. The lines are in order, no stop has two, and each tells of a
-  cost or a freeing. Which stop and which cause each catch is put down to is only tested.
-- Of the copies that a mark counts, the one that's picked is the first to go, and the leftmost or
-  frontmost in a tie. That choosing the mark follows it is only tested.
-- A carpet is found to have been bound to fall exactly when it lost threads and would have failed the
-  same stop undamaged. The figures are then its woven lift or tilt, and a limit that this misses there.
-  The card's words are only tested.
+  stretches are just those taken there, each on the face where it lay. They cover a crossing of the
+  pattern exactly when they run through one of its copies.
+- A thread's account adds up at every moment of a replay. Its woven catches, less those listed as gone,
+  are what it has, or had when it pulled free. The last line gives that number, and says whether it has
+  pulled free. The lines are in order, with at most one for a stop. Which stop and which cause each catch
+  is put down to is only tested, as are the numbers left on earlier lines.
+- A "−N" mark picks the first of its copies to go, the leftmost or frontmost in a tie.
+- A carpet earns the "Even undamaged" warning exactly when it lost threads, and would have failed the
+  same stop without any damage. The warning's figures are its woven lift or tilt, and a limit that it
+  misses there.
+- The advice picks a hazard only if that hazard would snag the carpet that it's asked about. That it's
+  asked about the carpet as woven, and the hazards up to the first loss, is only tested.
+
+**Mending**
+
 - A slide moves every thread, or every row, one place in its direction, and the one at the end goes
   round. None is added, dropped or altered, and the opposite slide gives back the same pattern.
-- Any other mend changes one thread or row at most. A pattern's lineage is itself and those that it was
-  mended from, and it takes marks from just those that have its size.
-- Each thread and row is traced back to its place in the pattern that flew. A slide carries that place
-  along with the thread, and no other mend moves it, except that on the very pattern that flew each has
-  its own. That the loom draws its marks by those places is only tested.
-- Loading a pattern loses none: each that was on a loom or set aside is still on it, set aside or in
-  the book. Saving a mend changes that loom alone. That the page loads links and weaves this way, and
-  lists what was set aside, is only tested.
-- A carpet that's entered for a course becomes its best exactly when it won more awards than the best
-  so far, and no other course's best changes. No count of awards goes down, and a carpet that has been
-  a best stays the best or among the beaten. Each of those is a weave, or is among the patterns set
-  aside. That the page enters each landing, and shows each course's own best and book, is only tested.
-- A hazard that's chosen for advice is one that would snag the pattern as it was woven. Which hazards
-  it's chosen from, and the advice's words, are only tested.
-- Reading a pattern from a link, mending one and working out its flight never panic.
+- Any other mend changes, adds or removes one thread or row at most. That it makes the change that you
+  asked for is only tested.
+- A flight's marks apply only to the pattern that flew, and to those of the same size that were mended
+  from it.
+- A slide moves the marks along with their threads, and other mends leave them in place, even where a
+  thread is changed or replaced. On the very pattern that flew, they're where the flight left them.
 
-The compiler also checks, for the whole page, that no flight starts except through the spool's check,
-and that no course opens except through the function that drops the last flight.
+**What's kept**
 
-The proofs stop at the rules. They don't cover the page's state or what it draws, and that nothing
-panics there is only tested. The limits on a repeat's size, and on frame and thread numbers, are
-checked at run time wherever the compiler can't prove them.
+Patterns are saved as text, and these rules are proved of that text. That it reads back as the same
+pattern, is listed in the pattern book and outlasts a reload is only tested.
+
+- Loading a pattern loses none. Each that was on a loom or set aside is still on it, set aside or a
+  weave in the book. Saving a mend changes that loom alone.
+- A carpet becomes a course's best exactly when it won more awards than the best so far, and no other
+  course's best changes. No count of awards goes down. A carpet that has been a best is still the best,
+  set aside or a weave in the book.
+
+**The program as a whole**
+
+- Reading a pattern from a link, mending one and working out its flight never panic. That the rest of
+  the page doesn't is only tested. There, the limits on a repeat's size, and on frame and thread
+  numbers, are checked at run time wherever the compiler can't prove them.
+- Nowhere on the page does a flight start without the spool's check, or a course open except through
+  the function that drops the last flight.
 
 ## What's only tested
 
@@ -230,8 +245,8 @@ checked at run time wherever the compiler can't prove them.
   offered, hides and ends, what's outlined, and which thread a click on the carpet gives.
 - The courses themselves: that their spools and stops are as listed above, that all three awards can
   be won on each, and that no first carpet comes home.
-- That the page keeps each pattern with its lineage through Undo, Redo, loads and another tab's
-  changes, and shows the marks and notes by it.
+- That the page remembers what each pattern was mended from, through Undo, Redo, loads and another
+  tab's changes, and shows the marks and notes by that.
 - That each slide button slides its own way, by pointer, touch and keys, and is saved as one step for
   Undo. A flight is worked out from the pattern and the route alone, and a test flies the same pattern
   both slid and set by hand.
