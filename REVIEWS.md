@@ -51,3 +51,57 @@ README.md allows both of these, but they could mislead a player.
   is now thread 2, with the same 9 catches.
 - **A thread that never flew can be blamed.** Fly, remove two threads and add two. The new thread 7 is a
   copy of thread 1, which lost nothing, yet it's marked "−2".
+
+## 2027-01-09, a second look, of b0e8928
+
+The code is as it was for the review above, and its findings aren't repeated here.
+
+**Tried, in Chromium, with nothing found.** Storage that's blocked outright, Share over plain HTTP, the
+focus and the shortcuts around the slider and the list of threads, long result cards on short screens,
+a 12 by 12 repeat at 320 px, and a whole flight in real time with the sound on. 1,250 random presses on
+the five courses gave no error, and the yarn used and the woven lift matched a separate model. In that
+model alone, I also checked which hazard the advice picks, on some 5,900 carpets near the book's weaves.
+
+### Bugs, worst first
+
+Each starts in a new browser.
+
+1. **Opening two shared links at once loses one of the carpets, and its tab says that it loaded.** Open
+   `?course=thicket&pattern=g1r2-b1b2` and `?course=strait&pattern=g1r2j3-b12b23b13` in two new tabs
+   together, as "Open all" on a folder of bookmarks would.
+   - Right: each pattern on its own course's loom. README.md says "Loading a pattern loses none".
+   - Seen: one tab says "A shared pattern is on the loom", but shows its course's first carpet. The
+     shared one isn't saved or set aside, Undo and Redo are disabled, and the link has gone from the
+     address. A player would take the first carpet for their friend's.
+   - It happened in all 16 tries with the tabs opened up to 50 ms apart, and in none of 12 at 150 ms or
+     more. Of five links at once, for five courses or for one, just one was kept. The player's own
+     earlier pattern was never lost.
+2. **When the browser won't copy a link, the one that's offered runs off the screen, with the button
+   that closes it.** Deny the page the clipboard, open Thorn Valley and press Share.
+   - Right: a link that can be read in full, in a notice that can be closed.
+   - Seen: at 1280 × 800, all three lines are cut off at the window's edge, the first at "http:", and
+     the × is 137 px beyond it. At 390 × 844 it's 186 px beyond. There, waiting, Escape, a tap and a
+     swipe all leave the notice where it is, over the foot of the page.
+3. **In high contrast, the loom shows no opened crossings, and courses look won.** Turn on forced
+   colors (I used Chromium's emulation), and fly Orchard Hop's first carpet to the end.
+   - Right: the 8 marked crossings on the loom, and no award on any tab.
+   - Seen: the advice says "Between the pink dots on the loom", and there are none. The other four
+     courses' tabs each show three solid stars. The spools and the four wools are all blank, so the
+     spools don't say which threads are magic.
+4. **A thread stays lit with nothing pointing at it.** Fly Orchard Hop's first carpet to the end. With
+   the keys, go to thread 2's spool and up to its "−2". Press F to fly again, and move the focus out of
+   the loom.
+   - Right: no highlight, as when the focus leaves any other square.
+   - Seen: thread 2's copies stay lit, and so do Thorn Valley's once that course is opened.
+
+### For the owner to decide
+
+README.md allows both of these, but they could mislead a player.
+
+- **The advice can ask for what can't work.** Fly `r1r2j3g4-b123b234b134b124` on Orchard Hop, which is
+  Twill with one spool changed. It hits the wall of 230, and the card says only "Keep the magic threads
+  on top for more of their crossings". It has 216 magic yarn, so it would fail with all of that on top.
+  It needs another magic thread, and the spool has room, but no advice ever says so.
+- **While a stop is inspected, the gauges beside it are of another moment.** Fly Orchard Hop's first
+  carpet to the end, and inspect stop 3. The caption says "4 threads lost", and just below it the gauges
+  say 8 lost and 216 lift. Those are from the end of the flight, and nothing says so.
