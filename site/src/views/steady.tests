@@ -1,0 +1,88 @@
+// What's pressed on the loom stays under the pointer or the finger.
+import test_tabs { BrowserTab, css, open_blank_tab, wait }
+import ../helpers { saved_pattern, text_of }
+import ../rules/notation
+
+with test_tabs
+
+data Screen { width: Int, height: Int, is_touched: Bool = false }
+
+const laptop = Screen { width: 1366, height: 768 }
+const tablet = Screen { width: 820, height: 1180, is_touched: true }
+const phone = Screen { width: 390, height: 844, is_touched: true }
+
+const screens: List<Screen> = [
+  Screen { width: 1280, height: 1000 },
+  laptop,
+  Screen { width: 1920, height: 1080 },
+  tablet,
+  phone,
+]
+
+fn open_on(screen: Screen) -> BrowserTab {
+  tab = open_blank_tab()
+  if screen.is_touched { tab.add_touch_screen() }
+  tab.resize(screen.width, screen.height)
+  tab.visit("/")
+  tab.set_frame_rate(5)
+  tab
+}
+
+fn middle_of(tab: BrowserTab, target: Str) -> (F64, F64) {
+  box = tab.bounding_box(target)
+  (box.x + box.width / 2.0, box.y + box.height / 2.0)
+}
+
+// Every press is at the point of the screen where the first was, whatever has come to be there.
+fn press(tab: BrowserTab, screen: Screen, target: Str, times: Int) {
+  tab.hover(target)
+  (x, y) = middle_of(tab, target)
+  for _ in 0..times {
+    page = tab.bounding_box(css("main"))
+    if screen.is_touched {
+      tab.finger_down(css("main"), x - page.x, y - page.y)
+      tab.finger_up()
+    } else {
+      tab.point_at(css("main"), x - page.x, y - page.y)
+      tab.pointer_down()
+      tab.pointer_up()
+    }
+
+    wait(600ms)
+  }
+}
+
+fn on_loom(tab: BrowserTab) -> Text { notation.write(saved_pattern(tab, :orchard)) }
+
+fn undo_all(tab: BrowserTab) -> Int {
+  var steps = 0
+  while tab.is_enabled("Undo") {
+    tab.click("Undo")
+    steps += 1
+  }
+
+  steps
+}
+
+test "presses in one place remove or add a row each" {
+  set_time_limit(120s)
+  screen = screens[each(0..screens.size)]
+  tab = open_on(screen)
+  press(tab, screen, "Remove a row", 3)
+  expect on_loom(tab) == "r1r2g3g4g4g3r2r1-b134b234b123j124j124"
+  expect undo_all(tab) == 3
+  press(tab, screen, "Add a row", 2)
+  expect on_loom(tab) == "r1r2g3g4g4g3r2r1-b134b234b123j124j124b123b234b134b134b134"
+}
+
+test "presses in one place remove or add a thread each, from 2 to 12" {
+  set_time_limit(120s)
+  screen = screens[each(0..screens.size)]
+  tab = open_on(screen)
+  rows = "b134b234b123j124j124b123b234b134"
+  press(tab, screen, "Remove a thread", 7)
+  expect on_loom(tab) == "r1r2-{rows}"
+  press(tab, screen, "Add a thread", 10)
+  expect on_loom(tab) == "r1r2{"r1".repeat(10)}-{rows}"
+  expect undo_all(tab) == 6 + 10
+}
