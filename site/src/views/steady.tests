@@ -1,4 +1,5 @@
 // What's pressed on the loom stays under the pointer or the finger.
+import random
 import test_tabs { BrowserTab, css, open_blank_tab, wait }
 import ../helpers { saved_pattern, text_of }
 import ../rules/notation
@@ -85,4 +86,49 @@ test "presses in one place remove or add a thread each, from 2 to 12" {
   press(tab, screen, "Add a thread", 10)
   expect on_loom(tab) == "r1r2{"r1".repeat(10)}-{rows}"
   expect undo_all(tab) == 6 + 10
+}
+
+// A page that's scrolled to its end has nowhere to go if it gets shorter, so `is_scrolled` takes it
+// as far down as leaves the target in sight.
+fn expect_steady(tab: BrowserTab, screen: Screen, target: Str, is_scrolled: Bool) {
+  tab.hover(target)
+  tab.scroll_by(target, 0.0, if is_scrolled { tab.bounding_box(target).y - 20.0 } else { -5000.0 })
+  wait(200ms)
+  tab.hover(target)
+  before = middle_of(tab, target)
+  press(tab, screen, target, 1)
+  expect (target, middle_of(tab, target)) == (target, before)
+}
+
+const layouts: List<Screen> = screens + [Screen { width: 320, height: 640, is_touched: true }]
+
+test "each size button stays where it's pressed, at every size" {
+  set_time_limit(240s)
+  screen = layouts[each(0..layouts.size)]
+  tab = open_on(screen)
+  for (button, is_scrolled) in [
+    ("Add a row", false),
+    ("Add a thread", true),
+    ("Remove a row", true),
+    ("Remove a thread", false),
+  ] {
+    while tab.is_enabled(button) { expect_steady(tab, screen, button, is_scrolled) }
+  }
+}
+
+// Every kind of control that changes the pattern. The squares are in a repeat of any size.
+const controls: List<Text> = [
+  "Remove a thread", "Add a thread", "Remove a row", "Add a row", "Slide left", "Slide right",
+  "Slide forward", "Slide back", "Undo", "Redo", "Thread 2 on frame 5", "Thread 2 over row 2",
+  "Row 1 raises frame 3",
+]
+
+test "whatever is pressed on the loom stays where it is" {
+  set_time_limit(240s)
+  seed = each(0..layouts.size)
+  (screen, tab) = (layouts[seed], open_on(layouts[seed]))
+  var rng = random.new(seed), targets = controls.map(it => css("[aria-label^='{it}']"))
+  targets += [css("#square-1-0"), css("#square-0-7")]
+  rng.shuffle(edit targets)
+  for target in targets { expect_steady(tab, screen, target, rng.below(2) == 0) }
 }
