@@ -65,6 +65,9 @@ The carpet is 24 threads wide and 36 rows long. Nobody steers, and nothing is ra
   accounts and the thread that a "−N" mark follows keep the places that they had in flight, and the
   loom's key says so. On the very pattern that flew, the marks are where that flight left them, however
   it was reached. A thread that's added in place of one that was removed takes that one's marks.
+- **The loom holds still.** What's pressed on it to change the pattern stays under the pointer or the
+  finger. So its tools are above the draft, and after a press the page keeps the length that it needs
+  to stay where it's scrolled.
 - **Undo.** Each course has its own steps for Undo. They last until the page is reloaded, or another
   tab changes that course's loom.
 - **Your best.** A carpet becomes a course's best only when it wins more awards than the best so far.

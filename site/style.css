@@ -28,10 +28,14 @@
   --border: #39315e;
 }
 
+/* A scrollbar that came and went with the loom's height would move the page sideways. */
+html { scrollbar-gutter: stable; }
+
 main {
   display: grid;
   grid-template-columns: minmax(0, 1fr);
   gap: 12px;
+  align-content: start;
   max-width: 1360px;
   margin-inline: auto;
   padding: 12px 20px 32px;

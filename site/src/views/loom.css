@@ -1,9 +1,13 @@
+/* Quick taps are more mends, and not a zoom. */
+.loom { touch-action: manipulation; }
+
 .desk { container-type: inline-size; }
 .hint { margin: 0; font-size: 0.82rem; color: var(--muted-foreground); }
 
 .tools, .sizes, .yarns, .stepper { display: flex; align-items: center; }
 .tools { flex-wrap: wrap; gap: 8px; justify-content: space-between; }
 .stepper { font-size: 0.85rem; font-variant-numeric: tabular-nums; }
+.count { display: inline-block; width: 2ch; text-align: end; }
 .yarns, .sizes { gap: 7px; }
 
 .yarn { width: 24px; height: 24px; min-height: 0; padding: 0; border-radius: 12px; background: var(--dye); }

@@ -34,7 +34,7 @@ pub view Loom() {
         <Icon name={icons.redo_2}/>
       </button>
     </header>
-    <div class="desk"><Draft/></div>
+    // The draft's height goes with the size of the repeat, so the tools come before it.
     <div class="tools">
       <Yarns/>
       <div class="sizes" role="group" aria-label="Size of the repeat">
@@ -43,6 +43,7 @@ pub view Loom() {
       </div>
       <Slides/>
     </div>
+    <div class="desk"><Draft/></div>
     if marks.has_any {
       <p class="hint key">
         title = marks.inspection.map(it => story.stop_title(it.stop, it.obstacle))
@@ -127,7 +128,7 @@ view RepeatSize(way: Way, noun: Str) {
     >
       <Icon name={icons.minus}/>
     </button>
-    <span>"{@size} {noun}s"</span>
+    <span><span class="count">"{@size}"</span>" {noun}s"</span>
     <button
       class="ghost icon small"
       aria-label="Add a {noun}"

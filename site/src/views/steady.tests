@@ -25,7 +25,7 @@ fn open_on(screen: Screen) -> BrowserTab {
   if screen.is_touched { tab.add_touch_screen() }
   tab.resize(screen.width, screen.height)
   tab.visit("/")
-  tab.set_frame_rate(5)
+  tab.set_frame_rate(1)
   tab
 }
 
@@ -90,13 +90,16 @@ test "presses in one place remove or add a thread each, from 2 to 12" {
 
 // A page that's scrolled to its end has nowhere to go if it gets shorter, so `is_scrolled` takes it
 // as far down as leaves the target in sight.
-fn expect_steady(tab: BrowserTab, screen: Screen, target: Str, is_scrolled: Bool) {
+fn aim_at(tab: BrowserTab, target: Str, is_scrolled: Bool) {
   tab.hover(target)
   tab.scroll_by(target, 0.0, if is_scrolled { tab.bounding_box(target).y - 20.0 } else { -5000.0 })
   wait(200ms)
   tab.hover(target)
+}
+
+fn expect_steady(tab: BrowserTab, screen: Screen, target: Str) {
   before = middle_of(tab, target)
-  press(tab, screen, target, 1)
+  if screen.is_touched { tab.tap(target) } else { tab.click(target) }
   expect (target, middle_of(tab, target)) == (target, before)
 }
 
@@ -112,14 +115,15 @@ test "each size button stays where it's pressed, at every size" {
     ("Remove a row", true),
     ("Remove a thread", false),
   ] {
-    while tab.is_enabled(button) { expect_steady(tab, screen, button, is_scrolled) }
+    aim_at(tab, button, is_scrolled)
+    while tab.is_enabled(button) { expect_steady(tab, screen, button) }
   }
 }
 
-// Every kind of control that changes the pattern. The squares are in a repeat of any size.
+// With the spools, Undo and Redo, these are every kind of control that changes the pattern.
 const controls: List<Text> = [
   "Remove a thread", "Add a thread", "Remove a row", "Add a row", "Slide left", "Slide right",
-  "Slide forward", "Slide back", "Undo", "Redo", "Thread 2 on frame 5", "Thread 2 over row 2",
+  "Slide forward", "Slide back", "Thread 2 on frame 5", "Thread 2 over row 2",
   "Row 1 raises frame 3",
 ]
 
@@ -130,5 +134,8 @@ test "whatever is pressed on the loom stays where it is" {
   var rng = random.new(seed), targets = controls.map(it => css("[aria-label^='{it}']"))
   targets += [css("#square-1-0"), css("#square-0-7")]
   rng.shuffle(edit targets)
-  for target in targets { expect_steady(tab, screen, target, rng.below(2) == 0) }
+  for target in targets + ["Undo", "Redo"] {
+    aim_at(tab, target, rng.below(2) == 0)
+    expect_steady(tab, screen, target)
+  }
 }
