@@ -1,7 +1,7 @@
 // What's pressed on the loom stays under the pointer or the finger.
 import random
 import test_tabs { BrowserTab, css, open_blank_tab, wait }
-import ../helpers { saved_pattern, text_of }
+import ../helpers { fly_to_end, saved_pattern, text_of }
 import ../rules/notation
 
 with test_tabs
@@ -86,6 +86,27 @@ test "presses in one place remove or add a thread each, from 2 to 12" {
   press(tab, screen, "Add a thread", 10)
   expect on_loom(tab) == "r1r2{"r1".repeat(10)}-{rows}"
   expect undo_all(tab) == 6 + 10
+}
+
+test "two taps in one place after a flight turn a crossing over and back" {
+  set_time_limit(120s)
+  screen = each(tablet, phone)
+  tab = open_on(screen)
+  fly_to_end(tab)
+  square = "Thread 3 over row 2"
+  if screen == phone {
+    tab.scroll_by(css("#sky"), 0.0, middle_of(tab, square).1 - 422.0)
+    wait(200ms)
+  }
+
+  card = tab.bounding_box(css(".result"))
+  expect card.y + card.height > 0.0
+  press(tab, screen, square, 2)
+  expect on_loom(tab) == "r1r2g3g4g4g3r2r1-b134b234b123j124j124b123b234b134"
+  expect tab.is_visible("It fluttered down")
+  tab.click("Undo")
+  expect not tab.is_visible("It fluttered down")
+  expect undo_all(tab) == 1
 }
 
 // A page that's scrolled to its end has nowhere to go if it gets shorter, so `is_scrolled` takes it
