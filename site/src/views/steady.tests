@@ -2,7 +2,9 @@
 import random
 import test_tabs { BrowserTab, css, open_blank_tab, wait }
 import ../helpers { fly_to_end, saved_pattern, text_of }
+import ../rules/course { Course }
 import ../rules/notation
+import ../story
 
 with test_tabs
 
@@ -158,5 +160,64 @@ test "whatever is pressed on the loom stays where it is" {
   for target in targets + ["Undo", "Redo"] {
     aim_at(tab, target, rng.below(2) == 0)
     expect_steady(tab, screen, target)
+  }
+}
+
+test "so does whatever is pressed first after a flight" {
+  set_time_limit(240s)
+  screen = each(laptop, tablet, phone)
+  var rng = random.new(screen.width)
+  tab = open_on(screen)
+  fly_to_end(tab)
+  for control in controls {
+    target = css("[aria-label^='{control}']")
+    aim_at(tab, target, rng.below(2) == 0)
+    expect_steady(tab, screen, target)
+    tab.press("ctrl+z")
+    expect tab.is_visible("It fluttered down")
+  }
+}
+
+// How far down the page the draft is, however that's scrolled.
+fn depth_of_draft(tab: BrowserTab) -> Int {
+  depth = tab.bounding_box(css(".paper")).y - tab.bounding_box(css("main")).y
+  depth.round().to_int() else panic("a box is finite")
+}
+
+// Takes each step, which has to bring up its words and leave the draft where it was.
+fn expect_level(tab: BrowserTab, steps: [(Str, Str)]) {
+  before = depth_of_draft(tab)
+  for (button, words) in steps {
+    tab.click(button)
+    expect tab.has_text(css(".stage"), words)
+    expect (button, depth_of_draft(tab)) == (button, before)
+  }
+}
+
+test "nothing that comes and goes above the loom moves it, on any course, at any width" {
+  set_time_limit(240s)
+  course = each(Course.all)
+  var rng = random.new(Int(course))
+  (warning, briefing) = ("and the spool holds", story.briefing(course))
+  for width in [320 + rng.below(200), 520 + rng.below(380), 900 + rng.below(200)] {
+    tab = open_blank_tab(browser: "{width}")
+    tab.resize(width, 800)
+
+    // Magic in one of this pattern's rows takes it over every course's spool.
+    tab.visit("/?course={course.name}&pattern=g1r2r1-b1b2")
+    tab.set_frame_rate(1)
+    expect_level(tab, [("Row 1: Blue", warning), ("Undo", briefing)])
+    tab.click("Weave and fly")
+    expect_level(tab, [
+      ("Slide left", briefing),
+      ("Undo", "Pause"),
+      ("Skip to the end", "Come home"),
+      ("Redo", briefing),
+      ("Row 1: Blue", warning),
+      ("Undo", briefing),
+      ("Undo", "Come home"),
+      ("Undo", briefing),
+    ])
+    tab.close()
   }
 }
