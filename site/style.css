@@ -28,8 +28,11 @@
   --border: #39315e;
 }
 
-/* A scrollbar that came and went with the loom's height would move the page sideways. */
-html { scrollbar-gutter: stable; }
+/* A scrollbar that came and went with the loom's height would move the page sideways. In one column,
+   the page always has one. */
+@media (min-width: 761px) {
+  html { scrollbar-gutter: stable; }
+}
 
 main {
   display: grid;

@@ -8,7 +8,7 @@ import ./timeline { Timeline }
 import ./trophies
 import ./workshop
 
-var last_flown: Timeline? = none
+pub var last_flown: Timeline? = none
 pub var time = 0.0
 var wants_to_play = false
 

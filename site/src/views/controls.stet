@@ -1,42 +1,67 @@
-// The buttons that start a flight, and move through it.
+// The buttons that start a flight, and move through it, and the messages that go with them.
 import icons { Icon }
+import ../rules/thread { columns, rows }
 import ../story
 import ../trial
 import ../workshop
+import ./result { ResultCard }
 
 pub view Controls() {
-  <div class="controls">
+  <div class="controls" class.flown={trial.last_flown is not none}>
     <button id="fly" class="primary" disabled={not trial.can_fly} on.click={press_main_button()}>
       <Icon name={if trial.is_playing { icons.pause } else { icons.play }}/>
       {main_label()}
     </button>
     if trial.is_showing and trial.latest is some(latest) {
-      <input
-        type="range"
-        aria-label="Time in the flight"
-        min="0"
-        max={latest.duration()}
-        step="0.1"
-        value={trial.time}
-        on.input={trial.seek(value)}
-      />
-      <button
-        class="ghost"
-        aria-label="Skip to the end"
-        disabled={trial.is_over}
-        on.click={trial.skip()}
-      >
-        <Icon name={icons.skip_forward}/><span class="wide-only">"Skip to the end"</span>
-      </button>
-    } else if not trial.can_fly {
-      <p class="danger" role="alert">
-        "This takes {trial.magic_used} magic yarn, and the spool holds {workshop.course.spool}. "
-        "Change a magic thread to wool."
-      </p>
-    } else {
-      <p>{story.briefing(workshop.course)}</p>
+      <div class="replay">
+        <input
+          type="range"
+          aria-label="Time in the flight"
+          min="0"
+          max={latest.duration()}
+          step="0.1"
+          value={trial.time}
+          on.input={trial.seek(value)}
+        />
+        <button
+          class="ghost"
+          aria-label="Skip to the end"
+          disabled={trial.is_over}
+          on.click={trial.skip()}
+        >
+          <Icon name={icons.skip_forward}/><span class="wide-only">"Skip to the end"</span>
+        </button>
+      </div>
     }
+    <Messages/>
   </div>
+}
+
+// A mend changes which of these shows, and mustn't move the loom below. So they lie one on another,
+// and each takes up its room even while it's unseen.
+view Messages() {
+  <div class="messages">
+    <p class="briefing" class.unseen={trial.is_over or not trial.can_fly}>
+      {story.briefing(workshop.course)}
+    </p>
+    <p class="unseen">{over_the_spool(all_magic)}</p>
+    if not trial.can_fly {
+      <p class="danger" role="alert">{over_the_spool(trial.magic_used)}</p>
+    }
+    <div role="status">
+      // The key has the card drawn afresh as it shows, so that a screen reader announces it.
+      if trial.last_flown is some(flown) {
+        <ResultCard key={trial.is_over} flight={flown.flight} is_shown={trial.is_over}/>
+      }
+    </div>
+  </div>
+}
+
+const all_magic = 2 * columns * rows
+
+fn over_the_spool(used: Int) -> Text {
+  "This takes {used} magic yarn, and the spool holds {workshop.course.spool}. "
+    + "Change a magic thread to wool."
 }
 
 fn main_label() -> Str {

@@ -7,7 +7,7 @@
   grid-auto-rows: var(--side);
   place-content: start center;
   place-items: end;
-  padding: 8px 0 0 18px;
+  padding: 16px 0 0 18px;
 }
 
 .square {

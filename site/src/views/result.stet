@@ -6,10 +6,11 @@ import ../trial
 import ../verdict
 import ../workshop
 
-pub view ResultCard(flight: Flight) {
+// While it isn't shown, it only takes up its room.
+pub view ResultCard(flight: Flight, is_shown: Bool) {
   live awards = flight.awards()
 
-  <div class="result" class.home={flight.is_home()}>
+  <div class={if is_shown { "result" } else { "room" }} class.home={flight.is_home()}>
     <h2>{verdict.title(flight)}</h2>
     <p id="summary">{verdict.summary(flight)}</p>
     <ul>

@@ -1,6 +1,5 @@
 // The sky over the course, with the controls beneath it.
 import browser
-import ./result { ResultCard }
 import ../paint/camera
 import ../paint/fabric { Fabric }
 import ../paint/scene { Scene }
@@ -18,9 +17,6 @@ pub view Stage() {
       on.mount={await keep_painted(element)}
     ></canvas>
     <Controls/>
-    <div role="status">
-      if trial.is_over and trial.latest is some(latest) { <ResultCard flight={latest.flight}/> }
-    </div>
   </section>
 }
 
