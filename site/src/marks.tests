@@ -206,17 +206,6 @@ test "marks slide with their threads, through other mends, and come back with th
   expect text_of(tab, "#slid") == ""
 }
 
-test "a slid mark follows the copy that it counts, whose account has both weaves" {
-  tab = open_page()
-  fly_to_end(tab)
-  tab.click("Slide left")
-  tab.press_in("Thread 2: Magic, 2 of 3 pulled free", "up")
-  tab.press("enter")
-  expect text_of(tab, "#account h3") == "Carpet thread 3, woven from thread 3"
-  expect tab.texts(css("#account p"))[0] == "9 catches as flown, and 18 as woven now."
-  expect text_of(tab, "#account .freed strong") == "Stop 3, Crows:"
-}
-
 test "an inspected stop's rows and stretches slide too" {
   set_time_limit(120s)
   tab = open_thorn_valley()

@@ -2,6 +2,7 @@ import test_tabs { BrowserTab, css, wait }
 import ../helpers {
   color_at, fly_first_carpet, fly_to_end, inspect_stop, load, open_course, open_page, text_of,
 }
+import ../rules/book { Weave }
 
 with test_tabs
 
@@ -228,4 +229,55 @@ test "on a phone, a mark can be tapped, and the loom leads to the account" {
   wait(600ms)
   box = tab.bounding_box(css("#account"))
   expect box.y > 0.0 and box.y + box.height < 641.0 and tab.is_disabled("Undo")
+}
+
+test "after a slide, a mark follows its own thread, and an account tells that thread's flight" {
+  set_time_limit(120s)
+  tab = fly_first_carpet("Orchard Hop")
+  freed = "Stop 3, Crows: 7 gone to opened crossings, 0 to lost threads. Pulled free with 2 left."
+  tab.click("Slide left")
+  tab.press_in("Thread 2: Magic, 2 of 3 pulled free", "up")
+  tab.press("enter")
+  expect followed(tab) == "Carpet thread 2, woven from thread 2"
+  expect is_lit_on_loom(tab, "Thread 2 on frame 1") and is_ringed(tab, 1)
+  expect lines(tab)
+    == ["It flew as carpet thread 3.", "9 catches as flown, and 9 as woven now.", freed]
+  follow(tab, "Thread 3")
+  expect lines(tab) == ["It flew as carpet thread 4.", "18 catches as flown, and 18 as woven now."]
+  tab.click("Slide left")
+  expect followed(tab) == "Carpet thread 3, woven from thread 3"
+  tab.click(mark("−2 on thread 8"))
+  expect followed(tab) == "Carpet thread 8, woven from thread 8"
+  expect lines(tab)
+    == ["It flew as carpet thread 2.", "9 catches as flown, and 9 as woven now.", freed]
+}
+
+test "so does a row's, unless no such copy flew" {
+  tab = fly_first_carpet("Orchard Hop")
+  tab.click("Slide forward")
+  follow(tab, "Row 1")
+  expect lines(tab)[..2] == ["It flew as carpet row 2.", "6 catches as flown, and 6 as woven now."]
+  follow(tab, "Row 36")
+  expect lines(tab) == ["12 catches as woven."]
+}
+
+test "a mark whose place has slid off the carpet follows its thread's last copy" {
+  set_time_limit(120s)
+  tab = open_page("/?course=strait&pattern={Weave.trellis.code}")
+  fly_to_end(tab)
+  tab.click("Slide right")
+  tab.click(mark("−1 on thread 4"))
+  expect followed(tab) == "Carpet thread 24, woven from thread 4"
+  expect lines(tab)[0] == "It flew as carpet thread 23."
+  expect text_of(tab, "#account .freed strong") == "Stop 6, Gust:"
+  expect text_of(tab, "#account .freed").ends_with("Pulled free with 0 left.")
+  tab.click(mark("−1 on thread 5"))
+  expect followed(tab) == "Carpet thread 15, woven from thread 5"
+  expect lines(tab) == [
+    "It flew as carpet thread 14.",
+    "14 catches as flown, and 14 as woven now.",
+    "Stop 4, Gust: 0 gone to opened crossings, 1 to lost threads. Held with 13 left.",
+  ]
+  follow(tab, "Thread 21")
+  expect lines(tab) == ["7 catches as woven."]
 }
