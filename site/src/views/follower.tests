@@ -1,8 +1,10 @@
+import random
 import test_tabs { BrowserTab, css, wait }
 import ../helpers {
   color_at, fly_first_carpet, fly_to_end, inspect_stop, load, open_course, open_page, text_of,
 }
 import ../rules/book { Weave }
+import ../rules/pattern { Direction, Way }
 
 with test_tabs
 
@@ -280,4 +282,55 @@ test "a mark whose place has slid off the carpet follows its thread's last copy"
   ]
   follow(tab, "Thread 21")
   expect lines(tab) == ["7 catches as woven."]
+}
+
+// The model ties a label to each thread of the repeat, which is its number in the flight.
+fn slide_labels(edit labels: List<Int>, direction: Direction) {
+  last = labels.size - 1
+  (from, to) = if direction is :left | :forward { (0, last) } else { (last, 0) }
+  label = labels.remove(from)
+  labels.insert(to, label)
+}
+
+// Neither side of this repeat goes evenly into the carpet, and it loses both threads and rows.
+const uneven = "g1g2r3r4r5g6r5-b2345b1234b1236b1256w1456w3456w1456"
+
+test "however it has slid, each mark leads to its own thread, and each account is of its own" {
+  set_time_limit(240s)
+  (way, seed) = (each(Way.all), each(1, 2))
+  var rng = random.new(seed)
+  (name, noun, count) = if way == :warp { ("Thread", "thread", 24) } else { ("Row", "row", 36) }
+  tab = open_page("/?course=tour&pattern={uneven}")
+  fly_to_end(tab)
+  in_flight = List.filled_by(count, i => {
+    follow(tab, "{name} {i + 1}")
+    lines(tab)
+  })
+
+  // The slides are too few to go right round.
+  var labels = List.filled_by(7, i => Int(i))
+  direction = Direction.all.filter(it => it.way == way)[seed % 2]
+  for _ in 0..=rng.below(6) {
+    tab.click("Slide {direction.name}")
+    slide_labels(edit labels, direction)
+  }
+
+  for i in 0..count {
+    follow(tab, "{name} {i + 1}")
+    flown = i / 7 * 7 + labels[i % 7]
+    told = lines(tab)
+    if in_flight.get(flown) is some(then) {
+      expect told[0] == "It flew as carpet {noun} {flown + 1}." and told[2..] == then[1..]
+      expect told[1].starts_with(then[0].replace("woven.", "flown"))
+    } else {
+      expect told.size == 1 and told[0].ends_with(" as woven.")
+    }
+  }
+
+  marked = tab.texts(css(if way == :warp { ".lost.warp" } else { ".lost:not(.warp)" }))
+  expect not marked.is_empty()
+  for number in marked {
+    tab.click(css(".toll[aria-label*='{noun} {number}:']"))
+    expect followed(tab).ends_with("woven from {noun} {number}")
+  }
 }
