@@ -61,10 +61,10 @@ The carpet is 24 threads wide and 36 rows long. Nobody steers, and nothing is ra
   Going back by Undo or Redo, or loading the very pattern that flew, shows them as they were, and on
   that pattern the result card too. The marks also hide while the repeat has another size. Opening
   another course drops the flight, and a new flight replaces it.
-- **Marks slide with their threads,** so that none comes to blame a neighbor. The log's notes, the
-  accounts and the thread that a "−N" mark follows keep the places that they had in flight, and the
-  loom's key says so. On the very pattern that flew, the marks are where that flight left them, however
-  it was reached. A thread that's added in place of one that was removed takes that one's marks.
+- **Marks slide with their threads,** so that none comes to blame a neighbor. The log's notes keep the
+  numbers that they had in flight, and the loom's key says so. On the very pattern that flew, the marks
+  are where that flight left them, however it was reached. A thread that's added in place of one that
+  was removed takes that one's marks, and the account that goes with them.
 - **The loom holds still.** What's pressed on it to change the pattern stays under the pointer or the
   finger. So its tools are above the draft, and after a press the page keeps the length that it needs
   to stay where it's scrolled. Under 900 pixels wide, where the result card is above the loom, the card's
@@ -99,8 +99,9 @@ Nothing here changes a pattern, Undo, a flight or an award, and none of it is sa
   another course is opened. Choose it from the list under the carpet, where letters pick a thread and
   aren't shortcuts, or on the carpet itself. There a crossing gives the thread that's marked as lost,
   or else the one that shows, or the other if that one is already followed. A "−N" mark on the loom
-  gives the first of those copies to go, the leftmost or frontmost in a tie. The arrow keys reach a
-  mark from its spool. Through a slide, a followed thread keeps its place on the carpet.
+  gives the first of those copies to go, the leftmost or frontmost in a tie. After a slide it gives its
+  own thread in the repeat where that copy went, or its last copy if that place is off the carpet. The
+  arrow keys reach a mark from its spool. Through a slide, a followed thread keeps its place on the carpet.
 - **An account** gives a thread's catches as woven, and a line for each stop that cost it catches or
   freed it, as far as the replay has got, even partway through a stop. A catch goes either to a
   crossing that was pulled open or to another thread that pulled free, and threads that go in the same
@@ -108,7 +109,9 @@ Nothing here changes a pattern, Undo, a flight or an award, and none of it is sa
   thread has, or had when it pulled free.
 - **While mending,** a stop's damage, the offer to inspect it and an account's lines stay, hide and
   return as the marks do. On a mended pattern the flat carpet shows the new weave with the outline and
-  no damage, and the account gives the catches both as flown and as woven now.
+  no damage, and the account gives the catches both as flown and as woven now. After a slide, it tells
+  the flight of the same thread in the same repeat, and says where that flew if it was elsewhere. If no
+  such copy flew, it gives only the catches as woven.
 
 ## The courses
 

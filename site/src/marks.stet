@@ -5,6 +5,8 @@ import ./rules/damage { Damage, Source, Toll }
 import ./rules/logbook { Logbook }
 import ./rules/pattern { Way }
 import ./rules/stops { Cover, Inspection }
+import ./rules/thread { Thread }
+import ./rules/tracing
 import ./trial
 import ./workshop
 
@@ -80,11 +82,14 @@ pub fn toll(source: Source) -> Toll? {
   if found.lost > 0 { found } else { none }
 }
 
+pub fn flown_as(thread: Thread) -> Thread? {
+  tracing.flown_as(workshop.lineage, try @log?.steps[0].cloth.pattern, thread)
+}
+
 pub fn follow_first_lost(source: Source) {
   if @log is some(log)
       and @shown is some(shown)
-      and as_flown(source) is some(flown)
-      and stops.first_to_go(log, shown, flown) is some(thread) {
+      and tracing.led_to(workshop.lineage, log, shown, source) is some(thread) {
     inspector.follow(thread)
   }
 }

@@ -51,15 +51,19 @@ fn keep_typing_here(event: KeyEvent) {
 
 view Account(thread: Thread) {
   live now = workshop.cloth.catches(thread)
+  live flown = marks.flown_as(thread)
 
   <h3>{story.name_thread(workshop.pattern, thread)}</h3>
-  if marks.log is some(log) and not trial.is_showing {
-    <p>"{count_catches(log.steps[0].cloth.catches(thread))} as flown, and {@now} as woven now."</p>
+  if marks.log is some(log) and @flown is some(flown) and not trial.is_showing {
+    if flown != thread {
+      <p>"It flew as carpet {story.noun(flown.way())} {flown.index() + 1}."</p>
+    }
+    <p>"{count_catches(log.steps[0].cloth.catches(flown))} as flown, and {@now} as woven now."</p>
   } else {
     <p>"{count_catches(@now)} as woven."</p>
   }
-  if marks.log is some(log) {
-    for entry in account.entries(log, thread, trial.step) key entry.stop {
+  if marks.log is some(log) and @flown is some(flown) {
+    for entry in account.entries(log, flown, trial.step) key entry.stop {
       <p class.freed={entry.is_freed}>
         <strong>"{story.stop_title(entry.stop, log.route[entry.stop])}: "</strong>
         {story.tell_entry(entry)}

@@ -278,7 +278,7 @@ test "a mark whose place has slid off the carpet follows its thread's last copy"
   expect lines(tab) == [
     "It flew as carpet thread 14.",
     "14 catches as flown, and 14 as woven now.",
-    "Stop 4, Gust: 0 gone to opened crossings, 1 to lost threads. Held with 13 left.",
+    "Stop 4, Gust: 1 gone to opened crossings, 0 to lost threads. Held with 13 left.",
   ]
   follow(tab, "Thread 21")
   expect lines(tab) == ["7 catches as woven."]

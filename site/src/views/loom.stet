@@ -57,8 +57,7 @@ pub view Loom() {
       </p>
       if marks.has_slid {
         <p id="slid" class="hint">
-          "The marks have slid with their threads. The log and the accounts still number threads "
-          "as they flew."
+          "The marks have slid with their threads. The log still numbers threads as they flew."
         </p>
       }
     }
