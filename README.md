@@ -223,6 +223,11 @@ shows its answer, is only tested. So are the words of the log, the card and the 
   from it.
 - A slide moves the marks along with their threads, and other mends leave them in place, even where a
   thread is changed or replaced. On the very pattern that flew, they're where the flight left them.
+- A "−N" mark leads to a copy of the thread that it's on. That's the one in the repeat where its first
+  copy went, or the last if that repeat has none.
+- An account is given the flight of the same thread in the same repeat, and none exactly when no such
+  copy flew. No two threads are given the same one. Threads are traced as the marks are, so one that's
+  changed or replaced counts as the same thread.
 
 **What's kept**
 

@@ -129,6 +129,25 @@ spec fn traced(versions: [Frozen<Version>], flown: Pattern, source: Source) -> S
   if last.pattern == flown { found } else { traced(versions[..versions.size - 1], flown, found) }
 }
 
+// No two threads are traced back to the same one.
+pub proof fn Lineage.origins_differ(self, flown: Pattern, a: Source, b: Source) {
+  claim a == b or @origin(flown, a) != @origin(flown, b)
+
+  traces_differ(@earlier, flown, a, b)
+}
+
+proof fn traces_differ(versions: [Frozen<Version>], flown: Pattern, a: Source, b: Source) {
+  claim a == b or traced(versions, flown, a) != traced(versions, flown, b)
+
+  last = versions.last() else return
+  traces_differ(
+    versions[..versions.size - 1],
+    flown,
+    moved_from(last.pattern, last.mend, a),
+    moved_from(last.pattern, last.mend, b),
+  )
+}
+
 // A slide leaves alone a place that's past the end of the repeat, where a thread was added later.
 fn Version.place_before_mend(self, source: Source) -> Source {
   :slide(direction) = @mend else return source
