@@ -1,5 +1,5 @@
-import test_tabs { BrowserTab, css, open_tab }
-import ./helpers { book_titles, load, open_page, text_of }
+import test_tabs { BrowserTab, css, open_blank_tab, open_tab }
+import ./helpers { book_titles, load, open_course, open_page, text_of }
 
 with test_tabs
 
@@ -54,4 +54,70 @@ test "nor does a weave from the book, after a reload" {
   load(tab, "Plain weave")
   tab.reload()
   expect lifts_in_book(tab).has("294")
+}
+
+const loaded = "A shared pattern is on the loom. The one that was there is in the pattern book."
+
+// The pattern that a tab shows, as Share gives it.
+fn on_loom(tab: BrowserTab) -> Text {
+  tab.click("Share")
+  (tab.copied() else "").cut_text("pattern=").1 else ""
+}
+
+// It loads what it finds, so it changes the loom.
+fn load_each_set_aside(tab: BrowserTab) -> List<Text> {
+  book_titles(tab).filter(title => title.starts_with("Set aside")).map(title => {
+    load(tab, title)
+    on_loom(tab)
+  })
+}
+
+// Tabs that open at once all find storage as it was, and hear of each other's saves afterward. So
+// each has a browser of its own here, and they're then given all that was saved. Where several
+// saved under one key, the last link's save stands.
+fn open_at_once(links: [Text], before: Map<Text, Text> = Map()) -> List<BrowserTab> {
+  var tabs = List<BrowserTab>(), saved = Map<Text, Text>()
+  for i, link in links {
+    tab = open_blank_tab(browser: "at once {i}")
+    for key, text in before { tab.store(:local, key, text) }
+    tab.visit(link)
+    tab.set_frame_rate(1)
+    for key, text in all_stored(tab) {
+      if before.get(key) != text { saved[key] = text }
+    }
+
+    tabs.push(tab)
+  }
+
+  for tab in tabs {
+    for key, text in saved { tab.store(:local, key, text) }
+  }
+
+  tabs
+}
+
+fn all_stored(tab: BrowserTab) -> Map<Text, Text> {
+  Map.of(tab.stored_keys(:local), key => (key, tab.stored(:local, key) else ""))
+}
+
+const small = "g1r2-b1b2"
+const larger = "g1r2j3-b12b23b13"
+
+test "two links that are opened at once are each on their course's loom" {
+  tabs = open_at_once(["/?course=thicket&pattern={small}", "/?course=strait&pattern={larger}"])
+  expect tabs.all(tab => tab.is_visible(loaded) and not tab.address().contains("pattern"))
+  expect tabs.map(on_loom) == [small, larger]
+  tabs[0].reload()
+  for (title, code) in [("Thorn Valley", small), ("Windy Strait", larger)] {
+    open_course(tabs[0], title)
+    expect on_loom(tabs[0]) == code
+  }
+}
+
+test "of two for one course, one is on its loom and the other is set aside" {
+  tabs = open_at_once([small, larger].map(code => "/?course=thicket&pattern={code}"))
+  shown = on_loom(tabs[0])
+  tabs[1].reload()
+  expect on_loom(tabs[1]) == shown
+  expect ([shown] + load_each_set_aside(tabs[1])).sorted() == [small, larger]
 }
