@@ -1,5 +1,7 @@
+import random
 import test_tabs { BrowserTab, css, open_blank_tab, open_tab }
 import ./helpers { book_titles, load, open_course, open_page, text_of }
+import ./rules/course { Course }
 
 with test_tabs
 
@@ -120,4 +122,48 @@ test "of two for one course, one is on its loom and the other is set aside" {
   tabs[1].reload()
   expect on_loom(tabs[1]) == shown
   expect ([shown] + load_each_set_aside(tabs[1])).sorted() == [small, larger]
+}
+
+test "whichever links are opened at once, every tab has them all, and the player's own pattern" {
+  set_time_limit(240s)
+  seed = each(1, 2, 3)
+  var rng = random.new(seed)
+  own = open_own_pattern()
+  (own_code, before) = (on_loom(own), all_stored(own))
+  own.close()
+  courses = [Course.orchard, :tour]
+  links = List.filled_by(seed + 1, _ => (courses[rng.below(2)], "g1r2-b1b{2 + rng.below(4)}"))
+  tabs = open_at_once(
+    links.map(((course, code)) => "/?course={course.name}&pattern={code}"),
+    before: before,
+  )
+  expect tabs.all(tab => tab.is_visible(loaded))
+  tab = tabs[rng.below(tabs.size)]
+  for other in tabs {
+    if other != tab { other.close() }
+  }
+
+  if seed != 2 { tab.reload() }
+  for course in courses {
+    open_course(tab, course.title)
+    sent = links.filter(it => it.0 == course).map(it => it.1)
+    shown = on_loom(tab)
+    expect sent.is_empty() or sent.has(shown)
+    kept = [shown] + load_each_set_aside(tab)
+    expect sent.all(code => kept.has(code)) and (course != :orchard or kept.has(own_code))
+  }
+}
+
+test "a tab that can't keep its pattern says so, and leaves the link in its address" {
+  tab = open_blank_tab()
+  tab.set_storage_full(true)
+  link = "/?course=thicket&pattern={small}"
+  tab.visit(link)
+  expect tab.address() == link and not tab.is_visible(loaded)
+  expect tab.has_text(css("body"), "couldn't keep the shared pattern") and on_loom(tab) == small
+  tab.set_storage_full(false)
+  tab.reload()
+  expect tab.is_visible(loaded) and tab.address() != link
+  tab.reload()
+  expect on_loom(tab) == small
 }
