@@ -77,6 +77,15 @@ The carpet is 24 threads wide and 36 rows long. Nobody steers, and nothing is ra
 - **Set aside.** When a link or the pattern book replaces the pattern on a loom, or a best is beaten,
   that one is added to the end of the course's pattern book, unless it's already there as a weave or
   set aside. They all stay, with no limit and no way to remove one.
+- **Links.** A link puts its pattern on its course's loom, and then leaves the address. That holds for
+  any number that are opened at once, and of several for one course, all but one are set aside. From
+  then on it's like any pattern on the loom, which a mend or Undo replaces without setting it aside.
+  If the browser's storage is full or blocked, the pattern is shown, but the tab says that it couldn't
+  keep it, and leaves the link in its address. Each link that's loaded takes up to 250 characters of
+  that storage for good.
+- **Limits of saving.** If two tabs save at the same moment, a link is never lost, but a mend, a load
+  from the book or a new best can be. A browser that's killed can lose its last minute of saves, links
+  included.
 - **The advice.** If a carpet lost threads and fell at a stop that it would also have failed undamaged,
   the card's advice says so first, with the woven lift or tilt and the limit that it misses. Advice
   about thorns points to **Turn over**.

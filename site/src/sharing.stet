@@ -26,16 +26,26 @@ pub action copy_link() {
 pub fn open_link() {
   code = router.query("pattern") else return
   course = Course.from_name(router.query("course") else "") else workshop.course
-
-  // The link is taken out of the address, so that a reload doesn't undo later changes.
-  router.replace("?")
   pattern = notation.parse(code) else {
+    drop_link()
     toasts.show("That link doesn't hold a pattern that fits this loom.", kind: :error)
     return
   }
 
   trial.change_course(course)
-  if pattern == workshop.pattern { return }
-  workshop.put_on_loom(pattern)
-  toasts.show("A shared pattern is on the loom. The one that was there is in the pattern book.")
+  if pattern == workshop.pattern {
+    drop_link()
+  } else if workshop.receive(pattern) {
+    drop_link()
+    toasts.show("A shared pattern is on the loom. The one that was there is in the pattern book.")
+  } else {
+    toasts.show(
+      "This browser couldn't keep the shared pattern, so its link is still in the address.",
+      kind: :error,
+      duration: 0s,
+    )
+  }
 }
+
+// The link is taken out of the address, so that a reload doesn't undo later changes.
+fn drop_link() { router.replace("?") }

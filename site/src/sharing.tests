@@ -1,6 +1,7 @@
 import random
 import test_tabs { BrowserTab, css, open_blank_tab, open_tab }
 import ./helpers { book_titles, load, open_course, open_page, text_of }
+import ./rules/book { Weave }
 import ./rules/course { Course }
 
 with test_tabs
@@ -166,4 +167,28 @@ test "a tab that can't keep its pattern says so, and leaves the link in its addr
   expect tab.is_visible(loaded) and tab.address() != link
   tab.reload()
   expect on_loom(tab) == small
+}
+
+test "a link that lost the race can still be undone, mended and opened again" {
+  set_time_limit(120s)
+  link = "/?course=thicket&pattern={small}"
+  tab = open_at_once([link, "/?course=strait&pattern={larger}"])[0]
+  tab.click("Undo")
+  expect on_loom(tab) == Weave.lanterns.code
+  for label in ["Redo", "Slide left"] { tab.click(label) }
+  tab.visit("/")
+  open_course(tab, "Thorn Valley")
+  expect on_loom(tab) == "r2g1-b1b2"
+  tab.visit(link)
+  expect on_loom(tab) == small and load_each_set_aside(tab) == ["r2g1-b1b2"]
+}
+
+test "a link is kept even if a tab that hadn't heard of it saves a mend on the same loom" {
+  own = open_own_pattern()
+  (own_code, unaware) = (on_loom(own), own.stored(:local, "looms"))
+  tab = open_page("/?course=orchard&pattern={small}")
+  tab.store(:local, "looms", unaware)
+  expect on_loom(tab) == small
+  tab.reload()
+  expect on_loom(tab) == small and load_each_set_aside(tab) == [own_code]
 }

@@ -6,8 +6,12 @@ import ./notation
 import ./pattern { Pattern }
 
 // Patterns are saved in notation, under their course's name. `replaced` has those that had been set
-// aside by the time of the last load, oldest first.
-pub type Looms { patterns: Map<Text, Text> = Map(), replaced: Map<Text, List<Text>> = Map() }
+// aside by the time of the last load, oldest first. `received` has the ids of the links that were loaded.
+pub type Looms {
+  patterns: Map<Text, Text> = Map(),
+  replaced: Map<Text, List<Text>> = Map(),
+  received: Set<Text> = Set(),
+}
 pub Looms is Json
 
 pub fn Looms.new() -> Looms { Looms {} }
@@ -55,6 +59,7 @@ spec fn Looms.offers(self, course: Course, code: Text) -> Bool {
 // Saves the next state of the pattern that's being worked on.
 pub fn Looms.revise(edit self, course: Course, code: Text) {
   claim @patterns.get(course.name) == code and @replaced == old @replaced
+  claim @received == old @received
   claim every other: Course {
     other == course or @patterns.get(other.name) == (old @patterns).get(other.name)
   }
@@ -65,7 +70,7 @@ pub fn Looms.revise(edit self, course: Course, code: Text) {
 // Puts a pattern from elsewhere on a loom. The one that was there is set aside after the bests that
 // have been beaten so far, which thus keep their numbers.
 pub fn Looms.load(edit self, course: Course, code: Text, beaten: [Text]) {
-  claim @patterns.get(course.name) == code
+  claim @patterns.get(course.name) == code and @received == old @received
 
   // It costs the player no pattern, on any course.
   claim every other: Course {
@@ -78,4 +83,32 @@ pub fn Looms.load(edit self, course: Course, code: Text, beaten: [Text]) {
   if @patterns.get(course.name) is some(current) { leaving.push(current) }
   @replaced[course.name] = @replaced_and(course, leaving)
   @revise(course, code)
+}
+
+// One opening of a link. Opening the same address again makes another.
+pub data Link { id: Text, course: Course, code: Text }
+
+// Loads a link's pattern, unless that's been done.
+pub fn Looms.receive(edit self, link: Link, beaten: [Text]) {
+  claim every id: Text { @received.has(id) == ((old @received).has(id) or id == link.id) }
+  claim if (old @received).has(link.id) {
+    identical(self, old self)
+  } else {
+    @patterns.get(link.course.name) == link.code
+  }
+
+  claim every other: Course {
+    every kept: Text {
+      if (old self).offers(other, kept) { @offers(other, kept) }
+    }
+  }
+
+  if @received.has(link.id) { return }
+  @received.add(link.id)
+  if @patterns.get(link.course.name) != link.code { @load(link.course, link.code, beaten) }
+}
+
+// Loads again each link whose save was erased by another tab's.
+pub fn Looms.catch_up(edit self, links: [Link]) {
+  for link in links { @receive(link, []) }
 }
