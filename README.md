@@ -245,6 +245,9 @@ pattern, is listed in the pattern book and outlasts a reload is only tested.
 
 - Loading a pattern loses none. Each that was on a loom or set aside is still on it, set aside or a
   weave in the book. Saving a mend changes that loom alone.
+- Whichever tab's save stood, each stored link that it lacks ends up on its loom or in that course's
+  book. That loses no pattern, and a link that the save has already received isn't loaded again.
+  That each link is stored, and what its tab says, are only tested.
 - A carpet becomes a course's best exactly when it won more awards than the best so far, and no other
   course's best changes. No count of awards goes down. A carpet that has been a best is still the best,
   set aside or a weave in the book.

@@ -6,12 +6,14 @@ import ./notation
 import ./pattern { Pattern }
 
 // Patterns are saved in notation, under their course's name. `replaced` has those that had been set
-// aside by the time of the last load, oldest first. `received` has the ids of the links that were loaded.
+// aside by the time of the last load, oldest first. `received` has the ids of the links that were
+// loaded.
 pub type Looms {
   patterns: Map<Text, Text> = Map(),
   replaced: Map<Text, List<Text>> = Map(),
   received: Set<Text> = Set(),
 }
+
 pub Looms is Json
 
 pub fn Looms.new() -> Looms { Looms {} }
@@ -90,7 +92,10 @@ pub data Link { id: Text, course: Course, code: Text }
 
 // Loads a link's pattern, unless that's been done.
 pub fn Looms.receive(edit self, link: Link, beaten: [Text]) {
-  claim every id: Text { @received.has(id) == ((old @received).has(id) or id == link.id) }
+  claim every id: Text {
+    @received.has(id) == ((old @received).has(id) or id == link.id)
+  }
+
   claim if (old @received).has(link.id) {
     identical(self, old self)
   } else {
@@ -110,5 +115,34 @@ pub fn Looms.receive(edit self, link: Link, beaten: [Text]) {
 
 // Loads again each link whose save was erased by another tab's.
 pub fn Looms.catch_up(edit self, links: [Link]) {
-  for link in links { @receive(link, []) }
+  // Whichever save stood, each link that it lacks ends up on its loom or in its book.
+  claim every i, link in links {
+    (old @received).has(link.id)
+      or links[..i].any(it => it.id == link.id)
+      or @offers(link.course, link.code)
+  }
+
+  // That costs the player no pattern, and happens just once, so it undoes no later mend.
+  claim every other: Course {
+    every kept: Text {
+      if (old self).offers(other, kept) { @offers(other, kept) }
+    }
+  }
+
+  claim every link in links { @received.has(link.id) }
+  claim if links.all(link => (old @received).has(link.id)) { identical(self, old self) }
+
+  for at, link in links {
+    invariant every id: Text {
+      @received.has(id) == ((old @received).has(id) or links[..at].any(it => it.id == id))
+    }
+
+    invariant every i in 0..at {
+      (old @received).has(links[i].id)
+        or links[..i].any(it => it.id == links[i].id)
+        or @offers(links[i].course, links[i].code)
+    }
+
+    @receive(link, [])
+  }
 }
