@@ -85,6 +85,27 @@ class Tab:
     def texts(self, selector):
         return self.run(f"[...document.querySelectorAll({json.dumps(selector)})].map(it => it.textContent)")
 
+    def pixels(self, element, margin=0):
+        """The colors on the screen, row by row, where a JavaScript expression's element is."""
+        clip = self.run(f"""(() => {{
+            document.getAnimations().forEach(it => it.finish());
+            {element}.scrollIntoView({{ block: "nearest", behavior: "instant" }})
+            const box = {element}.getBoundingClientRect()
+            return {{
+                x: Math.round(box.x + scrollX) - {margin}, width: Math.round(box.width) + 2 * {margin},
+                y: Math.round(box.y + scrollY) - {margin}, height: Math.round(box.height) + 2 * {margin},
+                scale: 1,
+            }}
+        }})()""")
+        png = self.call("Page.captureScreenshot", clip=clip)["data"]
+        values = self.run(f"""(async () => {{
+            const picture = await createImageBitmap(new Blob([Uint8Array.from(atob("{png}"), it => it.charCodeAt())]))
+            const pen = new OffscreenCanvas(picture.width, picture.height).getContext("2d")
+            pen.drawImage(picture, 0, 0)
+            return [...pen.getImageData(0, 0, picture.width, picture.height).data]
+        }})()""")
+        return [tuple(values[at:at + 3]) for at in range(0, len(values), 4)]
+
 
 @contextlib.contextmanager
 def new_browser():

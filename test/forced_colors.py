@@ -1,0 +1,74 @@
+#!/usr/bin/env -S python3 -B
+"""In high contrast, light or dark, the yarns, the marks and the awards can all be seen."""
+import json
+
+from chromium import new_browser
+
+PINK = (255, 125, 140)
+YARNS = GOLD, RED, BLUE, GREEN, GRAY = [(255, 197, 61), (179, 41, 58), (47, 63, 151), (23, 134, 122), (185, 180, 196)]
+
+
+def set_colors(tab, scheme):
+    """`scheme` is "light" or "dark" for forced colors, or None for the page's own."""
+    forced = {"forced-colors": "active", "prefers-color-scheme": scheme} if scheme else {}
+    features = {"prefers-reduced-motion": "reduce", **forced}
+    tab.call("Emulation.setEmulatedMedia", features=[{"name": k, "value": v} for k, v in features.items()])
+    tab.wait_for(f"matchMedia('(forced-colors: active)').matches == {json.dumps(bool(scheme))}")
+
+
+def fly(tab):
+    tab.click("#fly")
+    tab.click("[aria-label='Skip to the end']")
+    tab.wait_for("document.querySelector('.result')")
+
+
+def pictures(tab, selector):
+    matches = f"document.querySelectorAll({json.dumps(selector)})"
+    return [tab.pixels(f"{matches}[{i}]") for i in range(tab.run(f"{matches}.length"))]
+
+
+def yarn_in(picture):
+    return max(YARNS, key=picture.count) if set(picture) & set(YARNS) else None
+
+
+def is_distinct(color, other):
+    return max(abs(a - b) for a, b in zip(color, other)) > 48
+
+
+def solid_stars(tab):
+    """How many stars on each course's tab have ink at their middle, unlike their corner."""
+    counts = []
+    for course in range(5):
+        stars = f"[role=tab]:nth-child({course + 1}) .awards span"
+        width = round(tab.run(f"document.querySelector('{stars}').getBoundingClientRect().width"))
+        spacing = 2
+        counts.append(sum(
+            is_distinct(star[len(star) // width // 2 * width + (width - spacing) // 2], star[0])
+            for star in pictures(tab, stars)))
+    return counts
+
+
+def check_first_flights(tab):
+    fly(tab)
+    assert [PINK in it for it in pictures(tab, ".weak")] == [True] * 8, "the opened crossings have no dots"
+    assert PINK in pictures(tab, ".key i")[0], "the key has no dot"
+    assert [yarn_in(it) for it in pictures(tab, ".spool.warp")] == [RED] * 2 + [GOLD] * 4 + [RED] * 2
+    assert [yarn_in(it) for it in pictures(tab, ".yarn")] == YARNS
+    assert [yarn_in(it) for it in pictures(tab, "#square-1-8, #square-3-10")] == [BLUE, GREEN]
+    assert solid_stars(tab) == [0] * 5
+
+    plain = pictures(tab, "#square-3-8")
+    tab.click("[aria-label^='Inspect stop 3']")
+    tab.wait_for("document.querySelector('#square-3-8 .stretch')")
+    assert sum(map(is_distinct, plain[0], pictures(tab, "#square-3-8")[0])) > 50, "a stretch doesn't show"
+
+    tab.visit("?course=orchard&pattern=g1r2g1r3-b12b13b12b13b12b3")
+    fly(tab)
+    assert solid_stars(tab) == [3, 0, 0, 0, 0]
+
+
+for scheme in ["light", "dark"]:
+    with new_browser() as browser:
+        [tab] = browser.open("")
+        set_colors(tab, scheme)
+        check_first_flights(tab)
