@@ -67,6 +67,80 @@ def check_first_flights(tab):
     assert solid_stars(tab) == [3, 0, 0, 0, 0]
 
 
+# Finds one element of each kind that hasn't been seen yet, among a selector's matches.
+FIND_KINDS = """parts => {
+    const kind = it => [it.tagName, it.classList, it.ariaPressed, it.ariaSelected, it.style.getPropertyValue("--dye")]
+    window.kinds = [...new Map([...document.querySelectorAll(parts)].map(it => [`${kind(it)}`, it]))]
+        .filter(([kind, it]) => !window.seen?.has(kind) && it.checkVisibility({ visibilityProperty: true }))
+    window.seen = new Set([...window.seen ?? [], ...kinds.map(([kind]) => kind)])
+    return kinds.map(([kind]) => kind)
+}"""
+
+# Each takes away one thing that an element may be showing, if it has that.
+TRIALS = {
+    "itself": "it.style.visibility = 'hidden'",
+    "its yarn": "it.style.getPropertyValue('--dye') && !it.style.setProperty('--dye', 'magenta')",
+    "its being on": "it.ariaPressed == 'true' && (it.ariaPressed = 'false')",
+    "its being chosen": "it.ariaSelected == 'true' && (it.ariaSelected = 'false')",
+    "its award": "it.matches('li') && it.classList.replace('won', 'none')",
+    **{f"its {name} mark": f"it.classList.replace('{name}', 'none')" for name in ["weak", "lost", "raised", "under"]},
+}
+
+
+def pixels_that_show(tab, element, trial):
+    """How many pixels change clearly in a trial, or None if the trial doesn't apply."""
+    tab.run(f"window.it = {element}; window.was = it.cloneNode()")
+    restore = """for (const name of ["class", "aria-pressed", "aria-selected"]) {
+        if (was.hasAttribute(name)) it.setAttribute(name, was.getAttribute(name))
+    }
+    it.style.cssText = was.style.cssText"""
+    if not tab.run(f"Boolean({trial})"):
+        return None
+    without = tab.pixels("it", margin=4)
+    tab.run(restore)
+    return sum(map(is_distinct, without, tab.pixels("it", margin=4)))
+
+
+def faded_kinds(tab, parts):
+    """Whatever shows in the page's own colors, and has lost most of that in forced ones."""
+    kinds = tab.run(f"({FIND_KINDS})({json.dumps(parts)})")
+    assert kinds
+    shown = {}
+    for scheme in [None, "light", "dark"]:
+        set_colors(tab, scheme)
+        shown[scheme] = {
+            (kind, name): pixels_that_show(tab, f"kinds[{i}][1]", trial)
+            for i, kind in enumerate(kinds) for name, trial in TRIALS.items()
+        }
+    return [
+        f"{kind} doesn't show {name} in {scheme} forced colors"
+        for (kind, name), own in shown[None].items() for scheme in ["light", "dark"]
+        if own and shown[scheme][kind, name] < min(own / 2, 20)
+    ]
+
+
+def check_every_kind(tab):
+    """The carpet wins awards, and loses threads to both thorns and crows."""
+    tab.visit("?course=thicket&pattern=g1r3g1r3-b12b13b12b1b12b3")
+    fly(tab)
+    tab.click(".toll")
+    faded = []
+    for stop in [2, 5]:
+        tab.click(f"[aria-label^='Inspect stop {stop}']")
+        faded += faded_kinds(tab, ".paper *, .yarns *, .key *, [role=tab], .awards *, .result li, .inspect")
+
+    # Here the loom is at work.
+    tab.click("#fly")
+    tab.wait_for("document.querySelector('.raised') && !document.querySelector('#fly').click()")
+    faded += faded_kinds(tab, ".paper *")
+    tab.click("[aria-label='How to play']")
+    faded += faded_kinds(tab, "figure span")
+    assert not faded, "\n".join(faded)
+
+
+with new_browser() as browser:
+    check_every_kind(*browser.open(""))
+
 for scheme in ["light", "dark"]:
     with new_browser() as browser:
         [tab] = browser.open("")
