@@ -69,6 +69,8 @@ The carpet is 24 threads wide and 36 rows long. Nobody steers, and nothing is ra
   finger. So its tools are above the draft, and after a press the page keeps the length that it needs
   to stay where it's scrolled. Under 900 pixels wide, where the result card is above the loom, the card's
   room is kept from the start of a flight, and holds the briefing while the card doesn't show.
+- **High contrast.** With forced colors on, the draft, the yarns and the key keep their own colors. In any
+  colors, an award that's been won is a solid star, and one that hasn't is hollow.
 - **Undo.** Each course has its own steps for Undo. They last until the page is reloaded, or another
   tab changes that course's loom.
 - **Your best.** A carpet becomes a course's best only when it wins more awards than the best so far.

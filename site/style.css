@@ -54,7 +54,7 @@ h2 { font-size: 1.2rem; }
 
 [role=tablist] { gap: 2px; min-width: 0; overflow-x: auto; border: 0; box-shadow: none; }
 [role=tab] { display: grid; gap: 2px; justify-items: center; height: auto; margin: 0; padding: 6px 12px; border: 0; border-radius: var(--radius); line-height: 1.1; white-space: nowrap; }
-[role=tab][aria-selected=true] { background: var(--muted); box-shadow: none; }
+[role=tab][aria-selected=true] { background: var(--muted); color: var(--foreground); box-shadow: none; }
 
 .workshop { display: grid; grid-template-columns: minmax(0, 9fr) minmax(0, 8fr) minmax(0, 7fr); gap: 12px; margin: 0; padding: 0; }
 .workshop > * { margin: 0; }

@@ -23,6 +23,9 @@ pub view CourseTabs() {
 
 view Awards(won: Int) {
   <span class="awards" role="img" aria-label="{won} of {Award.all.size} awards">
-    for i in 0..Award.all.size { <span class.won={i < won}>"★"</span> }
+    // The shapes differ as well as the colors, which high contrast takes away.
+    for i in 0..Award.all.size {
+      if i < won { <span class="won">"★"</span> } else { <span>"☆"</span> }
+    }
   </span>
 }

@@ -93,3 +93,13 @@
 /* While the loom works, these show the row that it's on and the frames that it has raised. */
 .shuttle { z-index: 1; grid-column: 1 / -1; place-self: end stretch; height: var(--side); border-radius: 4px; outline: 2px solid var(--gold); pointer-events: none; }
 .cord.raised b { translate: 0 -4px; background: var(--gold); color: #2a1c05; }
+
+/* The draft is a picture, whose colors are its meaning. In high contrast it keeps them, on its own ground. */
+@media (forced-colors: active) {
+  .paper { --border: #8d84b8; forced-color-adjust: none; padding-bottom: 8px; border-radius: var(--radius); background: var(--card); color: var(--foreground); }
+  .cord { border-color: var(--border); }
+
+  /* The look's borders for buttons would pass for stretches. */
+  .tie, .raise, .crossing, .toll { border: 0; }
+  .toll:focus-visible { outline-color: white; }
+}

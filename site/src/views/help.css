@@ -5,7 +5,7 @@ strong { color: var(--gold); }
 
 figure { display: flex; flex-wrap: wrap; gap: 4px 14px; align-items: center; }
 figcaption { margin: 0; }
-figure div { display: flex; }
+figure div { display: flex; forced-color-adjust: none; }
 
 span {
   --magic: linear-gradient(transparent 30%, var(--gold) 30% 70%, transparent 70%);

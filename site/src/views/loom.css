@@ -22,3 +22,11 @@
 .key .dashed { background: repeating-linear-gradient(90deg, var(--underside) 0 8px, transparent 8px 12px); }
 .key .ring { width: 20px; border: 2px solid var(--followed); border-radius: 5px; background: none; }
 .following button { font-size: inherit; }
+
+/* In high contrast the yarns and the key keep the colors that they have on the draft, and its ground. */
+@media (forced-colors: active) {
+  .yarn, .key b, .key i { forced-color-adjust: none; }
+  .yarn[aria-pressed=true] { box-shadow: 0 0 0 2px Canvas, 0 0 0 4px CanvasText; }
+  .key i { margin: 3px; box-shadow: 0 0 0 3px var(--card); }
+  .key .dashed, .key .ring { background-color: var(--card); }
+}
