@@ -276,6 +276,12 @@ pattern, is listed in the pattern book and outlasts a reload is only tested.
 - That each slide button slides its own way, by pointer, touch and keys, and is saved as one step for
   Undo. A flight is worked out from the pattern and the route alone, and a test flies the same pattern
   both slid and set by hand.
+- That what's pressed on the loom stays where it is, on six screens, at every size of repeat, and
+  before, during and after a flight.
+- That the page asks for the right thread's account after a slide, against labels tied to the threads.
+- That links which are opened at once are all kept, in simulated races and in tabs that really race.
+- That the loom, its key and the awards show in light and dark high contrast. That's with Chromium's
+  emulation of it, and no real system's theme has been tried.
 - Undo and Redo, against a plain model of two tabs on two courses.
 - The bests, the awards and the order of what's set aside, against another such model.
 - That a carpet which has been seen to land has its awards. Each page test checks it after every event.
@@ -290,9 +296,12 @@ pattern, is listed in the pattern book and outlasts a reload is only tested.
 |-|-|
 | rules/ | The pattern, its lineage, the saved looms and bests, the cloth, the flight and its accounts, with no vars or views |
 | timeline, story, verdict | A flight as movement and as words |
-| workshop, trial, marks, inspector, trophies, sharing, sound | The page's state |
+| workshop, trial, marks, inspector, trophies, sharing, inbox, sound | The page's state |
 | paint/ | The two canvases |
 | views/ | The markup and its styles |
+
+The scripts in test/ drive the built site in Chromium, since a page test can't force colors or have
+tabs race. `stet test --scripts` runs them, with Python 3.10 or later.
 
 The page uses Stet's look, icons, tabs, menus, dialog, toasts, shortcuts and undo. The loom's grid is
 its own: extra/data_table is for rows of records and widgets/list_keys moves along one axis, where a

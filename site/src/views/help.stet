@@ -56,7 +56,8 @@ pub view Help(children: view(), on.close) {
       <strong>"Follow a thread "</strong>
       "to ring it in green, and read where its catches went. Click or tap it on the carpet, or pick it "
       "from the list below that. A mark such as −2 on the loom follows the first of those copies to "
-      "go, and the arrow keys reach it from its spool. “Put down” lets go."
+      "go, and the arrow keys reach it from its spool. After a slide, an account says where its thread "
+      "flew. “Put down” lets go."
     </p>
     children()
     <footer><button class="primary" on.click={on.close()}>"To the loom"</button></footer>
