@@ -57,6 +57,7 @@ view Messages() {
   </div>
 }
 
+// No pattern takes more, so no warning is longer than the one for this.
 const all_magic = 2 * columns * rows
 
 fn over_the_spool(used: Int) -> Text {
