@@ -62,7 +62,7 @@ The carpet is 24 threads wide and 36 rows long. Nobody steers, and nothing is ra
   that pattern the result card too. The marks also hide while the repeat has another size. Opening
   another course drops the flight, and a new flight replaces it.
 - **Marks slide with their threads,** so that none comes to blame a neighbor. The log's notes keep the
-  numbers that they had in flight, and the loom's key says so. On the very pattern that flew, the marks
+  numbers that they had in flight. On the very pattern that flew, the marks
   are where that flight left them, however it was reached. A thread that's added in place of one that
   was removed takes that one's marks, and the account that goes with them.
 - **The loom holds still.** What's pressed on it to change the pattern stays under the pointer or the
@@ -71,8 +71,8 @@ The carpet is 24 threads wide and 36 rows long. Nobody steers, and nothing is ra
   room is kept from the start of a flight, and holds the briefing while the card doesn't show.
 - **High contrast.** With forced colors on, the draft, the yarns and the key keep their own colors. In any
   colors, an award that's been won is a solid star, and one that hasn't is hollow.
-- **Undo.** Each course has its own steps for Undo. They last until the page is reloaded, or another
-  tab changes that course's loom.
+- **Undo.** Each course keeps its last 1,000 steps for Undo. They last until the page is reloaded, or
+  another tab changes that course's loom.
 - **Your best.** A carpet becomes a course's best only when it wins more awards than the best so far.
   A tie leaves the best as it was, whichever awards each won. So a course's count of awards never goes
   down, and a carpet that has once been its best can always be loaded from its pattern book.
@@ -123,6 +123,13 @@ Nothing here changes a pattern, Undo, a flight or an award, and none of it is sa
   no damage, and the account gives the catches both as flown and as woven now. After a slide, it tells
   the flight of the same thread in the same repeat, and says where that flew if it was elsewhere. If no
   such copy flew, it gives only the catches as woven.
+
+## Known flaws
+
+- After a slide and a change of size, the log still numbers threads as they flew, and nothing says so.
+- On a phone, the carpet can move after a first tap, so a second tap follows the wrong row.
+- When the browser denies the clipboard, Share's notice runs off the screen.
+- Flying again while the focus is on a "−N" mark leaves that thread lit.
 
 ## The courses
 
