@@ -2,6 +2,7 @@ import json
 import test_tabs { BrowserTab, css, open_tab, role, wait }
 import ./rules/course { Course }
 import ./rules/looms { Looms }
+import ./rules/notation
 import ./rules/pattern { Pattern }
 
 // Few frames are drawn, so that a whole flight is quick to play.
@@ -25,6 +26,28 @@ pub fn book_titles(tab: BrowserTab) -> List<Text> {
 
 pub fn saved_pattern(tab: BrowserTab, course: Course) -> Pattern {
   json.decode<Looms>(tab.stored(:local, "looms") else "\{\}").pattern(course)
+}
+
+pub fn saved_code(tab: BrowserTab, course: Course = :orchard) -> Text {
+  notation.write(saved_pattern(tab, course))
+}
+
+// Presses Share, which gives the pattern that the tab shows, whether or not that's been saved.
+pub fn shared_code(tab: BrowserTab) -> Text {
+  tab.click("Share")
+  (tab.copied() else "").cut_text("pattern=").1 else ""
+}
+
+// Puts each on the loom in turn, and reads it back with `saved_code` or `shared_code`.
+pub fn load_each_set_aside(tab: BrowserTab, read_back: fn(BrowserTab) -> Text) -> List<Text> {
+  book_titles(tab).filter(title => title.starts_with("Set aside")).map(title => {
+    load(tab, title)
+    read_back(tab)
+  })
+}
+
+pub fn awards_label(tab: BrowserTab, course: Course) -> Text? {
+  tab.attribute(css("[role=tab]:nth-child({Int(course) + 1}) .awards"), "aria-label")
 }
 
 pub fn text_of(tab: BrowserTab, selector: Str) -> Text { tab.texts(css(selector)).join(" | ") }
@@ -66,3 +89,30 @@ pub fn fly_first_carpet(course: Str) -> BrowserTab {
 // Stops count from 1 here, as they do on the page.
 pub fn inspect_button(stop: Int) -> Text { css(".log li:nth-child({stop}) .inspect") }
 pub fn inspect_stop(tab: BrowserTab, stop: Int) { tab.click(inspect_button(stop)) }
+
+// All that a flight leaves on the page: lost threads, open crossings, their key and the notes.
+pub fn traces(tab: BrowserTab) -> List<Text> {
+  tab.texts(css(".spool.lost, .toll, .weak, .hint.key, .note"))
+}
+
+// The traces, with the result card and the gauges of lift and lost threads.
+pub fn outcome(tab: BrowserTab) -> List<Text> {
+  traces(tab) + tab.texts(css(".result, #lift, #lost"))
+}
+
+// The selector for the square of the draft where a thread crosses a row. Both count from 1, so the
+// spools and ties, which come before the crossings, are at 0 or less.
+pub fn square(thread: Int, row: Int) -> Text { "#square-{thread}-{row + 6}" }
+
+// Adds `mark` to the selector of each spool, tie and crossing, and gives each match's thread and
+// row.
+pub fn squares_with(tab: BrowserTab, mark: Str) -> List<(Int, Int)> {
+  var found = List<(Int, Int)>()
+  for row in -6..=12 {
+    for thread in 0..=12 {
+      for _ in 0..tab.count(css(square(thread, row) + mark)) { found.push((thread, row)) }
+    }
+  }
+
+  found
+}

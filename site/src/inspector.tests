@@ -1,7 +1,7 @@
 import test_tabs { BrowserTab, css, wait }
 import ./helpers {
   blue, color_at, fly_first_carpet, fly_to_end, gold, inspect_button, inspect_stop, load,
-  open_course, open_page, pink, text_of,
+  open_course, open_page, pink, squares_with, text_of,
 }
 
 with test_tabs
@@ -113,8 +113,7 @@ test "take-off can be inspected, and has no outline" {
 
 // The rows in which one thread of the loom has a mark.
 fn rows_with(tab: BrowserTab, thread: Int, mark: Str) -> List<Int> {
-  rows = List.filled_by(12, i => Int(i) + 1)
-  rows.filter(row => tab.count(css("#square-{thread}-{6 + row}{mark}")) > 0)
+  squares_with(tab, mark).filter(it => it.0 == thread).map(it => it.1)
 }
 
 const white = (255, 255, 255)

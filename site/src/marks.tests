@@ -1,16 +1,14 @@
 import test_tabs { BrowserTab, css, wait }
-import ./helpers { fly_to_end, inspect_stop, is_pressed, load, open_page, text_of }
+import ./helpers {
+  fly_to_end, inspect_stop, is_pressed, load, open_course, open_page, outcome, squares_with,
+  text_of, traces,
+}
 
 with test_tabs
 
-// All that a flight leaves on the page: lost threads, open crossings, their key and the notes.
-fn traces(tab: BrowserTab) -> List<Text> {
-  tab.texts(css(".spool.lost, .toll, .weak, .hint.key, .note"))
-}
-
 fn open_thorn_valley() -> BrowserTab {
   tab = open_page()
-  tab.click(css("[role=tab]", showing: "Thorn Valley"))
+  open_course(tab, "Thorn Valley")
   tab
 }
 
@@ -89,10 +87,8 @@ test "rows are marked as threads are, and a rewind takes back what hasn't happen
   expect traces(tab) == []
 }
 
-// The traces, with the result card and the gauges.
-fn outcome(tab: BrowserTab) -> List<Text> { traces(tab) + tab.texts(css(".result, #lift, #lost")) }
-
-fn fly_first_carpet(tab: BrowserTab) -> List<Text> {
+// Flies Orchard Hop's first carpet, and returns its outcome.
+fn fly_into_the_wall(tab: BrowserTab) -> List<Text> {
   fly_to_end(tab)
   expect text_of(tab, "#summary") == "Hit the wall with only 216 lift. Lost 8 threads."
   expect text_of(tab, "#lift, #lost") == "216 | 8" and tab.count(css(".spool.lost")) == 4
@@ -101,7 +97,7 @@ fn fly_first_carpet(tab: BrowserTab) -> List<Text> {
 
 test "a load hides the last flight, Undo brings it back, and Redo hides it again" {
   tab = open_page()
-  flown = fly_first_carpet(tab)
+  flown = fly_into_the_wall(tab)
   load(tab, "Twill")
   expect outcome(tab) == ["324", "0"]
   tab.click("Undo")
@@ -112,18 +108,18 @@ test "a load hides the last flight, Undo brings it back, and Redo hides it again
 
 test "loading the pattern that flew brings its flight back, until another course is opened" {
   tab = open_page()
-  flown = fly_first_carpet(tab)
+  flown = fly_into_the_wall(tab)
   load(tab, "Twill")
   load(tab, "Coin chain")
   expect outcome(tab) == flown
-  tab.click(css("[role=tab]", showing: "Thorn Valley"))
-  tab.click(css("[role=tab]", showing: "Orchard Hop"))
+  open_course(tab, "Thorn Valley")
+  open_course(tab, "Orchard Hop")
   expect outcome(tab) == ["324", "0"]
 }
 
 test "a new flight replaces the one that a load hid" {
   tab = open_page()
-  _ = fly_first_carpet(tab)
+  _ = fly_into_the_wall(tab)
   load(tab, "Twill")
   fly_to_end(tab)
   tab.click("Undo")
@@ -168,29 +164,17 @@ test "a flight that's hidden in mid-air waits, and wins nothing meanwhile" {
 
 fn marked_spools(tab: BrowserTab) -> Text { text_of(tab, ".spool.lost") }
 
-// The crossings of the draft that have a mark, each as its thread and its row.
-fn crossings_with(tab: BrowserTab, mark: Str, size: Int) -> List<(Int, Int)> {
-  var found = List<(Int, Int)>()
-  for row in 1..=size {
-    for thread in 1..=size {
-      if tab.count(css("#square-{thread}-{row + 6}{mark}")) == 1 { found.push((thread, row)) }
-    }
-  }
-
-  found
-}
-
 test "marks slide with their threads, through other mends, and come back with them" {
   set_time_limit(120s)
   tab = open_page()
-  flown = fly_first_carpet(tab)
+  flown = fly_into_the_wall(tab)
   notes = text_of(tab, ".note")
   tab.click("Slide left")
   expect marked_spools(tab) == "1 | 2 | 5 | 6" and text_of(tab, ".note") == notes
   expect text_of(tab, "#slid").starts_with("The marks have slid with their threads.")
   for label in ["Row 1 raises frame 6", "Slide forward", "Slide left"] { tab.click(label) }
   expect marked_spools(tab) == "1 | 4 | 5 | 8"
-  expect crossings_with(tab, ".weak", 8)
+  expect squares_with(tab, ".weak")
     == [(1, 3), (4, 3), (1, 4), (4, 4), (5, 7), (8, 7), (5, 8), (8, 8)]
   tab.click("Add a thread")
   expect marked_spools(tab) == "" and text_of(tab, "#slid") == ""
@@ -212,14 +196,14 @@ test "an inspected stop's rows and stretches slide too" {
   fly_to_end(tab)
   inspect_stop(tab, 4)
   kinds = [".weak", " .along-warp.underside", " .along-weft.underside"]
-  before = kinds.map(kind => crossings_with(tab, kind, 12))
+  before = kinds.map(kind => squares_with(tab, kind))
   rows = ".spool.lost:not(.warp)"
   expect text_of(tab, rows) == "4 | 6 | 7 | 9"
   tab.click("Slide right")
   tab.click("Slide back")
   for i, kind in kinds {
     moved = before[i].map(((thread, row)) => (thread % 12 + 1, row % 12 + 1))
-    expect not moved.is_empty() and crossings_with(tab, kind, 12).sorted() == moved.sorted()
+    expect not moved.is_empty() and squares_with(tab, kind).sorted() == moved.sorted()
   }
 
   expect text_of(tab, rows) == "5 | 7 | 8 | 10"

@@ -1,6 +1,8 @@
 import random
 import test_tabs { BrowserTab, css, open_blank_tab, open_tab }
-import ./helpers { book_titles, load, open_course, open_page, text_of }
+import ./helpers {
+  book_titles, load, load_each_set_aside, open_course, open_page, shared_code, text_of,
+}
 import ./rules/book { Weave }
 import ./rules/course { Course }
 
@@ -8,7 +10,7 @@ with test_tabs
 
 test "a copied link opens the same carpet on the same course, in another browser" {
   tab = open_page()
-  tab.click(css("[role=tab]", showing: "Grand Tour"))
+  open_course(tab, "Grand Tour")
   load(tab, "Plain weave")
   tab.click("Share")
   (_, query) = (tab.copied() else "").cut('?')
@@ -61,20 +63,6 @@ test "nor does a weave from the book, after a reload" {
 
 const loaded = "A shared pattern is on the loom. The one that was there is in the pattern book."
 
-// The pattern that a tab shows, as Share gives it.
-fn on_loom(tab: BrowserTab) -> Text {
-  tab.click("Share")
-  (tab.copied() else "").cut_text("pattern=").1 else ""
-}
-
-// It loads what it finds, so it changes the loom.
-fn load_each_set_aside(tab: BrowserTab) -> List<Text> {
-  book_titles(tab).filter(title => title.starts_with("Set aside")).map(title => {
-    load(tab, title)
-    on_loom(tab)
-  })
-}
-
 // Tabs that open at once all find storage as it was, and hear of each other's saves afterward. So
 // each has a browser of its own here, and they're then given all that was saved. Where several
 // saved under one key, the last link's save stands.
@@ -109,20 +97,20 @@ const larger = "g1r2j3-b12b23b13"
 test "two links that are opened at once are each on their course's loom" {
   tabs = open_at_once(["/?course=thicket&pattern={small}", "/?course=strait&pattern={larger}"])
   expect tabs.all(tab => tab.is_visible(loaded) and not tab.address().contains("pattern"))
-  expect tabs.map(on_loom) == [small, larger]
+  expect tabs.map(shared_code) == [small, larger]
   tabs[0].reload()
   for (title, code) in [("Thorn Valley", small), ("Windy Strait", larger)] {
     open_course(tabs[0], title)
-    expect on_loom(tabs[0]) == code
+    expect shared_code(tabs[0]) == code
   }
 }
 
 test "of two for one course, one is on its loom and the other is set aside" {
   tabs = open_at_once([small, larger].map(code => "/?course=thicket&pattern={code}"))
-  shown = on_loom(tabs[0])
+  shown = shared_code(tabs[0])
   tabs[1].reload()
-  expect on_loom(tabs[1]) == shown
-  expect ([shown] + load_each_set_aside(tabs[1])).sorted() == [small, larger]
+  expect shared_code(tabs[1]) == shown
+  expect ([shown] + load_each_set_aside(tabs[1], shared_code)).sorted() == [small, larger]
 }
 
 test "whichever links are opened at once, every tab has them all, and the player's own pattern" {
@@ -130,7 +118,7 @@ test "whichever links are opened at once, every tab has them all, and the player
   seed = each(1, 2, 3)
   var rng = random.new(seed)
   own = open_own_pattern()
-  (own_code, before) = (on_loom(own), all_stored(own))
+  (own_code, before) = (shared_code(own), all_stored(own))
   own.close()
   courses = [Course.orchard, :tour]
   links = List.filled_by(seed + 1, _ => (courses[rng.below(2)], "g1r2-b1b{2 + rng.below(4)}"))
@@ -148,9 +136,9 @@ test "whichever links are opened at once, every tab has them all, and the player
   for course in courses {
     open_course(tab, course.title)
     sent = links.filter(it => it.0 == course).map(it => it.1)
-    shown = on_loom(tab)
+    shown = shared_code(tab)
     expect sent.is_empty() or sent.has(shown)
-    kept = [shown] + load_each_set_aside(tab)
+    kept = [shown] + load_each_set_aside(tab, shared_code)
     expect sent.all(code => kept.has(code)) and (course != :orchard or kept.has(own_code))
   }
 }
@@ -161,12 +149,12 @@ test "a tab that can't keep its pattern says so, and leaves the link in its addr
   link = "/?course=thicket&pattern={small}"
   tab.visit(link)
   expect tab.address() == link and not tab.is_visible(loaded)
-  expect tab.has_text(css("body"), "couldn't keep the shared pattern") and on_loom(tab) == small
+  expect tab.has_text(css("body"), "couldn't keep the shared pattern") and shared_code(tab) == small
   tab.set_storage_full(false)
   tab.reload()
   expect tab.is_visible(loaded) and tab.address() != link
   tab.reload()
-  expect on_loom(tab) == small
+  expect shared_code(tab) == small
 }
 
 test "a link that lost the race can still be undone, mended and opened again" {
@@ -174,21 +162,21 @@ test "a link that lost the race can still be undone, mended and opened again" {
   link = "/?course=thicket&pattern={small}"
   tab = open_at_once([link, "/?course=strait&pattern={larger}"])[0]
   tab.click("Undo")
-  expect on_loom(tab) == Weave.lanterns.code
+  expect shared_code(tab) == Weave.lanterns.code
   for label in ["Redo", "Slide left"] { tab.click(label) }
   tab.visit("/")
   open_course(tab, "Thorn Valley")
-  expect on_loom(tab) == "r2g1-b1b2"
+  expect shared_code(tab) == "r2g1-b1b2"
   tab.visit(link)
-  expect on_loom(tab) == small and load_each_set_aside(tab) == ["r2g1-b1b2"]
+  expect shared_code(tab) == small and load_each_set_aside(tab, shared_code) == ["r2g1-b1b2"]
 }
 
 test "a link is kept even if a tab that hadn't heard of it saves a mend on the same loom" {
   own = open_own_pattern()
-  (own_code, unaware) = (on_loom(own), own.stored(:local, "looms"))
+  (own_code, unaware) = (shared_code(own), own.stored(:local, "looms"))
   tab = open_page("/?course=orchard&pattern={small}")
   tab.store(:local, "looms", unaware)
-  expect on_loom(tab) == small
+  expect shared_code(tab) == small
   tab.reload()
-  expect on_loom(tab) == small and load_each_set_aside(tab) == [own_code]
+  expect shared_code(tab) == small and load_each_set_aside(tab, shared_code) == [own_code]
 }

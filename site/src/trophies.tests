@@ -1,6 +1,9 @@
 import random
 import test_tabs { BrowserTab, css }
-import ./helpers { book_titles, fly_to_end, load, open_page, saved_pattern, text_of }
+import ./helpers {
+  awards_label, book_titles, fly_to_end, load, load_each_set_aside, open_course, open_page,
+  saved_code, text_of,
+}
 import ./rules/book { Weave, starter }
 
 with test_tabs
@@ -9,21 +12,9 @@ with test_tabs
 const starry = "g1r3g1r3-b12b13b12b1b12b3"
 const starry_mended = "g1r3g1r3-b12b13b12b13b12b3"
 
-fn awards_label(tab: BrowserTab, course: Course) -> Text? {
-  tab.attribute(css("[role=tab]:nth-child({Int(course) + 1}) .awards"), "aria-label")
-}
-
-// These two load what they find, so they change the loom.
 fn load_best(tab: BrowserTab, course: Course) -> Text {
   load(tab, "Your best on this course")
-  notation.write(saved_pattern(tab, course))
-}
-
-fn load_each_set_aside(tab: BrowserTab, course: Course) -> List<Text> {
-  book_titles(tab).filter(title => title.starts_with("Set aside")).map(title => {
-    load(tab, title)
-    notation.write(saved_pattern(tab, course))
-  })
+  saved_code(tab, course: course)
 }
 
 fn win_the_star_and_move_on() -> BrowserTab {
@@ -52,7 +43,7 @@ test "a best that's beaten is set aside, at the end of the book" {
   fly_to_end(tab)
   tab.reload()
   expect awards_label(tab, :orchard) == "3 of 3 awards"
-  expect load_each_set_aside(tab, :orchard) == [starry_mended, starry]
+  expect load_each_set_aside(tab, it => saved_code(it)) == [starry_mended, starry]
   expect load_best(tab, :orchard) == Weave.satin.code
 }
 
@@ -74,14 +65,14 @@ test "each course has its own best" {
   tab = open_page()
   load(tab, "Twill")
   fly_to_end(tab)
-  tab.click(css("[role=tab]", showing: "Thorn Valley"))
+  open_course(tab, "Thorn Valley")
   expect book_titles(tab) == Weave.all.map(it => Text(it.title))
   tab.visit("/?course=thicket&pattern={starry}")
   fly_to_end(tab)
   expect text_of(tab, "#lift, #lost") == "396 | 13" and tab.count(css(".result .won")) == 2
   load(tab, "Plain weave")
   expect load_best(tab, :thicket) == starry
-  tab.click(css("[role=tab]", showing: "Orchard Hop"))
+  open_course(tab, "Orchard Hop")
   load(tab, "Plain weave")
   expect load_best(tab, :orchard) == Weave.twill.code
   expect Course.all.map(it => awards_label(tab, it) else "")
@@ -104,7 +95,7 @@ test "what an earlier build saved is kept, and its best can be tied and beaten" 
     fly_to_end(tab)
   }
 
-  expect load_each_set_aside(tab, :orchard) == [earlier, mine, starry]
+  expect load_each_set_aside(tab, it => saved_code(it)) == [earlier, mine, starry]
 }
 
 test "a best that's beaten while nothing can be saved is still there once the new one is" {
@@ -120,7 +111,7 @@ test "a best that's beaten while nothing can be saved is still there once the ne
   tab.click("Skip to the end")
   tab.reload()
   expect awards_label(tab, :orchard) == "3 of 3 awards"
-  expect load_each_set_aside(tab, :orchard) == [starry_mended, starry]
+  expect load_each_set_aside(tab, it => saved_code(it)) == [starry_mended, starry]
 }
 
 test "a tab that hasn't heard of another's best neither ties it away nor loses it" {
@@ -133,7 +124,7 @@ test "a tab that hasn't heard of another's best neither ties it away nor loses i
   if is_tie {
     expect load_best(tab, :orchard) == starry
   } else {
-    expect load_each_set_aside(tab, :orchard) == [starry]
+    expect load_each_set_aside(tab, it => saved_code(it)) == [starry]
   }
 }
 
@@ -187,14 +178,14 @@ test "whatever two tabs fly on two courses, each course's book and awards are as
     // A mend leaves no copy of the carpet on the loom for the next link to set aside.
     if rng.below(4) > 0 {
       tab.click("Row 1 raises frame 6")
-      model.loom = notation.write(saved_pattern(tab, course))
+      model.loom = saved_code(tab, course: course)
     }
   }
 
   tab = open_page()
   for at, course in courses {
-    tab.click(css("[role=tab]", showing: course.title))
-    expect load_each_set_aside(tab, course) == models[at].set_aside
+    open_course(tab, course.title)
+    expect load_each_set_aside(tab, it => saved_code(it, course: course)) == models[at].set_aside
     has_best = book_titles(tab).has("Your best on this course")
     expect (if has_best { load_best(tab, course) } else { none }) == models[at].best
   }

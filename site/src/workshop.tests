@@ -1,6 +1,6 @@
 import random
 import test_tabs { css }
-import ./helpers { fly_to_end, load, open_page, saved_pattern, text_of }
+import ./helpers { fly_to_end, load, open_course, open_page, saved_pattern, text_of }
 import ./rules/book { Weave }
 import ./rules/lift
 import ./rules/pattern { Direction }
@@ -10,12 +10,12 @@ with test_tabs
 test "each course keeps its own pattern, through a reload" {
   tab = open_page()
   load(tab, "Plain weave")
-  tab.click(css("[role=tab]", showing: "Needle Bazaar"))
+  open_course(tab, "Needle Bazaar")
   expect text_of(tab, "#lift, #spool") == "259 | 360 of 360" and tab.is_disabled("Undo")
   load(tab, "Twill")
   tab.reload()
   expect text_of(tab, "#lift, #spool") == "324 | 432 of 360"
-  tab.click(css("[role=tab]", showing: "Orchard Hop"))
+  open_course(tab, "Orchard Hop")
   expect text_of(tab, "#lift") == "216"
 }
 
@@ -24,7 +24,7 @@ test "a flight is left behind with its course, even if the next has the same pat
   load(tab, "Lanterns")
   fly_to_end(tab)
   expect tab.count(css(".note")) > 0
-  tab.click(css("[role=tab]", showing: "Thorn Valley"))
+  open_course(tab, "Thorn Valley")
   expect tab.count(css(".note")) == 0 and tab.is_visible("Weave and fly")
 }
 
@@ -39,8 +39,8 @@ test "another tab's change shows here, and can't be undone from here" {
 test "Undo outlasts a look at another course" {
   tab = open_page()
   tab.click("Remove a row")
-  tab.click(css("[role=tab]", showing: "Thorn Valley"))
-  tab.click(css("[role=tab]", showing: "Orchard Hop"))
+  open_course(tab, "Thorn Valley")
+  open_course(tab, "Orchard Hop")
   tab.click("Undo")
   expect text_of(tab, ".stepper") == "8 threads | 8 rows"
 }
@@ -48,7 +48,7 @@ test "Undo outlasts a look at another course" {
 test "Undo outlasts another tab's work on another course" {
   (first, second) = (open_page(), open_page())
   first.click("Remove a row")
-  second.click(css("[role=tab]", showing: "Thorn Valley"))
+  open_course(second, "Thorn Valley")
   load(second, "Satin")
   first.click("Undo")
   expect text_of(first, ".stepper") == "8 threads | 8 rows"
@@ -63,7 +63,7 @@ test "Undo outlasts a change to another course that's only found as this one is 
   tab.click("Undo")
   tab.click("Redo")
   expect text_of(tab, ".stepper") == "8 threads | 7 rows"
-  tab.click(css("[role=tab]", showing: "Grand Tour"))
+  open_course(tab, "Grand Tour")
   expect text_of(tab, ".stepper") == "2 threads | 2 rows"
 }
 
@@ -141,7 +141,7 @@ test "whatever two tabs do on two courses, each can undo just its own latest wor
       :turn => {
         last_opened = 1 - showing[who]
         showing[who] = last_opened
-        tab.click(css("[role=tab]", showing: courses[last_opened].title))
+        open_course(tab, courses[last_opened].title)
       }
       :reload => {
         tab.reload()

@@ -1,5 +1,5 @@
 import test_tabs { wait }
-import ../helpers { load, open_page, text_of }
+import ../helpers { open_page, text_of }
 
 with test_tabs
 

@@ -1,18 +1,12 @@
 import test_tabs { BrowserTab, css }
-import ../helpers { blue, color_at, fly_to_end, gold, load, open_page, pink, red }
+import ../helpers {
+  blue, color_at, fly_to_end, gold, load, open_page, pink, red, square, squares_with,
+}
 
 with test_tabs
 
-fn labels(tab: BrowserTab, selector: Str) -> List<Text> {
-  var found = List<Text>()
-  for y in 0..15 {
-    for x in 0..9 {
-      square = css("#square-{x}-{y}{selector}")
-      if tab.count(square) == 1 { found.push(tab.name_of(square)) }
-    }
-  }
-
-  found
+fn labels(tab: BrowserTab, mark: Str) -> List<Text> {
+  squares_with(tab, mark).map(((thread, row)) => tab.name_of(css(square(thread, row))))
 }
 
 // The crows work over two of the three repeats. Threads 2 and 7 float over six rows, and are pinned

@@ -17,7 +17,7 @@ test "the course says what it asks before anything has flown" {
 
 test "Windy Strait's crows are at the back" {
   tab = open_page()
-  tab.click(css("[role=tab]", showing: "Windy Strait"))
+  open_course(tab, "Windy Strait")
   expect tab.texts(css(".demand"))[2] == "Crows snag stretches of 7+ on top, at the back"
 }
 

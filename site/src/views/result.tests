@@ -1,11 +1,7 @@
 import test_tabs { BrowserTab, css, wait }
-import ../helpers { fly_first_carpet, fly_to_end, load, open_page, text_of }
+import ../helpers { awards_label, fly_first_carpet, fly_to_end, load, open_page, text_of }
 
 with test_tabs
-
-fn orchard_awards(tab: BrowserTab) -> Text? {
-  tab.attribute(css("[role=tab]:first-child .awards"), "aria-label")
-}
 
 // Turns over one crossing in the middle of each stretch of six.
 fn mend_first_carpet(tab: BrowserTab) {
@@ -18,7 +14,7 @@ test "the first carpet comes down, and wins nothing" {
   fly_to_end(tab)
   expect text_of(tab, ".result h2, #summary")
     == "It fluttered down | Hit the wall with only 216 lift. Lost 8 threads."
-  expect tab.count(css(".result .won")) == 0 and orchard_awards(tab) == "0 of 3 awards"
+  expect tab.count(css(".result .won")) == 0 and awards_label(tab, :orchard) == "0 of 3 awards"
   expect not tab.is_visible("On to Thorn Valley")
 }
 
@@ -26,11 +22,11 @@ test "following the advice brings the first carpet home" {
   tab = open_page()
   mend_first_carpet(tab)
   tab.click("Weave and fly")
-  expect orchard_awards(tab) == "0 of 3 awards" and tab.count(css(".result")) == 0
+  expect awards_label(tab, :orchard) == "0 of 3 awards" and tab.count(css(".result")) == 0
   tab.click("Skip to the end")
   expect text_of(tab, "#summary") == "Landed with {324 - 6 * 5} lift."
   expect text_of(tab, ".result .won") == "Won: Come home | Won: Lose no thread"
-  expect orchard_awards(tab) == "2 of 3 awards"
+  expect awards_label(tab, :orchard) == "2 of 3 awards"
   tab.click("On to Thorn Valley")
   expect tab.is_focused("Weave and fly") and tab.is_visible("Star hangs at 370 lift")
 }
@@ -43,7 +39,7 @@ test "the best carpet outlasts a worse flight and a reload, and is in the patter
   fly_to_end(tab)
   expect tab.count(css(".result .won")) == 1
   tab.reload()
-  expect orchard_awards(tab) == "2 of 3 awards"
+  expect awards_label(tab, :orchard) == "2 of 3 awards"
   load(tab, "Your best on this course")
   expect tab.attribute("Row 4 raises frame 2", "aria-pressed") == "false"
 }
@@ -54,10 +50,10 @@ test "a carpet that reaches the star wins all three awards, when its flight has 
   tab.click("Weave and fly")
   tab.type("Time in the flight", "18")
   tab.click("Resume")
-  expect orchard_awards(tab) == "0 of 3 awards"
+  expect awards_label(tab, :orchard) == "0 of 3 awards"
   wait(3s)
   expect text_of(tab, ".result h2, #summary") == "A masterpiece | Landed with {432 * 5 / 6} lift."
-  expect orchard_awards(tab) == "3 of 3 awards" and tab.is_visible("Picked it!")
+  expect awards_label(tab, :orchard) == "3 of 3 awards" and tab.is_visible("Picked it!")
 }
 
 test "a carpet that has landed keeps its awards, even if the player moves on before the card shows" {
@@ -67,7 +63,7 @@ test "a carpet that has landed keeps its awards, even if the player moves on bef
   tab.type("Time in the flight", "19")
   expect tab.is_visible("Landed with 294 lift.") and tab.count(css(".result")) == 0
   tab.click("Row 4 raises frame 2")
-  expect orchard_awards(tab) == "2 of 3 awards"
+  expect awards_label(tab, :orchard) == "2 of 3 awards"
 }
 
 test "the advice starts with what the carpet would have missed even undamaged" {

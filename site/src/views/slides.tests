@@ -1,30 +1,24 @@
 import test_tabs { BrowserTab, css, open_blank_tab, open_tab }
 import ../helpers {
-  blue, book_titles, color_at, fly_to_end, gold, green, load, open_course, open_page, red,
-  saved_pattern, text_of,
+  blue, book_titles, color_at, fly_to_end, gold, green, load, open_course, open_page, outcome, red,
+  saved_code, text_of,
 }
-import ../rules/course { Course }
-import ../rules/notation
 
 with test_tabs
 
 const first_carpet = "r1r2g3g4g4g3r2r1-b134b234b123j124j124b123b234b134"
 
-fn on_loom(tab: BrowserTab, course: Course = :orchard) -> Text {
-  notation.write(saved_pattern(tab, course))
-}
-
 test "each slide is a step for Undo, is saved and shared, and sets nothing aside" {
   tab = open_page()
   titles = book_titles(tab)
   tab.click("Slide left")
-  expect on_loom(tab) == "r2g3g4g4g3r2r1r1-b134b234b123j124j124b123b234b134"
+  expect saved_code(tab) == "r2g3g4g4g3r2r1r1-b134b234b123j124j124b123b234b134"
   expect text_of(tab, "#lift, #tilt") == "324 | 6°, right low"
   tab.click("Slide forward")
   slid = "r2g3g4g4g3r2r1r1-b234b123j124j124b123b234b134b134"
-  expect on_loom(tab) == slid and text_of(tab, "#lift") == "318"
+  expect saved_code(tab) == slid and text_of(tab, "#lift") == "318"
   for _ in 0..2 { tab.click("Undo") }
-  expect on_loom(tab) == first_carpet and text_of(tab, "#tilt") == "Level"
+  expect saved_code(tab) == first_carpet and text_of(tab, "#tilt") == "Level"
   expect tab.is_disabled("Undo")
   for _ in 0..2 { tab.click("Redo") }
   tab.reload()
@@ -37,11 +31,11 @@ test "left and right are the loom's while the carpet is turned over" {
   tab = open_page()
   tab.click("Turn over")
   tab.click("Slide right")
-  expect on_loom(tab) == "r1r1r2g3g4g4g3r2-b134b234b123j124j124b123b234b134"
+  expect saved_code(tab) == "r1r1r2g3g4g4g3r2-b134b234b123j124j124b123b234b134"
   expect text_of(tab, "#tilt, .sides strong") == "Underside | 6°, left low"
   tab.click("Slide left")
   tab.click("Slide back")
-  expect on_loom(tab) == "r1r2g3g4g4g3r2r1-b134b134b234b123j124j124b123b234"
+  expect saved_code(tab) == "r1r2g3g4g4g3r2r1-b134b134b234b123j124j124b123b234"
   expect text_of(tab, "#lift") == "330"
 }
 
@@ -62,13 +56,13 @@ test "eight slides by the keys go right round, in eight steps" {
     tab.press(if i % 2 == 0 { "enter" } else { "space" })
   }
 
-  expect on_loom(tab) == first_carpet
+  expect saved_code(tab) == first_carpet
   for _ in 0..8 {
     expect tab.is_enabled("Undo")
     tab.press("ctrl+z")
   }
 
-  expect tab.is_disabled("Undo") and on_loom(tab) == first_carpet
+  expect tab.is_disabled("Undo") and saved_code(tab) == first_carpet
 }
 
 test "a followed thread keeps its place, and has the catches of what's woven there now" {
@@ -78,10 +72,6 @@ test "a followed thread keeps its place, and has the catches of what's woven the
   expect text_of(tab, "#account > *") == "{title} | 9 catches as woven."
   tab.click("Slide left")
   expect text_of(tab, "#account > *") == "{title} | 18 catches as woven."
-}
-
-fn outcome(tab: BrowserTab) -> List<Text> {
-  tab.texts(css(".result, .gauges, .note, .spool.lost, .toll"))
 }
 
 test "a slid pattern flies as the same one does when it's set by hand" {
@@ -100,7 +90,8 @@ test "a slid pattern flies as the same one does when it's set by hand" {
 
   for label in ["Thread 2: Red", "Red yarn", "Thread 6: Magic"] { by_hand.click(label) }
   fly_to_end(by_hand)
-  expect on_loom(by_hand) == on_loom(tab) and outcome(by_hand) == outcome(tab)
+  expect saved_code(by_hand) == saved_code(tab) and outcome(by_hand) == outcome(tab)
+  expect text_of(by_hand, ".gauges") == text_of(tab, ".gauges")
 }
 
 test "a slide can take a loose thread off the edge, and win the strait" {
@@ -108,7 +99,7 @@ test "a slide can take a loose thread off the edge, and win the strait" {
   gauges = "#tilt, #stretches div:nth-child(3) > *"
   expect text_of(tab, gauges) == "7°, right low | Left edge | 5"
   tab.click("Slide right")
-  expect on_loom(tab, course: :strait) == "r2g1g1r3-b23b12b13b12b13b1"
+  expect saved_code(tab, course: :strait) == "r2g1g1r3-b23b12b13b12b13b1"
   expect text_of(tab, gauges) == "2°, front low | Left edge | 2"
   fly_to_end(tab)
   expect text_of(tab, "#summary") == "Landed with 360 lift." and tab.count(css(".result .won")) == 3
@@ -128,11 +119,11 @@ test "a slide can take a carpet over the spool, or back under it" {
 test "a slide that changes nothing adds no step for Undo, and drops none for Redo" {
   tab = open_page("/?pattern=r1r1-g1b2")
   tab.click("Slide left")
-  expect on_loom(tab) == "r1r1-g1b2"
+  expect saved_code(tab) == "r1r1-g1b2"
   tab.click("Undo")
-  expect on_loom(tab) == first_carpet and tab.is_disabled("Undo")
+  expect saved_code(tab) == first_carpet and tab.is_disabled("Undo")
   for label in ["Redo", "Slide forward", "Undo", "Slide right", "Redo"] { tab.click(label) }
-  expect on_loom(tab) == "r1r1-b2g1"
+  expect saved_code(tab) == "r1r1-b2g1"
 }
 
 test "the buttons fit a phone below the size of a 12 by 12 repeat, and take taps" {
@@ -141,11 +132,11 @@ test "the buttons fit a phone below the size of a 12 by 12 repeat, and take taps
   tab.resize(320, 640)
   tab.visit("/")
   load(tab, "Lanterns")
-  var patterns: List<Text> = [on_loom(tab)]
+  var patterns: List<Text> = [saved_code(tab)]
   for direction in Direction.all {
     button = "Slide {direction.name}"
     tab.tap(button)
-    patterns.push(on_loom(tab))
+    patterns.push(saved_code(tab))
     (box, sizes) = (tab.bounding_box(button), tab.bounding_box(css(".sizes")))
     expect box.x >= 0.0 and box.x + box.width <= 320.0 and min(box.width, box.height) >= 24.0
     expect 0.0 <= box.y - (sizes.y + sizes.height) <= 16.0

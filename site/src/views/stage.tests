@@ -4,7 +4,7 @@ import ../helpers { load, open_course, open_page }
 with test_tabs
 
 // `x` is in the picture's units, and the height is in units of lift.
-fn color_at(tab: BrowserTab, x: F64, lift: F64) -> TestColor {
+fn sky_color_at(tab: BrowserTab, x: F64, lift: F64) -> TestColor {
   scale = tab.bounding_box(css("#sky")).height / 340.0
   tab.color_at(css("#sky"), x * scale, (312.0 - lift * 0.42) * scale)
 }
@@ -14,7 +14,7 @@ fn color_at(tab: BrowserTab, x: F64, lift: F64) -> TestColor {
 fn has_carpet_at(tab: BrowserTab, lift: F64, x: F64 = 200.0) -> Bool {
   wait(400ms)
   List
-    .filled_by(12, i => color_at(tab, x + F64(i) * 2.0, lift))
+    .filled_by(12, i => sky_color_at(tab, x + F64(i) * 2.0, lift))
     .any(color => color.b > color.r + 40 and color.b > color.g + 40)
 }
 
@@ -30,7 +30,8 @@ test "a wall is as high as the lift that it needs" {
   tab = open_page()
   wait(400ms)
   face = TestColor { r: 213, g: 154, b: 120, a: 255 }
-  expect color_at(tab, 417.0, 230.0 - 7.0) == face and color_at(tab, 417.0, 230.0 + 7.0) != face
+  expect sky_color_at(tab, 417.0, 230.0 - 7.0) == face
+    and sky_color_at(tab, 417.0, 230.0 + 7.0) != face
 }
 
 test "a carpet that has unraveled is gone from the sky" {

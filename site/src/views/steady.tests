@@ -1,9 +1,8 @@
 // What's pressed on the loom stays under the pointer or the finger.
 import random
 import test_tabs { BrowserTab, css, open_blank_tab, wait }
-import ../helpers { fly_to_end, saved_pattern, text_of }
+import ../helpers { fly_to_end, saved_code }
 import ../rules/course { Course }
-import ../rules/notation
 import ../story
 
 with test_tabs
@@ -55,8 +54,6 @@ fn press(tab: BrowserTab, screen: Screen, target: Str, times: Int) {
   }
 }
 
-fn on_loom(tab: BrowserTab) -> Text { notation.write(saved_pattern(tab, :orchard)) }
-
 fn undo_all(tab: BrowserTab) -> Int {
   var steps = 0
   while tab.is_enabled("Undo") {
@@ -72,10 +69,10 @@ test "presses in one place remove or add a row each" {
   screen = screens[each(0..screens.size)]
   tab = open_on(screen)
   press(tab, screen, "Remove a row", 3)
-  expect on_loom(tab) == "r1r2g3g4g4g3r2r1-b134b234b123j124j124"
+  expect saved_code(tab) == "r1r2g3g4g4g3r2r1-b134b234b123j124j124"
   expect undo_all(tab) == 3
   press(tab, screen, "Add a row", 2)
-  expect on_loom(tab) == "r1r2g3g4g4g3r2r1-b134b234b123j124j124b123b234b134b134b134"
+  expect saved_code(tab) == "r1r2g3g4g4g3r2r1-b134b234b123j124j124b123b234b134b134b134"
 }
 
 test "presses in one place remove or add a thread each, from 2 to 12" {
@@ -84,9 +81,9 @@ test "presses in one place remove or add a thread each, from 2 to 12" {
   tab = open_on(screen)
   rows = "b134b234b123j124j124b123b234b134"
   press(tab, screen, "Remove a thread", 7)
-  expect on_loom(tab) == "r1r2-{rows}"
+  expect saved_code(tab) == "r1r2-{rows}"
   press(tab, screen, "Add a thread", 10)
-  expect on_loom(tab) == "r1r2{"r1".repeat(10)}-{rows}"
+  expect saved_code(tab) == "r1r2{"r1".repeat(10)}-{rows}"
   expect undo_all(tab) == 6 + 10
 }
 
@@ -104,7 +101,7 @@ test "two taps in one place after a flight turn a crossing over and back" {
   card = tab.bounding_box(css(".result"))
   expect card.y + card.height > 0.0
   press(tab, screen, square, 2)
-  expect on_loom(tab) == "r1r2g3g4g4g3r2r1-b134b234b123j124j124b123b234b134"
+  expect saved_code(tab) == "r1r2g3g4g4g3r2r1-b134b234b123j124j124b123b234b134"
   expect tab.is_visible("It fluttered down")
   tab.click("Undo")
   expect not tab.is_visible("It fluttered down")
