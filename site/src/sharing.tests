@@ -54,7 +54,7 @@ test "links that are opened in other tabs don't cost the player their own patter
   expect text_of(tab, "#lift") == "216" and lifts_in_book(tab).has("294")
 }
 
-test "nor does a weave from the book, after a reload" {
+test "a weave from the book doesn't cost the player their own pattern, even after a reload" {
   tab = open_own_pattern()
   load(tab, "Plain weave")
   tab.reload()
@@ -105,7 +105,7 @@ test "two links that are opened at once are each on their course's loom" {
   }
 }
 
-test "of two for one course, one is on its loom and the other is set aside" {
+test "of two links opened at once for one course, one is on its loom and the other is set aside" {
   tabs = open_at_once([small, larger].map(code => "/?course=thicket&pattern={code}"))
   shown = shared_code(tabs[0])
   tabs[1].reload()

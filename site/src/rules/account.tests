@@ -62,6 +62,6 @@ test "any pattern's accounts are as the plain model has them" (pattern: Pattern,
   expect_model_agrees(pattern, course)
 }
 
-test "so are those of each weave in the book, on each course" {
+test "each weave in the book has the plain model's accounts, on each course" {
   expect_model_agrees(Weave.all[each(0..8)].pattern(), Course.all[each(0..5)])
 }

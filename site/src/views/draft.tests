@@ -53,7 +53,7 @@ test "pointing at a thread of the draft lights up its copies" {
   expect color_at(tab, 22, 32) != red and color_at(tab, 20, 32) == gold
 }
 
-test "so does moving to it with the keys, until the focus leaves the draft" {
+test "moving to a thread with the keys lights up its copies, until the focus leaves the draft" {
   tab = open_page("/?pattern=g1r2r1g2-b1b2")
   tab.focus("Thread 2: Red")
   tab.press("right")

@@ -57,7 +57,7 @@ test "a thread that was never caught pulls free at take-off" {
   ]
 }
 
-test "the flight's lines stay, hide and return with the marks, and the thread is kept" {
+test "an account's lines stay, hide and return with the marks, and its thread is kept" {
   set_time_limit(120s)
   tab = fly_first_carpet("Orchard Hop")
   follow(tab, "Thread 10")
@@ -254,7 +254,7 @@ test "after a slide, a mark follows its own thread, and an account tells that th
     == ["It flew as carpet thread 2.", "9 catches as flown, and 9 as woven now.", freed]
 }
 
-test "so does a row's, unless no such copy flew" {
+test "after a slide, a row's account tells its own flight, unless no such copy flew" {
   tab = fly_first_carpet("Orchard Hop")
   tab.click("Slide forward")
   follow(tab, "Row 1")

@@ -78,7 +78,7 @@ test "the advice starts with what the carpet would have missed even undamaged" {
     .starts_with("Even undamaged, this carpet tilts 4°, where the gate allows 2°. Each thread")
 }
 
-test "it says no such thing of a carpet that only its damage brought down" {
+test "the advice tells of no shortfall if only its damage brought the carpet down" {
   expect text_of(fly_first_carpet("Orchard Hop"), ".advice").starts_with("Between the pink dots")
 }
 

@@ -27,7 +27,7 @@ test "each slide is a step for Undo, is saved and shared, and sets nothing aside
   expect (tab.copied() else "").ends_with("?course=orchard&pattern={slid}")
 }
 
-test "left and right are the loom's while the carpet is turned over" {
+test "a slide's left and right are the loom's while the carpet is turned over" {
   tab = open_page()
   tab.click("Turn over")
   tab.click("Slide right")
@@ -126,7 +126,7 @@ test "a slide that changes nothing adds no step for Undo, and drops none for Red
   expect saved_code(tab) == "r1r1-b2g1"
 }
 
-test "the buttons fit a phone below the size of a 12 by 12 repeat, and take taps" {
+test "the slide buttons fit a phone below the size of a 12 by 12 repeat, and take taps" {
   tab = open_blank_tab()
   tab.add_touch_screen()
   tab.resize(320, 640)

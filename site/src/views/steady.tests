@@ -160,7 +160,7 @@ test "whatever is pressed on the loom stays where it is" {
   }
 }
 
-test "so does whatever is pressed first after a flight" {
+test "whatever is pressed first on the loom after a flight stays where it is" {
   set_time_limit(240s)
   screen = each(laptop, tablet, phone)
   var rng = random.new(screen.width)
