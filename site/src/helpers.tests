@@ -24,6 +24,10 @@ pub fn book_titles(tab: BrowserTab) -> List<Text> {
   titles
 }
 
+pub fn set_aside_titles(tab: BrowserTab) -> List<Text> {
+  book_titles(tab).filter(title => title.starts_with("Set aside"))
+}
+
 pub fn saved_pattern(tab: BrowserTab, course: Course) -> Pattern {
   json.decode<Looms>(tab.stored(:local, "looms") else "\{\}").pattern(course)
 }
@@ -40,7 +44,7 @@ pub fn shared_code(tab: BrowserTab) -> Text {
 
 // Puts each on the loom in turn, and reads it back with `saved_code` or `shared_code`.
 pub fn load_each_set_aside(tab: BrowserTab, read_back: fn(BrowserTab) -> Text) -> List<Text> {
-  book_titles(tab).filter(title => title.starts_with("Set aside")).map(title => {
+  set_aside_titles(tab).map(title => {
     load(tab, title)
     read_back(tab)
   })

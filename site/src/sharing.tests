@@ -1,7 +1,8 @@
 import random
 import test_tabs { BrowserTab, css, open_blank_tab, open_tab }
 import ./helpers {
-  book_titles, load, load_each_set_aside, open_course, open_page, shared_code, text_of,
+  book_titles, load, load_each_set_aside, open_course, open_page, saved_code, set_aside_titles,
+  shared_code, text_of,
 }
 import ./rules/book { Weave }
 import ./rules/course { Course }
@@ -93,6 +94,48 @@ fn all_stored(tab: BrowserTab) -> Map<Text, Text> {
 
 const small = "g1r2-b1b2"
 const larger = "g1r2j3-b12b23b13"
+
+test "a link with no course, or an unknown one, is for the course that's open" {
+  tab = open_page()
+  open_course(tab, "Thorn Valley")
+  tab.visit("/?pattern={small}")
+  expect saved_code(tab, course: :thicket) == small and text_of(tab, "#lift") == "216"
+  tab.visit("/?course=moon&pattern={larger}")
+  expect saved_code(tab, course: :thicket) == larger and text_of(tab, "#lift") == "192"
+  expect set_aside_titles(tab) == ["Set aside 1 (2 × 2)"]
+  open_course(tab, "Orchard Hop")
+  expect shared_code(tab) == Weave.chain.code
+}
+
+test "a link to the pattern that's already on its loom only opens that course" {
+  tab = open_page("/?course=thicket&pattern={Weave.lanterns.code}")
+  expect tab.name_of(css("#sky")) == "The sky over Thorn Valley" and text_of(tab, "#lift") == "288"
+  expect not tab.address().contains("=")
+  expect not tab.has_text(css("body"), "shared pattern") and not tab.has_text(css("body"), "link")
+  expect tab.is_disabled("Undo") and set_aside_titles(tab) == []
+}
+
+// Storage has a link to the small pattern, and a save with the larger one on that loom.
+fn open_with_stored_link(received: Str) -> BrowserTab {
+  tab = open_blank_tab()
+  tab.store(:local, "link/a1", "orchard {small}")
+  looms = `{"patterns":{"orchard":"g1r2j3-b12b23b13"},"replaced":{},"received":` + received + "\}"
+  tab.store(:local, "looms", looms)
+  tab.visit("/")
+  tab
+}
+
+test "a stored link that the save has received isn't loaded again" {
+  tab = open_with_stored_link(`["a1"]`)
+  expect shared_code(tab) == larger and set_aside_titles(tab) == []
+  expect tab.is_disabled("Undo")
+}
+
+test "a stored link that the save lacks is loaded as the page opens, with no step to undo" {
+  tab = open_with_stored_link("[]")
+  expect shared_code(tab) == small and set_aside_titles(tab) == ["Set aside 1 (3 × 3)"]
+  expect tab.is_disabled("Undo")
+}
 
 test "two links that are opened at once are each on their course's loom" {
   tabs = open_at_once(["/?course=thicket&pattern={small}", "/?course=strait&pattern={larger}"])

@@ -1,5 +1,7 @@
 import test_tabs { BrowserTab, css, wait }
-import ../helpers { blue, color_at, fly_to_end, gold, green, load, open_page, pink, red, text_of }
+import ../helpers {
+  blue, color_at, fly_to_end, gold, green, load, open_course, open_page, pink, red, text_of,
+}
 
 with test_tabs
 
@@ -34,6 +36,15 @@ test "marks and highlights turn over with the carpet, and a new flight turns it 
   expect color_at(tab, 0, 32) == at_left and color_at(tab, 23, 32) != at_right
   tab.click("Fly again")
   expect text_of(tab, ".sides strong") == "Top"
+}
+
+test "the carpet stays turned over on another course, where a question mark opens the rules" {
+  tab = open_page()
+  tab.click("Turn over")
+  open_course(tab, "Thorn Valley")
+  expect text_of(tab, ".sides strong") == "Underside"
+  tab.press("?")
+  expect tab.is_visible("How to weave a flying carpet")
 }
 
 fn carpet_in_sky(tab: BrowserTab) -> List<test_tabs.TestColor> {

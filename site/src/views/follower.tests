@@ -284,6 +284,41 @@ test "a mark whose place has slid off the carpet follows its thread's last copy"
   expect lines(tab) == ["7 catches as woven."]
 }
 
+test "after a slide, a row's mark follows the copy that went at the inspected stop, or else first" {
+  set_time_limit(120s)
+  tab = fly_first_carpet("Thorn Valley")
+  inspect_stop(tab, 4)
+  tab.click("Slide back")
+  tab.click(mark("−1 on row 5"))
+  expect followed(tab) == "Carpet row 29, woven from row 5"
+  expect lines(tab)[..2] == ["It flew as carpet row 28.", "8 catches as flown, and 8 as woven now."]
+  expect text_of(tab, "#account strong") == "Stop 2, Thorns: | Stop 4, Thorns:"
+  expect lines(tab)[2].ends_with("Held with 4 left.")
+  expect lines(tab)[3].ends_with("Pulled free with 0 left.")
+  expect text_of(tab, "#inspection strong") == "Stop 4, Thorns:"
+
+  tab.click("Whole flight")
+  tab.click(mark("−1 on row 1"))
+  expect followed(tab) == "Carpet row 25, woven from row 1"
+  expect lines(tab)[0] == "It flew as carpet row 36."
+  expect text_of(tab, "#account .freed strong") == "Stop 2, Thorns:"
+  expect text_of(tab, "#account .freed").ends_with("Pulled free with 0 left.")
+}
+
+test "a slid thread's account tells of no flight while the repeat has another size" {
+  tab = fly_first_carpet("Orchard Hop")
+  tab.click("Slide left")
+  follow(tab, "Thread 2")
+  tab.click("Remove a row")
+  expect lines(tab) == ["10 catches as woven."]
+  tab.click("Undo")
+  expect lines(tab) == [
+    "It flew as carpet thread 3.",
+    "9 catches as flown, and 9 as woven now.",
+    "Stop 3, Crows: 7 gone to opened crossings, 0 to lost threads. Pulled free with 2 left.",
+  ]
+}
+
 // The model ties a label to each thread of the repeat, which is its number in the flight.
 fn slide_labels(edit labels: List<Int>, direction: Direction) {
   last = labels.size - 1

@@ -1,5 +1,7 @@
 import test_tabs { BrowserTab, css, wait }
-import ../helpers { awards_label, fly_first_carpet, fly_to_end, load, open_page, text_of }
+import ../helpers {
+  awards_label, fly_first_carpet, fly_to_end, load, open_page, saved_code, text_of,
+}
 
 with test_tabs
 
@@ -29,6 +31,23 @@ test "following the advice brings the first carpet home" {
   expect awards_label(tab, :orchard) == "2 of 3 awards"
   tab.click("On to Thorn Valley")
   expect tab.is_focused("Weave and fly") and tab.is_visible("Star hangs at 370 lift")
+}
+
+test "the README's first flight hits the wall, and its two mends bring the carpet home" {
+  tab = fly_first_carpet("Orchard Hop")
+  expect text_of(tab, "#summary") == "Hit the wall with only 216 lift. Lost 8 threads."
+  mend_first_carpet(tab)
+  expect saved_code(tab) == "r1r2g3g4g4g3r2r1-b14b234b123j14j124b123b234b134"
+  fly_to_end(tab)
+  expect text_of(tab, ".result h2, #summary") == "Safely home | Landed with 294 lift."
+  expect tab.count(css(".result .won")) == 2 and text_of(tab, ".advice").starts_with("For the star")
+}
+
+test "a masterpiece on the last course gets no advice, and no button for a next course" {
+  tab = open_page("/?course=tour&pattern=r3r3r1r3g5-g256b12346b125g245b23456g256")
+  fly_to_end(tab)
+  expect text_of(tab, ".result h2, #summary") == "A masterpiece | Landed with 480 lift."
+  expect tab.count(css(".result .won")) == 3 and tab.count(css(".advice, .result button")) == 0
 }
 
 test "the best carpet outlasts a worse flight and a reload, and is in the pattern book" {
