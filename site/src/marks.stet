@@ -12,7 +12,7 @@ import ./workshop
 
 // All that's marked comes from here, so it all hides and returns together.
 pub live log: Logbook? = if trial.latest is some(latest)
-    and workshop.lineage.takes_marks_from(latest.flight.woven().pattern) {
+    and workshop.lineage.takes_marks_from(latest.flight.log.pattern()) {
   latest.flight.log
 } else {
   none
@@ -41,7 +41,7 @@ live flown_columns = flown_places(:warp)
 live flown_rows = flown_places(:weft)
 
 fn flown_places(way: Way) -> List<Size> {
-  flown = @log?.steps[0].cloth.pattern else return []
+  flown = @log?.pattern() else return []
   List.filled_by(
     flown.size(way),
     index => workshop.lineage.origin(flown, Source { way, index }).index,
@@ -62,8 +62,11 @@ pub live has_slid =
 
 live weak_spots = @shown?.weak_spots() else Set()
 
-pub live snagged =
-  @inspection.map(it => stops.fold_onto_repeat(it.damage.before.pattern, it.snags)) else Set()
+pub live snagged: Set<Cover> = if @log is some(log) and @inspection is some(inspection) {
+  stops.fold_onto_repeat(log.pattern(), inspection.snags)
+} else {
+  Set()
+}
 
 pub live has_any = @shown is some(shown) and not shown.is_empty()
 
@@ -83,7 +86,7 @@ pub fn toll(source: Source) -> Toll? {
 }
 
 pub fn flown_as(thread: Thread) -> Thread? {
-  tracing.flown_as(workshop.lineage, try @log?.steps[0].cloth.pattern, thread)
+  tracing.flown_as(workshop.lineage, try @log?.pattern(), thread)
 }
 
 pub fn follow_first_lost(source: Source) {

@@ -15,7 +15,7 @@ var wants_to_play = false
 // A flight stays out of sight unless it's of the pattern on the loom, or one that it was mended
 // from.
 pub live latest: Timeline? = if @last_flown is some(flown)
-    and workshop.lineage.has(flown.flight.woven().pattern) {
+    and workshop.lineage.has(flown.flight.log.pattern()) {
   flown
 } else {
   none
@@ -25,7 +25,7 @@ pub live magic_used = lift.magic_used(workshop.cloth)
 pub live can_fly = workshop.course.has_yarn_for(workshop.pattern)
 
 // A change to the pattern takes the flight off the screen, and undoing it brings the flight back.
-pub live is_showing = @latest is some(latest) and latest.flight.woven().pattern == workshop.pattern
+pub live is_showing = @latest is some(latest) and latest.flight.log.pattern() == workshop.pattern
 pub live is_over = @is_showing and @time >= (@latest?.duration() else 0.0)
 pub live is_playing = @wants_to_play and @is_showing
 pub live step = @latest?.step_at(@time) else 0

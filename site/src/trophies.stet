@@ -17,7 +17,7 @@ pub fn best_pattern(course: Course) -> Pattern? {
 pub fn beaten(course: Course) -> List<Text> { bests.beaten(@saved.value, course) }
 
 pub fn record(course: Course, flight: Flight) {
-  (code, awards) = (notation.write(flight.woven().pattern), flight.awards().size)
+  (code, awards) = (notation.write(flight.log.pattern()), flight.awards().size)
   if awards == 0 { return }
   @saved.change(it => bests.enter(edit it, course, code, awards))
 }

@@ -67,7 +67,7 @@ pub fn Course.attempt(self, pattern: Pattern) -> Flight? {
   claim never panics
   claim (result is none) == (lift.magic_needed(pattern) > @spool)
   claim if result is some(flown) {
-    flown.woven().pattern == pattern and flown.log.route == @route()
+    flown.log.pattern() == pattern and flown.log.route == @route()
   }
 
   if @has_yarn_for(pattern) { flight.fly(pattern, @route()) } else { none }

@@ -17,7 +17,7 @@ pub type Flight { pub readonly log: Logbook }
 
 pub fn fly(pattern: Pattern, route: [Obstacle]) -> Flight {
   claim terminates
-  claim result.log.route == route and result.woven().pattern == pattern
+  claim result.log.route == route and result.log.pattern() == pattern
 
   // A carpet that comes home has skipped nothing.
   claim if result.is_home() {

@@ -125,6 +125,13 @@ pub fn Logbook.new(take pattern: Pattern, take route: List<Obstacle>) -> Logbook
   }
 }
 
+// The pattern that flew.
+pub fn Logbook.pattern(self) -> read Pattern {
+  claim every step in @steps { step.cloth.pattern == result }
+
+  @steps[0].cloth.pattern
+}
+
 pub fn Logbook.last(self) -> read Step { @steps[@steps.size - 1] }
 
 // Over any number of steps, the stops go forward and nothing is mended.

@@ -125,26 +125,26 @@ pub fn inspect(log: Logbook, stop: Size) -> Inspection {
 // The first copy to go of those that some damage freed, and the leftmost or frontmost in a tie.
 pub fn first_to_go(log: Logbook, done: Damage, of: Source) -> Thread? {
   claim (result is none) == (every thread: Thread {
-    not is_marked(done, of, thread) or log.steps.all(step => step.cloth.has(thread))
+    not is_marked(log, done, of, thread) or log.steps.all(step => step.cloth.has(thread))
   })
 
   claim if result is some(first) {
-    is_marked(done, of, first)
+    is_marked(log, done, of, first)
       and (every other: Thread {
-        not is_marked(done, of, other)
+        not is_marked(log, done, of, other)
           or (not outlasts(log, first, other)
             and (first.index() <= other.index() or outlasts(log, other, first)))
       })
   }
 
   proof nothing_mends(log, log.steps.size - 1)
-  lost = damage.copies(done.after.pattern, of).filter(thread => done.frees(thread))
+  lost = damage.copies(log.pattern(), of).filter(thread => done.frees(thread))
   step = try log.steps.first_where(it => lost.any(thread => not it.cloth.has(thread)))
   lost.filter(thread => not step.cloth.has(thread)).min_by(thread => thread.index())
 }
 
-spec fn is_marked(done: Damage, of: Source, thread: Thread) -> Bool {
-  done.frees(thread) and is_woven_from(done.after.pattern, thread, of)
+spec fn is_marked(log: Logbook, done: Damage, of: Source, thread: Thread) -> Bool {
+  done.frees(thread) and is_woven_from(log.pattern(), thread, of)
 }
 
 spec fn outlasts(log: Logbook, thread: Thread, other: Thread) -> Bool {

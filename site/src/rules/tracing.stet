@@ -60,14 +60,14 @@ pub fn led_to(lineage: Lineage, log: Logbook, done: Damage, source: Source) -> T
   claim if result is some(thread) { is_woven_from(lineage.pattern, thread, source) }
 
   // It's in the repeat where the first copy went, or else that repeat has none and it's the last.
-  spec gone = stops.first_to_go(log, done, lineage.origin(done.after.pattern, source))
+  spec gone = stops.first_to_go(log, done, lineage.origin(log.pattern(), source))
   claim (result is none) == (gone is none)
   claim if result is some(thread) and gone is some(first) {
-    share_a_repeat(lineage.pattern, thread, done.after.pattern, first)
+    share_a_repeat(lineage.pattern, thread, log.pattern(), first)
       or (every other: Thread {
         not is_woven_from(lineage.pattern, other, source)
           or (other.index() <= thread.index()
-            and not share_a_repeat(lineage.pattern, other, done.after.pattern, first))
+            and not share_a_repeat(lineage.pattern, other, log.pattern(), first))
       })
   }
 
@@ -78,7 +78,7 @@ pub fn led_to(lineage: Lineage, log: Logbook, done: Damage, source: Source) -> T
     source,
   )
 
-  flown = done.after.pattern
+  flown = log.pattern()
   first = try stops.first_to_go(log, done, lineage.origin(flown, source))
   copy_in(lineage.pattern, repeat_of(flown, first), source)
     else damage.copies(lineage.pattern, source).max_by(it => it.index())
