@@ -44,7 +44,7 @@ var scroll_at_press = 0.0
 fn run(shortcut: Shortcut) {
   match shortcut {
     :fly => controls.press_main_button()
-    :skip => if trial.is_showing { trial.skip() }
+    :skip => trial.skip()
     :undo => workshop.undo()
     :redo => workshop.redo()
     :help => @shows_help = true

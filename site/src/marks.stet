@@ -11,9 +11,9 @@ import ./trial
 import ./workshop
 
 // All that's marked comes from here, so it all hides and returns together.
-pub live log: Logbook? = if trial.latest is some(latest)
-    and workshop.lineage.takes_marks_from(latest.flight.log.pattern()) {
-  latest.flight.log
+pub live log: Logbook? = if trial.last_on_course is some(flown)
+    and workshop.lineage.takes_marks_from(flown.flight.log.pattern()) {
+  flown.flight.log
 } else {
   none
 }

@@ -33,7 +33,7 @@ task play_flight {
   loop {
     heard = trial.step
     await until trial.step != heard
-    if trial.latest is some(latest) { play(notes_of_step(latest.flight.log.steps[trial.step])) }
+    if trial.on_screen is some(flown) { play(notes_of_step(flown.flight.log.steps[trial.step])) }
   }
 }
 

@@ -1,4 +1,4 @@
-// The latest test flight, and how far through it the viewer is.
+// The last test flight, and how far through it the viewer is.
 import ./inspector
 import ./rules/course { Course }
 import ./rules/lift
@@ -8,30 +8,32 @@ import ./timeline { Timeline }
 import ./trophies
 import ./workshop
 
-pub var last_flown: Timeline? = none
+// It's kept whatever goes on the loom, so that it can show again after an Undo.
+pub var last_on_course: Timeline? = none
 pub var time = 0.0
 var wants_to_play = false
 
-// A flight stays out of sight unless it's of the pattern on the loom, or one that it was mended
-// from.
-pub live latest: Timeline? = if @last_flown is some(flown)
-    and workshop.lineage.has(flown.flight.log.pattern()) {
+// That flight, while the loom has the very pattern that flew. Only then can it be played.
+pub live on_screen: Timeline? = if @last_on_course is some(flown)
+    and flown.flight.log.pattern() == workshop.pattern {
   flown
 } else {
   none
 }
 
+// The log also keeps a flight's notes on the patterns that were mended from the one that flew.
+pub live has_notes =
+  @last_on_course is some(flown) and workshop.lineage.has(flown.flight.log.pattern())
+
+pub live is_over = @on_screen is some(flown) and @time >= flown.duration()
+pub live is_playing = @wants_to_play and @on_screen is not none
+pub live step = @last_on_course?.step_at(@time) else 0
+
 pub live magic_used = lift.magic_used(workshop.cloth)
 pub live can_fly = workshop.course.has_yarn_for(workshop.pattern)
 
-// A change to the pattern takes the flight off the screen, and undoing it brings the flight back.
-pub live is_showing = @latest is some(latest) and latest.flight.log.pattern() == workshop.pattern
-pub live is_over = @is_showing and @time >= (@latest?.duration() else 0.0)
-pub live is_playing = @wants_to_play and @is_showing
-pub live step = @latest?.step_at(@time) else 0
-
 // How many rows are woven, counting the part of one that the shuttle has crossed.
-pub live woven_rows = if @is_showing { timeline.woven_rows(@time) } else { F64(rows) }
+pub live woven_rows = if @on_screen is none { F64(rows) } else { timeline.woven_rows(@time) }
 
 // The row of the repeat that the shuttle is in, while the loom is at work.
 pub live shuttle_row: Size? = if @woven_rows < F64(rows) {
@@ -41,20 +43,21 @@ pub live shuttle_row: Size? = if @woven_rows < F64(rows) {
 }
 
 // The carpet as it is at this moment of the flight, or else as it would come off the loom.
-pub live cloth = if @is_showing and @latest is some(latest) {
-  latest.flight.log.steps[@step].cloth
+pub live cloth = if @on_screen is some(flown) {
+  flown.flight.log.steps[@step].cloth
 } else {
   workshop.cloth
 }
 
 // However the viewer got there, a carpet that's been seen to land has been given its awards.
-tested claim if @latest is some(latest) and latest.flight.log.steps[@step].event == :passed(:home) {
-  trophies.awards_won(workshop.course) >= latest.flight.awards().size
+tested claim if @last_on_course is some(flown)
+    and flown.flight.log.steps[@step].event == :passed(:home) {
+  trophies.awards_won(workshop.course) >= flown.flight.awards().size
 }
 
 pub fn start() {
   flight = workshop.course.attempt(workshop.pattern) else return
-  @last_flown = Timeline(flight)
+  @last_on_course = Timeline(flight)
   @time = 0.0
   @wants_to_play = true
   inspector.reset_for_flight()
@@ -62,7 +65,7 @@ pub fn start() {
 
 pub fn change_course(course: Course) {
   if course == workshop.course { return }
-  @last_flown = none
+  @last_on_course = none
   inspector.reset_for_course()
   workshop.open(course)
 }
@@ -75,26 +78,29 @@ pub fn seek(seconds: F64) {
   go_to(seconds)
 }
 
-pub fn skip() { seek(@latest?.duration() else 0.0) }
+pub fn skip() {
+  if @on_screen is some(flown) { seek(flown.duration()) }
+}
 
 pub fn can_watch(stop: Size) -> Bool {
-  @is_showing and @latest is some(latest) and stop <= latest.flight.log.last().stop
+  @on_screen is some(flown) and stop <= flown.flight.log.last().stop
 }
 
 // Plays from a moment before the carpet gets to a stop.
 pub fn watch(stop: Size) {
-  arrival = @latest?.arrival(stop) else return
+  arrival = @on_screen?.arrival(stop) else return
   go_to(arrival - 1.0)
   resume()
 }
 
 pub fn steps_seen_at(stop: Size) -> List<Step> {
-  flown = @latest else return []
+  if not @has_notes { return [] }
+  flown = @last_on_course else return []
   flown.flight.log.steps[..@step + 1].filter(step => step.stop == stop)
 }
 
 fn go_to(seconds: F64) {
-  flown = @latest else return
+  flown = @on_screen else return
   before = @time
   @time = seconds.clamp(0.0, flown.duration())
   inspector.keep_up_with_replay(flown.flight.log, @step)

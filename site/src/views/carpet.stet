@@ -77,7 +77,7 @@ view FlatCarpet() {
 }
 
 // A mended pattern hasn't flown, so it has no damage to show.
-live flown_stop = if trial.is_showing { marks.inspection } else { none }
+live flown_stop = if trial.on_screen is none { none } else { marks.inspection }
 live cloth = @flown_stop?.damage.before else trial.cloth
 live marked = @flown_stop?.damage else damage.since_woven(trial.cloth)
 

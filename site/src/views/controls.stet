@@ -7,18 +7,18 @@ import ../workshop
 import ./result { ResultCard }
 
 pub view Controls() {
-  <div class="controls" class.flown={trial.last_flown is not none}>
+  <div class="controls" class.flown={trial.last_on_course is not none}>
     <button id="fly" class="primary" disabled={not trial.can_fly} on.click={press_main_button()}>
       <Icon name={if trial.is_playing { icons.pause } else { icons.play }}/>
       {main_label()}
     </button>
-    if trial.is_showing and trial.latest is some(latest) {
+    if trial.on_screen is some(flown) {
       <div class="replay">
         <input
           type="range"
           aria-label="Time in the flight"
           min="0"
-          max={latest.duration()}
+          max={flown.duration()}
           step="0.1"
           value={trial.time}
           on.input={trial.seek(value)}
@@ -50,7 +50,7 @@ view Messages() {
     }
     <div role="status">
       // The key has the card drawn afresh as it shows, so that a screen reader announces it.
-      if trial.last_flown is some(flown) {
+      if trial.last_on_course is some(flown) {
         <ResultCard key={trial.is_over} flight={flown.flight} is_shown={trial.is_over}/>
       }
     </div>
@@ -66,12 +66,12 @@ fn over_the_spool(used: Int) -> Text {
 }
 
 fn main_label() -> Str {
-  if not trial.is_showing { return "Weave and fly" }
+  if trial.on_screen is none { return "Weave and fly" }
   if trial.is_playing { "Pause" } else if trial.is_over { "Fly again" } else { "Resume" }
 }
 
 pub fn press_main_button() {
-  if not trial.is_showing or trial.is_over {
+  if trial.on_screen is none or trial.is_over {
     trial.start()
   } else if trial.is_playing {
     trial.pause()

@@ -54,7 +54,7 @@ view Account(thread: Thread) {
   live flown = marks.flown_as(thread)
 
   <h3>{story.name_thread(workshop.pattern, thread)}</h3>
-  if marks.log is some(log) and @flown is some(flown) and not trial.is_showing {
+  if marks.log is some(log) and @flown is some(flown) and trial.on_screen is none {
     if flown != thread {
       <p>"It flew as carpet {story.noun(flown.way())} {flown.index() + 1}."</p>
     }

@@ -12,7 +12,7 @@ pub view FlightLog() {
   <section class="log card" aria-labelledby="log-title">
     <header>
       <h2 id="log-title">"The course"</h2>
-      if trial.latest is not none and not trial.is_showing {
+      if trial.has_notes and trial.on_screen is none {
         <small>"Notes from the last flight"</small>
       }
     </header>

@@ -29,8 +29,14 @@ fn keep_painted(canvas: HTMLCanvasElement) {
     scale = F64(canvas.height) / camera.height
     pen.set_transform(scale, 0, 0, scale, 0, 0)
     clock = if Window.matches_media("(prefers-reduced-motion)") { 0.0 } else { now / 1000.0 }
-    timeline = if trial.is_showing { trial.latest } else { none }
-    scene = Scene { course: workshop.course, cloth: trial.cloth, timeline, time: trial.time, clock }
+    scene = Scene {
+      course: workshop.course,
+      cloth: trial.cloth,
+      timeline: trial.on_screen,
+      time: trial.time,
+      clock,
+    }
+
     sky.paint(pen, scene, F64(canvas.width) / scale, edit picture)
   }
 }
