@@ -1,4 +1,5 @@
 // How the player has chosen to look at the carpet.
+import ./rules/damage { Source }
 import ./rules/logbook { Logbook }
 import ./rules/obstacle { Obstacle }
 import ./rules/stops
@@ -10,6 +11,12 @@ pub var followed: Thread? = none
 
 // It's kept while the marks are hidden, so that it comes back with them.
 pub var chosen_stop: Size? = none
+
+// The threads of the square that the pointer or the focus came to last. They light up in the
+// carpet.
+pub var pointed_at: List<Source> = []
+
+pub fn point_at(sources: [Source]) { @pointed_at = sources }
 
 pub fn turn_over() {
   @face = if @face == :top { :underside } else { :top }

@@ -1,6 +1,7 @@
-// What the last flight left on the draft. The marks stay while the pattern is mended, and go along
-// with their threads when it slides.
+// What the last flight left on the draft, and in each thread's account. The marks stay while the
+// pattern is mended, and go along with their threads when it slides.
 import ./inspector
+import ./rules/account { Entry }
 import ./rules/damage { Damage, Source, Toll }
 import ./rules/logbook { Logbook }
 import ./rules/pattern { Way }
@@ -10,8 +11,9 @@ import ./rules/tracing
 import ./trial
 import ./workshop
 
-// All that's marked comes from here, so it all hides and returns together.
-pub live log: Logbook? = if trial.last_on_course is some(flown)
+// The last flight's log, while its marks fit the pattern on the loom. All that's marked comes from
+// here, so it all hides and returns together.
+live fitting_log: Logbook? = if trial.last_on_course is some(flown)
     and workshop.lineage.takes_marks_from(flown.flight.log.pattern()) {
   flown.flight.log
 } else {
@@ -19,12 +21,13 @@ pub live log: Logbook? = if trial.last_on_course is some(flown)
 }
 
 pub fn can_inspect(stop: Size) -> Bool {
-  @log is some(log)
+  @fitting_log is some(log)
     and stops.is_finished(log, stop, trial.step)
     and not stops.damage_at(log, stop).is_empty()
 }
 
-pub live inspection: Inspection? = if @log is some(log) and inspector.chosen_stop is some(stop) {
+pub live inspection: Inspection? = if @fitting_log is some(log)
+    and inspector.chosen_stop is some(stop) {
   stops.inspect(log, stop)
 } else {
   none
@@ -33,7 +36,7 @@ pub live inspection: Inspection? = if @log is some(log) and inspector.chosen_sto
 live shown: Damage? = if @inspection is some(inspection) {
   inspection.damage
 } else {
-  @log.map(it => damage.since_woven(it.steps[trial.step].cloth))
+  @fitting_log.map(it => damage.since_woven(it.steps[trial.step].cloth))
 }
 
 // Where each thread and each row of the repeat lay in the pattern that flew.
@@ -41,19 +44,19 @@ live flown_columns = flown_places(:warp)
 live flown_rows = flown_places(:weft)
 
 fn flown_places(way: Way) -> List<Size> {
-  flown = @log?.pattern() else return []
+  flown = @fitting_log?.pattern() else return []
   List.filled_by(
     flown.size(way),
     index => workshop.lineage.origin(flown, Source { way, index }).index,
   )
 }
 
-fn as_flown(source: Source) -> Source? {
+fn flown_source(source: Source) -> Source? {
   places = if source.way == :warp { @flown_columns } else { @flown_rows }
   Source { ..source, index: try places.get(source.index) }
 }
 
-fn crossing_as_flown(column: Size, row: Size) -> (Size, Size)? {
+fn flown_crossing(column: Size, row: Size) -> (Size, Size)? {
   (try @flown_columns.get(column), try @flown_rows.get(row))
 }
 
@@ -62,7 +65,7 @@ pub live has_slid =
 
 live weak_spots = @shown?.weak_spots() else Set()
 
-pub live snagged: Set<Cover> = if @log is some(log) and @inspection is some(inspection) {
+pub live snagged: Set<Cover> = if @fitting_log is some(log) and @inspection is some(inspection) {
   stops.fold_onto_repeat(log.pattern(), inspection.snags)
 } else {
   Set()
@@ -71,33 +74,38 @@ pub live snagged: Set<Cover> = if @log is some(log) and @inspection is some(insp
 pub live has_any = @shown is some(shown) and not shown.is_empty()
 
 pub fn is_weak(column: Size, row: Size) -> Bool {
-  crossing_as_flown(column, row) is some(flown) and @weak_spots.has(flown)
+  flown_crossing(column, row) is some(flown) and @weak_spots.has(flown)
 }
 
 pub fn is_snagged(cover: Cover) -> Bool {
-  (column, row) = crossing_as_flown(cover.column, cover.row) else return false
+  (column, row) = flown_crossing(cover.column, cover.row) else return false
   @snagged.has(Cover { ..cover, column, row })
 }
 
 // It's none for a thread that lost no copies.
 pub fn toll(source: Source) -> Toll? {
-  found = try @shown?.toll(try as_flown(source))
+  found = try @shown?.toll(try flown_source(source))
   if found.lost > 0 { found } else { none }
 }
 
-pub fn flown_as(thread: Thread) -> Thread? {
-  tracing.flown_as(workshop.lineage, try @log?.pattern(), thread)
+// Where a thread flew, the catches that it set out with, and where they've gone so far.
+pub data Account { flew_as: Thread, catches: Int, entries: List<Entry> }
+
+// It's none while the marks are hidden, and for a thread that had no place in the flight.
+pub fn account_of(thread: Thread) -> Account? {
+  log = try @fitting_log
+  flown = try tracing.flown_as(workshop.lineage, log.pattern(), thread)
+  Account {
+    flew_as: flown,
+    catches: log.steps[0].cloth.catches(flown),
+    entries: account.entries(log, flown, trial.step),
+  }
 }
 
 pub fn follow_first_lost(source: Source) {
-  if @log is some(log)
+  if @fitting_log is some(log)
       and @shown is some(shown)
       and tracing.led_to(workshop.lineage, log, shown, source) is some(thread) {
     inspector.follow(thread)
   }
 }
-
-// The square that the pointer or the focus came to last, whose threads light up in the carpet.
-pub var pointed_at: List<Source> = []
-
-pub fn point_at(sources: [Source]) { @pointed_at = sources }

@@ -108,7 +108,7 @@ live subject = (
   inspector.face,
   inspector.followed,
   trial.woven_rows,
-  marks.pointed_at,
+  inspector.pointed_at,
 )
 
 fn keep_painted(canvas: HTMLCanvasElement) {
@@ -143,7 +143,7 @@ fn paint_marks(pen: CanvasRenderingContext2D) {
   if marks.inspection?.obstacle.target(@cloth) is some(patch) { overlay.target(pen, patch) }
   overlay.losses(pen, @marked, @flown_stop?.snags else [])
   if marks.inspection is none { overlay.repeat(pen, workshop.pattern) }
-  for source in marks.pointed_at {
+  for source in inspector.pointed_at {
     overlay.highlight(pen, damage.copies(workshop.pattern, source))
   }
 }

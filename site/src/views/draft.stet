@@ -51,7 +51,7 @@ pub view Draft() {
     style.--warps="{@pattern.warps.size}"
     style.--wefts="{@pattern.wefts.size}"
     on.keydown={move_cursor(event)}
-    on.pointerleave={marks.point_at([])}
+    on.pointerleave={inspector.point_at([])}
   >
     <FrameCords first_x={1 + @pattern.warps.size}/>
     if trial.shuttle_row is some(row) {
@@ -132,10 +132,10 @@ view SquareButton(place: Place, square: Square) {
     tabindex={if place == @tab_stop { 0 } else { -1 }}
     on.focus={
       @cursor = place
-      marks.point_at(threads_of(square))
+      inspector.point_at(threads_of(square))
     }
-    on.blur={marks.point_at([])}
-    on.pointerenter={marks.point_at(threads_of(square))}
+    on.blur={inspector.point_at([])}
+    on.pointerenter={inspector.point_at(threads_of(square))}
     on.click={workshop.mend(:click(place, workshop.brush))}
   >
     if spool_of(square) is some(source) { "{source.index + 1}" }
@@ -160,10 +160,10 @@ view TollButton(spool: Place, source: Source, lost: Size) {
     tabindex={if @place == @tab_stop { 0 } else { -1 }}
     on.focus={
       @cursor = @place
-      marks.point_at([source])
+      inspector.point_at([source])
     }
-    on.blur={marks.point_at([])}
-    on.pointerenter={marks.point_at([source])}
+    on.blur={inspector.point_at([])}
+    on.pointerenter={inspector.point_at([source])}
     on.click={marks.follow_first_lost(source)}
   >
     <small>"−{lost}"</small>

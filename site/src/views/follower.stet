@@ -1,7 +1,6 @@
 // The choice of a thread to follow, and its account.
 import ../inspector
 import ../marks
-import ../rules/account
 import ../rules/thread { Thread, all_threads }
 import ../story
 import ../trial
@@ -51,21 +50,22 @@ fn keep_typing_here(event: KeyEvent) {
 
 view Account(thread: Thread) {
   live now = workshop.cloth.catches(thread)
-  live flown = marks.flown_as(thread)
+  live account = marks.account_of(thread)
 
   <h3>{story.name_thread(workshop.pattern, thread)}</h3>
-  if marks.log is some(log) and @flown is some(flown) and trial.on_screen is none {
+  if @account is some(account) and trial.on_screen is none {
+    flown = account.flew_as
     if flown != thread {
       <p>"It flew as carpet {story.noun(flown.way())} {flown.index() + 1}."</p>
     }
-    <p>"{count_catches(log.steps[0].cloth.catches(flown))} as flown, and {@now} as woven now."</p>
+    <p>"{count_catches(account.catches)} as flown, and {@now} as woven now."</p>
   } else {
     <p>"{count_catches(@now)} as woven."</p>
   }
-  if marks.log is some(log) and @flown is some(flown) {
-    for entry in account.entries(log, flown, trial.step) key entry.stop {
+  if @account is some(account) {
+    for entry in account.entries key entry.stop {
       <p class.freed={entry.is_freed}>
-        <strong>"{story.stop_title(entry.stop, log.route[entry.stop])}: "</strong>
+        <strong>"{story.stop_title(entry.stop, workshop.course.route()[entry.stop])}: "</strong>
         {story.tell_entry(entry)}
       </p>
     }
