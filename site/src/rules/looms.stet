@@ -58,6 +58,15 @@ spec fn Looms.offers(self, course: Course, code: Text) -> Bool {
     or is_weave(code)
 }
 
+// Whether the player has lost no pattern, on any course.
+spec fn Looms.keeps_all_of(self, before: Looms) -> Bool {
+  every course: Course {
+    every code: Text {
+      if before.offers(course, code) { @offers(course, code) }
+    }
+  }
+}
+
 // Saves the next state of the pattern that's being worked on.
 pub fn Looms.revise(edit self, course: Course, code: Text) {
   claim @patterns.get(course.name) == code and @replaced == old @replaced
@@ -73,13 +82,7 @@ pub fn Looms.revise(edit self, course: Course, code: Text) {
 // have been beaten so far, which thus keep their numbers.
 pub fn Looms.load(edit self, course: Course, code: Text, beaten: [Text]) {
   claim @patterns.get(course.name) == code and @received == old @received
-
-  // It costs the player no pattern, on any course.
-  claim every other: Course {
-    every kept: Text {
-      if (old self).offers(other, kept) { @offers(other, kept) }
-    }
-  }
+  claim @keeps_all_of(old self)
 
   var leaving: List<Text> = beaten
   if @patterns.get(course.name) is some(current) { leaving.push(current) }
@@ -102,11 +105,7 @@ pub fn Looms.receive(edit self, link: Link, beaten: [Text]) {
     @patterns.get(link.course.name) == link.code
   }
 
-  claim every other: Course {
-    every kept: Text {
-      if (old self).offers(other, kept) { @offers(other, kept) }
-    }
-  }
+  claim @keeps_all_of(old self)
 
   if @received.has(link.id) { return }
   @received.add(link.id)
@@ -123,12 +122,7 @@ pub fn Looms.catch_up(edit self, links: [Link]) {
   }
 
   // That costs the player no pattern, and happens just once, so it undoes no later mend.
-  claim every other: Course {
-    every kept: Text {
-      if (old self).offers(other, kept) { @offers(other, kept) }
-    }
-  }
-
+  claim @keeps_all_of(old self)
   claim every link in links { @received.has(link.id) }
   claim if links.all(link => (old @received).has(link.id)) { identical(self, old self) }
 
@@ -143,6 +137,9 @@ pub fn Looms.catch_up(edit self, links: [Link]) {
         or @offers(links[i].course, links[i].code)
     }
 
+    // This is worked out again at each reading, until the next save. If it took the beaten bests,
+    // one that was beaten meanwhile would go ahead of what it set aside, and renumber that. They
+    // aren't lost, since `set_aside` lists them anyway.
     @receive(link, [])
   }
 }
