@@ -303,7 +303,7 @@ pattern, is listed in the pattern book and outlasts a reload is only tested.
 |-|-|
 | rules/ | The pattern, its lineage, the saved looms and bests, the cloth, the flight and its accounts, with no vars or views |
 | timeline, story, verdict | A flight as movement and as words |
-| workshop, history, saving, trial, marks, inspector, trophies, sharing, sound | The page's state |
+| workshop, brush, history, saving, trial, marks, inspector, trophies, sharing, sound | The page's state |
 | paint/ | The two canvases |
 | views/ | The markup and its styles |
 

@@ -5,14 +5,13 @@ import ./history
 import ./rules/cloth { weave }
 import ./rules/course { Course }
 import ./rules/lineage { Lineage, Mend }
-import ./rules/pattern { Pattern, Yarn }
+import ./rules/pattern { Pattern }
 import ./saving
 import ./trophies
 
 live last_course = storage.slot("course", "")
 
 pub var course = Course.from_name(@last_course.value) else Course.orchard
-pub var brush = Yarn.magic
 
 pub live pattern = saving.looms.pattern(@course)
 pub live set_aside = saving.looms.set_aside(@course, trophies.beaten(@course))
@@ -28,8 +27,6 @@ pub fn open(chosen: Course) {
   @course = chosen
   @last_course.set(chosen.name)
 }
-
-pub fn pick_up(yarn: Yarn) { @brush = yarn }
 
 pub fn mend(how: Mend) {
   var mended = copy @lineage

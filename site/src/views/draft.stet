@@ -1,4 +1,5 @@
 // The squared paper on which the pattern is set.
+import ../brush
 import ../inspector
 import ../marks
 import ../paint/dye
@@ -136,7 +137,7 @@ view SquareButton(place: Place, square: Square) {
     }
     on.blur={inspector.point_at([])}
     on.pointerenter={inspector.point_at(threads_of(square))}
-    on.click={workshop.mend(:click(place, workshop.brush))}
+    on.click={workshop.mend(:click(place, brush.yarn))}
   >
     if spool_of(square) is some(source) { "{source.index + 1}" }
     for i, cover in @covers key i {

@@ -1,6 +1,7 @@
 // The draft, with the tools for changing it.
 import icons { Icon }
 import widgets/menus
+import ../brush
 import ../inspector
 import ../marks
 import ../paint/dye
@@ -106,8 +107,8 @@ view Yarns() {
         class.magic={yarn == :magic}
         style.--dye={dye.of(yarn).color}
         aria-label="{dye.of(yarn).label} yarn"
-        aria-pressed={yarn == workshop.brush}
-        on.click={workshop.pick_up(yarn)}
+        aria-pressed={yarn == brush.yarn}
+        on.click={brush.pick_up(yarn)}
       >
         if yarn == :magic { <Icon name={icons.sparkles}/>"Magic" }
       </button>
