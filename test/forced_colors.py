@@ -19,7 +19,7 @@ def set_colors(tab, scheme):
 def fly(tab):
     tab.click("#fly")
     tab.click("[aria-label='Skip to the end']")
-    tab.wait_for("document.querySelector('.result')")
+    tab.wait_for("document.querySelector('.result').checkVisibility({ visibilityProperty: true })")
 
 
 def pictures(tab, selector):

@@ -1,5 +1,4 @@
 // A page on which to set up a loom, weave a flying carpet, and see how it holds together.
-import browser
 import icons { Icon }
 import widgets/shortcuts { Command }
 import widgets/tabs
@@ -16,6 +15,7 @@ import ./views/help { Help }
 import ./views/log { FlightLog }
 import ./views/loom { Loom }
 import ./views/stage { Stage }
+import ./views/steady
 import ./workshop
 
 // No button or key gets round the spool.
@@ -37,10 +37,6 @@ const commands: List<Command<Shortcut>> = [
 var listener = shortcuts.Listener()
 var shows_help = false
 
-// How far down the page was at the last press. If the press made the page too short for that, the
-// browser would scroll it, and take what was pressed from under the pointer.
-var scroll_at_press = 0.0
-
 fn run(shortcut: Shortcut) {
   match shortcut {
     :fly => controls.press_main_button()
@@ -52,11 +48,9 @@ fn run(shortcut: Shortcut) {
 }
 
 view Page() {
-  <main
+  <steady.Main
     class="dark"
-    style.min-height="calc({@scroll_at_press}px + 100dvh)"
     on.mount={sharing.open_link()}
-    on.pointerdown={@scroll_at_press = window.scroll_y}
     on.keydown={if @listener.press(event, commands) is some(shortcut) { run(shortcut) }}
   >
     <header class="masthead">
@@ -84,5 +78,5 @@ view Page() {
       <Help on.close={@shows_help = false}><shortcuts.Sheet commands={commands}/></Help>
     }
     <toasts.ToastList/>
-  </main>
+  </steady.Main>
 }

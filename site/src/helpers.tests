@@ -54,6 +54,9 @@ pub fn awards_label(tab: BrowserTab, course: Course) -> Text? {
   tab.attribute(css("[role=tab]:nth-child({Int(course) + 1}) .awards"), "aria-label")
 }
 
+// The card is there unseen from the start of a flight, and `count` would find it even then.
+pub fn awards_on_card(tab: BrowserTab) -> Int { tab.texts(css(".result .won")).size }
+
 pub fn text_of(tab: BrowserTab, selector: Str) -> Text { tab.texts(css(selector)).join(" | ") }
 
 pub fn is_pressed(tab: BrowserTab, label: Str) -> Bool {

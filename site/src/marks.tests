@@ -1,7 +1,7 @@
 import test_tabs { BrowserTab, css, wait }
 import ./helpers {
-  fly_to_end, inspect_stop, is_pressed, load, open_course, open_page, outcome, squares_with,
-  text_of, traces,
+  awards_on_card, fly_to_end, inspect_stop, is_pressed, load, open_course, open_page, outcome,
+  squares_with, text_of, traces,
 }
 
 with test_tabs
@@ -157,9 +157,9 @@ test "a flight that's hidden in mid-air waits, and wins nothing meanwhile" {
   tab.press("e")
   expect outcome(tab) == ["216", "0"] and tab.count(css(".awards .won")) == 0
   tab.click("Undo")
-  expect tab.is_visible("Pause") and tab.count(css(".result")) == 0
+  expect tab.is_visible("Pause") and text_of(tab, ".result") == ""
   wait(5s)
-  expect tab.count(css(".result .won")) == 2 and tab.count(css(".awards .won")) == 2
+  expect awards_on_card(tab) == 2 and tab.count(css(".awards .won")) == 2
 }
 
 fn marked_spools(tab: BrowserTab) -> Text { text_of(tab, ".spool.lost") }
@@ -181,7 +181,7 @@ test "marks slide with their threads, through other mends, and come back with th
   for label in ["Remove a thread", "Slide right", "Slide right"] { tab.click(label) }
   expect marked_spools(tab) == "2 | 3 | 6 | 7" and text_of(tab, "#slid") != ""
   tab.click("Slide back")
-  expect text_of(tab, "#slid") == "" and tab.count(css(".result")) == 0
+  expect text_of(tab, "#slid") == "" and text_of(tab, ".result") == ""
   tab.click("Row 1 raises frame 6")
   expect outcome(tab) == flown
   for _ in 0..3 { tab.click("Undo") }

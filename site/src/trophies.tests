@@ -1,8 +1,8 @@
 import random
 import test_tabs { BrowserTab, css }
 import ./helpers {
-  awards_label, book_titles, fly_to_end, load, load_each_set_aside, open_course, open_page,
-  saved_code, text_of,
+  awards_label, awards_on_card, book_titles, fly_to_end, load, load_each_set_aside, open_course,
+  open_page, saved_code, text_of,
 }
 import ./rules/book { Weave, starter }
 
@@ -57,7 +57,7 @@ test "a beaten weave isn't set aside, and a friend's carpet that ties doesn't be
   expect book_titles(tab) == ["Your best on this course"] + Weave.all.map(it => Text(it.title))
   tab.visit("/?course=orchard&pattern=r2g1g1r3-b12b13b2b13b12")
   fly_to_end(tab)
-  expect text_of(tab, "#summary") == "Landed with 348 lift." and tab.count(css(".result .won")) == 3
+  expect text_of(tab, "#summary") == "Landed with 348 lift." and awards_on_card(tab) == 3
   expect load_best(tab, :orchard) == Weave.satin.code
 }
 
@@ -69,7 +69,7 @@ test "each course has its own best" {
   expect book_titles(tab) == Weave.all.map(it => Text(it.title))
   tab.visit("/?course=thicket&pattern={starry}")
   fly_to_end(tab)
-  expect text_of(tab, "#lift, #lost") == "396 | 13" and tab.count(css(".result .won")) == 2
+  expect text_of(tab, "#lift, #lost") == "396 | 13" and awards_on_card(tab) == 2
   load(tab, "Plain weave")
   expect load_best(tab, :thicket) == starry
   open_course(tab, "Orchard Hop")
@@ -170,7 +170,7 @@ test "whatever two tabs fly on two courses, each course's book and awards are as
     tab.visit("/?course={course.name}&pattern={code}")
     model.load(code)
     fly_to_end(tab)
-    model.land(tab.count(css(".result .won")))
+    model.land(awards_on_card(tab))
     for it in tabs {
       expect awards_label(it, course) == "{model.awards} of 3 awards"
     }

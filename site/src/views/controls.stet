@@ -5,9 +5,10 @@ import ../story
 import ../trial
 import ../workshop
 import ./result { ResultCard }
+import ./steady
 
 pub view Controls() {
-  <div class="controls" class.flown={trial.last_on_course is not none}>
+  <div class="controls">
     <button id="fly" class="primary" disabled={not trial.can_fly} on.click={press_main_button()}>
       <Icon name={if trial.is_playing { icons.pause } else { icons.play }}/>
       {main_label()}
@@ -37,24 +38,29 @@ pub view Controls() {
   </div>
 }
 
-// A mend changes which of these shows, and mustn't move the loom below. So they lie one on another,
-// and each takes up its room even while it's unseen.
+// A mend changes which of these shows, and mustn't move the loom. steady.stet says how to add one.
 view Messages() {
-  <div class="messages">
-    <p class="briefing" class.unseen={trial.is_over or not trial.can_fly}>
-      {story.briefing(workshop.course)}
-    </p>
-    <p class="unseen">{over_the_spool(all_magic)}</p>
-    if not trial.can_fly {
-      <p class="danger" role="alert">{over_the_spool(trial.magic_used)}</p>
-    }
+  <steady.Pile class="messages" class.has-card={trial.last_on_course is not none}>
+    <steady.Message is_shown={trial.can_fly and not trial.is_over}>
+      <p class="briefing" class.under-replay={trial.on_screen is not none}>
+        {story.briefing(workshop.course)}
+      </p>
+    </steady.Message>
+    <steady.Message is_shown={not trial.can_fly}>
+      view longest() { <p>{over_the_spool(all_magic)}</p> }
+      <p class="danger" role={if not trial.can_fly { "alert" }}>
+        {over_the_spool(trial.magic_used)}
+      </p>
+    </steady.Message>
     <div role="status">
-      // The key has the card drawn afresh as it shows, so that a screen reader announces it.
+      // No mend starts or drops a flight, so this `if` can't move the loom under a press.
       if trial.last_on_course is some(flown) {
-        <ResultCard key={trial.is_over} flight={flown.flight} is_shown={trial.is_over}/>
+        <steady.Message is_shown={trial.is_over}>
+          <ResultCard flight={flown.flight}/>
+        </steady.Message>
       }
     </div>
-  </div>
+  </steady.Pile>
 }
 
 // No pattern takes more, so no warning is longer than the one for this.

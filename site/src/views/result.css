@@ -1,6 +1,4 @@
-.result, .room { display: grid; gap: 7px; justify-items: start; padding: 14px 18px; }
-.room { visibility: hidden; }
-.result { background: rgb(21 17 41 / 0.9); backdrop-filter: blur(12px); animation: appear 0.4s; }
+.result { display: grid; gap: 7px; justify-items: start; padding: 14px 18px; background: rgb(21 17 41 / 0.9); backdrop-filter: blur(12px); animation: appear 0.4s; }
 
 h2 { margin: 0; font-family: var(--font-heading); font-size: 1.5rem; line-height: 1.1; color: var(--alarm); }
 .home h2 { color: var(--gold); }
@@ -19,5 +17,4 @@ li.won :global(svg) { fill: currentcolor; }
 /* Where there's room, the card lies over the sky, clear of the carpet. */
 @media (min-width: 900px) {
   .result { position: absolute; inset: 14px 14px auto auto; width: 28rem; border-radius: 12px; }
-  .room { display: none; }
 }

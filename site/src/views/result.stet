@@ -6,11 +6,10 @@ import ../trial
 import ../verdict
 import ../workshop
 
-// While it isn't shown, it only takes up its room.
-pub view ResultCard(flight: Flight, is_shown: Bool) {
+pub view ResultCard(flight: Flight) {
   live awards = flight.awards()
 
-  <div class={if is_shown { "result" } else { "room" }} class.home={flight.is_home()}>
+  <div class="result" class.home={flight.is_home()}>
     <h2>{verdict.title(flight)}</h2>
     <p id="summary">{verdict.summary(flight)}</p>
     <ul>

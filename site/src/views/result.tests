@@ -1,6 +1,6 @@
 import test_tabs { BrowserTab, css, wait }
 import ../helpers {
-  awards_label, fly_first_carpet, fly_to_end, load, open_page, saved_code, text_of,
+  awards_label, awards_on_card, fly_first_carpet, fly_to_end, load, open_page, saved_code, text_of,
 }
 
 with test_tabs
@@ -16,7 +16,7 @@ test "the first carpet comes down, and wins nothing" {
   fly_to_end(tab)
   expect text_of(tab, ".result h2, #summary")
     == "It fluttered down | Hit the wall with only 216 lift. Lost 8 threads."
-  expect tab.count(css(".result .won")) == 0 and awards_label(tab, :orchard) == "0 of 3 awards"
+  expect awards_on_card(tab) == 0 and awards_label(tab, :orchard) == "0 of 3 awards"
   expect not tab.is_visible("On to Thorn Valley")
 }
 
@@ -24,7 +24,7 @@ test "following the advice brings the first carpet home" {
   tab = open_page()
   mend_first_carpet(tab)
   tab.click("Weave and fly")
-  expect awards_label(tab, :orchard) == "0 of 3 awards" and tab.count(css(".result")) == 0
+  expect awards_label(tab, :orchard) == "0 of 3 awards" and text_of(tab, ".result") == ""
   tab.click("Skip to the end")
   expect text_of(tab, "#summary") == "Landed with {324 - 6 * 5} lift."
   expect text_of(tab, ".result .won") == "Won: Come home | Won: Lose no thread"
@@ -40,14 +40,14 @@ test "the README's first flight hits the wall, and its two mends bring the carpe
   expect saved_code(tab) == "r1r2g3g4g4g3r2r1-b14b234b123j14j124b123b234b134"
   fly_to_end(tab)
   expect text_of(tab, ".result h2, #summary") == "Safely home | Landed with 294 lift."
-  expect tab.count(css(".result .won")) == 2 and text_of(tab, ".advice").starts_with("For the star")
+  expect awards_on_card(tab) == 2 and text_of(tab, ".advice").starts_with("For the star")
 }
 
 test "a masterpiece on the last course gets no advice, and no button for a next course" {
   tab = open_page("/?course=tour&pattern=r3r3r1r3g5-g256b12346b125g245b23456g256")
   fly_to_end(tab)
   expect text_of(tab, ".result h2, #summary") == "A masterpiece | Landed with 480 lift."
-  expect tab.count(css(".result .won")) == 3 and tab.count(css(".advice, .result button")) == 0
+  expect awards_on_card(tab) == 3 and tab.count(css(".advice, .result button")) == 0
 }
 
 test "the best carpet outlasts a worse flight and a reload, and is in the pattern book" {
@@ -56,7 +56,7 @@ test "the best carpet outlasts a worse flight and a reload, and is in the patter
   fly_to_end(tab)
   tab.click("Row 4 raises frame 2")
   fly_to_end(tab)
-  expect tab.count(css(".result .won")) == 1
+  expect awards_on_card(tab) == 1
   tab.reload()
   expect awards_label(tab, :orchard) == "2 of 3 awards"
   load(tab, "Your best on this course")
@@ -80,7 +80,7 @@ test "a carpet that has landed keeps its awards, even if the player moves on bef
   mend_first_carpet(tab)
   tab.click("Weave and fly")
   tab.type("Time in the flight", "19")
-  expect tab.is_visible("Landed with 294 lift.") and tab.count(css(".result")) == 0
+  expect tab.is_visible("Landed with 294 lift.") and text_of(tab, ".result") == ""
   tab.click("Row 4 raises frame 2")
   expect awards_label(tab, :orchard) == "2 of 3 awards"
 }

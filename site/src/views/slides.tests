@@ -1,7 +1,7 @@
 import test_tabs { BrowserTab, css, open_blank_tab, open_tab }
 import ../helpers {
-  blue, book_titles, color_at, fly_to_end, gold, green, load, open_course, open_page, outcome, red,
-  saved_code, text_of,
+  awards_on_card, blue, book_titles, color_at, fly_to_end, gold, green, load, open_course,
+  open_page, outcome, red, saved_code, text_of,
 }
 
 with test_tabs
@@ -102,7 +102,7 @@ test "a slide can take a loose thread off the edge, and win the strait" {
   expect saved_code(tab, course: :strait) == "r2g1g1r3-b23b12b13b12b13b1"
   expect text_of(tab, gauges) == "2°, front low | Left edge | 2"
   fly_to_end(tab)
-  expect text_of(tab, "#summary") == "Landed with 360 lift." and tab.count(css(".result .won")) == 3
+  expect text_of(tab, "#summary") == "Landed with 360 lift." and awards_on_card(tab) == 3
 }
 
 test "a slide can take a carpet over the spool, or back under it" {
