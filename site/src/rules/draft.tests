@@ -19,3 +19,11 @@ test "the corners and the margins do nothing" {
     expect clicked(x, y) == "r1r2r1-b1b2"
   }
 }
+
+test "a thread's spool is the square that sets its yarn, and its mark is just off the paper" {
+  pattern = known("r1r2r1-b1b2")
+  (thread, row) = (Source { way: :warp, index: 2 }, Source { way: :weft, index: 1 })
+  expect square_at(pattern, spool_place(thread)) == :warp_yarn(2)
+  expect square_at(pattern, spool_place(row)) == :weft_yarn(1)
+  expect toll_place(thread) == Place { x: 3, y: -1 } and toll_place(row) == Place { x: -1, y: 8 }
+}

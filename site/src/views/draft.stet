@@ -12,7 +12,7 @@ import ../story
 import ../trial
 import ../workshop
 
-const first_place = Place { x: 1, y: 0 }
+const first_place = draft.spool_place(Source { way: :warp, index: 0 })
 
 // The paper is one stop for the Tab key, and the arrow keys move about on it.
 var cursor = first_place
@@ -20,12 +20,18 @@ var cursor = first_place
 live tab_stop = if has_button(@cursor) { @cursor } else { first_place }
 
 fn has_button(place: Place) -> Bool {
-  if draft.square_at(workshop.pattern, place) is not none { return true }
+  draft.square_at(workshop.pattern, place) is not none or has_toll(place)
+}
 
-  // A spool's mark is one step off the paper.
-  if min(place.x, place.y) != -1 { return false }
-  nearest = draft.square_at(workshop.pattern, Place { x: max(place.x, 0), y: max(place.y, 0) })
-  nearest is some(square) and spool_of(square) is some(source) and marks.toll(source) is not none
+fn has_toll(place: Place) -> Bool {
+  for way in Way.all {
+    for index in 0..workshop.pattern.size(way) {
+      source = Source { way, index }
+      if draft.toll_place(source) == place { return marks.toll(source) is not none }
+    }
+  }
+
+  false
 }
 
 fn move_cursor(event: KeyEvent) {
@@ -42,6 +48,9 @@ fn move_cursor(event: KeyEvent) {
   if has_button(next) { Window.focus("square-{next.x}-{next.y}") }
 }
 
+// The grid line before a place's x or y. CSS counts its lines from 1.
+fn line_before(at: Int) -> Int { at + 1 }
+
 pub view Draft() {
   live pattern = workshop.pattern
 
@@ -54,14 +63,18 @@ pub view Draft() {
     on.keydown={move_cursor(event)}
     on.pointerleave={inspector.point_at([])}
   >
-    <FrameCords first_x={1 + @pattern.warps.size}/>
+    <FrameCords first_x={draft.first_raise_x(@pattern)}/>
     if trial.shuttle_row is some(row) {
-      <span class="shuttle" style.grid-row="{draft.first_row_y + row + 1}"></span>
+      <span class="shuttle" style.grid-row="{line_before(draft.first_row_y + row)}"></span>
     }
     for y in 0..draft.height(@pattern) {
       for x in 0..draft.width(@pattern) {
         if draft.square_at(@pattern, Place { x, y }) is some(square) {
-          <SquareButton place={Place { x, y }} square={square}/>
+          if spool_of(square) is some(source) {
+            <Spool source={source} square={square}/>
+          } else {
+            <SquareButton place={Place { x, y }} square={square}/>
+          }
         }
       }
     }
@@ -73,102 +86,125 @@ pub view Draft() {
 
 // A ring round the thread of the repeat, from its spool to its last crossing.
 view FollowedSource(source: Source) {
+  live spool = draft.spool_place(source)
+
   if source.way == :warp {
     <span
       class="followed"
-      style.grid-column="{source.index + 2}"
-      style.grid-row="1 / span {draft.height(workshop.pattern)}"
+      style.grid-column="{line_before(@spool.x)}"
+      style.grid-row="{line_before(@spool.y)} / {line_before(draft.height(workshop.pattern))}"
     ></span>
   } else {
     <span
       class="followed across"
-      style.grid-column="1 / span {1 + workshop.pattern.warps.size}"
-      style.grid-row="{draft.first_row_y + source.index + 1}"
+      style.grid-column="{line_before(@spool.x)} / {line_before(draft.first_raise_x(workshop.pattern))}"
+      style.grid-row="{line_before(@spool.y)}"
     ></span>
   }
 }
 
 // Each cord leads from a frame's line of ties, round a corner, to its column of raises.
 view FrameCords(first_x: Int) {
-  <span class="caption" style.grid-column="{first_x + 1} / -1">"Frames"</span>
+  <span class="caption" style.grid-column="{line_before(first_x)} / -1">"Frames"</span>
   for frame in 0..frame_count {
+    number = frame + 1
     <span
       class="cord"
       class.raised={trial.shuttle_row is some(row) and workshop.pattern.weft(row).raises[frame]}
       aria-hidden="true"
-      style.grid-column="{first_x + 1} / span {frame + 1}"
-      style.grid-row="{frame + 2} / {draft.first_row_y + 1}"
+      style.grid-column="{line_before(first_x)} / span {number}"
+      style.grid-row="{line_before(draft.first_frame_y + frame)} / {line_before(draft.first_row_y)}"
     >
-      <b>"{frame + 1}"</b>
+      <b>"{number}"</b>
     </span>
   }
 }
 
-view SquareButton(place: Place, square: Square) {
-  live look = look_of(workshop.pattern, square)
-  live toll = if spool_of(square) is some(source) { marks.toll(source) } else { none }
-  live is_weak = square is :crossing(column, row) and marks.is_weak(column, row)
-  live covers = covers_of(square)
-  live note = if @toll is some(toll) {
-    ", {toll.lost} of {toll.woven} pulled free"
-  } else if @is_weak {
-    ", pulled open"
-  } else {
-    ""
-  }
+// Any button on the paper. The arrow keys find it at `place`, and the pointer or the focus lights
+// up the threads of its `square`.
+view PaperButton(place: Place, square: Square, children: view(), ...button) {
+  live is_tab_stop = place == @tab_stop
 
   <button
     id="square-{place.x}-{place.y}"
-    class="plain square {@look.kind}"
-    class.warp={square is :warp_yarn(_)}
-    class.two-digits={spool_of(square) is some(source) and source.index + 1 >= 10}
-    class.lost={@toll is not none}
-    class.weak={@is_weak}
-    style.grid-column="{place.x + 1}"
-    style.grid-row="{place.y + 1}"
-    style.--dye={@look.dye?.color}
-    style.--sheen={@look.dye?.sheen}
-    aria-label="{@look.label}{@note}{@covers.map(describe_cover).join("")}"
-    aria-pressed={@look.is_on}
-    tabindex={if place == @tab_stop { 0 } else { -1 }}
+    class="plain"
+    tabindex={if @is_tab_stop { 0 } else { -1 }}
     on.focus={
       @cursor = place
       inspector.point_at(threads_of(square))
     }
     on.blur={inspector.point_at([])}
     on.pointerenter={inspector.point_at(threads_of(square))}
+    ...
+  >
+    children()
+  </button>
+}
+
+// A tie, a raise or a crossing. One view draws them all, so that a square keeps the focus when a
+// change of size turns it from one into another.
+view SquareButton(place: Place, square: Square) {
+  live look = look_of(workshop.pattern, square)
+  live is_weak = square is :crossing(column, row) and marks.is_weak(column, row)
+  live covers = covers_of(square)
+  live note = if @is_weak { ", pulled open" } else { "" }
+
+  <PaperButton
+    place={place}
+    square={square}
+    class="square {@look.kind}"
+    class.weak={@is_weak}
+    style.grid-column="{line_before(place.x)}"
+    style.grid-row="{line_before(place.y)}"
+    style.--dye={@look.dye?.color}
+    style.--sheen={@look.dye?.sheen}
+    aria-label="{@look.label}{@note}{@covers.map(describe_cover).join("")}"
+    aria-pressed={@look.is_on}
     on.click={workshop.mend(:click(place, brush.yarn))}
   >
-    if spool_of(square) is some(source) { "{source.index + 1}" }
     for i, cover in @covers key i {
       <span class="stretch along-{cover.way.name} {cover.face.name}"></span>
     }
-  </button>
-  if spool_of(square) is some(source) and @toll is some(toll) {
-    <TollButton spool={place} source={source} lost={toll.lost}/>
-  }
+  </PaperButton>
 }
 
-view TollButton(spool: Place, source: Source, lost: Size) {
-  live place = if source.way == :warp { Place { ..spool, y: -1 } } else { Place { ..spool, x: -1 } }
+// A thread's spool, and its "−N" mark if it lost any copies.
+view Spool(source: Source, square: Square) {
+  live place = draft.spool_place(source)
+  live look = look_of(workshop.pattern, square)
+  live number = source.index + 1
+  live toll = marks.toll(source)
+  live note = @toll.map(it => ", {it.lost} of {it.woven} pulled free") else ""
 
-  <button
-    id="square-{@place.x}-{@place.y}"
-    class="plain toll {source.way.name}"
-    style.grid-column="{spool.x + 1}"
-    style.grid-row="{spool.y + 1}"
-    aria-label="−{lost} on {story.noun(source.way)} {source.index + 1}: follow the first to go"
-    tabindex={if @place == @tab_stop { 0 } else { -1 }}
-    on.focus={
-      @cursor = @place
-      inspector.point_at([source])
-    }
-    on.blur={inspector.point_at([])}
-    on.pointerenter={inspector.point_at([source])}
-    on.click={marks.follow_first_lost(source)}
+  <PaperButton
+    place={@place}
+    square={square}
+    class="square {@look.kind}"
+    class.warp={source.way == :warp}
+    class.two-digits={@number >= 10}
+    class.lost={@toll is not none}
+    style.grid-column="{line_before(@place.x)}"
+    style.grid-row="{line_before(@place.y)}"
+    style.--dye={@look.dye?.color}
+    aria-label="{@look.label}{@note}"
+    on.click={workshop.mend(:click(@place, brush.yarn))}
   >
-    <small>"−{lost}"</small>
-  </button>
+    "{@number}"
+  </PaperButton>
+  if @toll is some(toll) {
+    // The grid has no cell off the paper, so this takes the spool's, and its style moves it out.
+    <PaperButton
+      place={draft.toll_place(source)}
+      square={square}
+      class="toll {source.way.name}"
+      style.grid-column="{line_before(@place.x)}"
+      style.grid-row="{line_before(@place.y)}"
+      aria-label="−{toll.lost} on {story.noun(source.way)} {@number}: follow the first to go"
+      on.click={marks.follow_first_lost(source)}
+    >
+      <small>"−{toll.lost}"</small>
+    </PaperButton>
+  }
 }
 
 fn covers_of(square: Square) -> List<Cover> {
