@@ -50,7 +50,7 @@ def solid_stars(tab):
 
 def check_first_flights(tab):
     fly(tab)
-    assert [PINK in it for it in pictures(tab, ".weak")] == [True] * 8, "the opened crossings have no dots"
+    assert [PINK in it for it in pictures(tab, ".opened")] == [True] * 8, "the opened crossings have no dots"
     assert PINK in pictures(tab, ".key i")[0], "the key has no dot"
     assert [yarn_in(it) for it in pictures(tab, ".spool.warp")] == [RED] * 2 + [GOLD] * 4 + [RED] * 2
     assert [yarn_in(it) for it in pictures(tab, ".yarn")] == YARNS
@@ -83,7 +83,7 @@ TRIALS = {
     "its being on": "it.ariaPressed == 'true' && (it.ariaPressed = 'false')",
     "its being chosen": "it.ariaSelected == 'true' && (it.ariaSelected = 'false')",
     "its award": "it.matches('li') && it.classList.replace('won', 'none')",
-    **{f"its {name} mark": f"it.classList.replace('{name}', 'none')" for name in ["weak", "lost", "raised", "under"]},
+    **{f"its {name} mark": f"it.classList.replace('{name}', 'none')" for name in ["opened", "lost", "raised", "under"]},
 }
 
 

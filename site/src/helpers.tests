@@ -99,7 +99,7 @@ pub fn inspect_stop(tab: BrowserTab, stop: Int) { tab.click(inspect_button(stop)
 
 // All that a flight leaves on the page: lost threads, open crossings, their key and the notes.
 pub fn traces(tab: BrowserTab) -> List<Text> {
-  tab.texts(css(".spool.lost, .toll, .weak, .hint.key, .note"))
+  tab.texts(css(".spool.lost, .toll, .opened, .hint.key, .note"))
 }
 
 // The traces, with the result card and the gauges of lift and lost threads.

@@ -11,7 +11,7 @@ fn offered(tab: BrowserTab) -> List<Int> {
 }
 
 fn caption(tab: BrowserTab) -> Text { text_of(tab, "#inspection") }
-fn dots(tab: BrowserTab) -> Int { tab.count(css(".weak")) }
+fn dots(tab: BrowserTab) -> Int { tab.count(css(".opened")) }
 fn face_shown(tab: BrowserTab) -> Text { text_of(tab, ".sides strong") }
 
 fn marked_rows(tab: BrowserTab) -> Text {
@@ -126,7 +126,7 @@ test "each stretch is drawn along its length, and wraps around the repeat" {
   inspect_stop(tab, 3)
   expect caption(tab) == "Stop 3, Crows: 32 crossings opened, 4 threads lost"
   expect rows_with(tab, 3, " .along-warp.top") == [1, 2, 3, 6, 7, 8]
-  expect rows_with(tab, 3, ".weak") == [4, 5] and tab.count(css(".along-weft, .underside")) == 0
+  expect rows_with(tab, 3, ".opened") == [4, 5] and tab.count(css(".along-weft, .underside")) == 0
   expect tab.is_visible("Thread 3 over row 6, thread snagged on top")
   expect [1, 5, 6, 11, 12, 13, 14, 19, 20, 21, 22, 27, 28, 29, 30, 35, 36].filter(
     row => color_at(tab, 2, row - 1) == white
@@ -164,7 +164,7 @@ test "a gust's puffs are counted together, and its edge is outlined" {
 }
 
 fn stop_shown(tab: BrowserTab) -> List<Text> {
-  tab.texts(css("#inspection, .spool.lost, .toll, .weak, .stretch"))
+  tab.texts(css("#inspection, .spool.lost, .toll, .opened, .stretch"))
 }
 
 test "a stop's damage stays, hides and returns with the marks, until a new flight" {

@@ -63,7 +63,7 @@ fn flown_crossing(column: Size, row: Size) -> (Size, Size)? {
 pub live has_slid =
   [@flown_columns, @flown_rows].any(places => places != List.filled_by(places.size, i => i))
 
-live weak_spots = @shown?.weak_spots() else Set()
+live opened_in_repeat = @shown?.opened_in_repeat() else Set()
 
 pub live snagged: Set<Cover> = if @fitting_log is some(log) and @inspection is some(inspection) {
   stops.fold_onto_repeat(log.pattern(), inspection.snags)
@@ -73,8 +73,8 @@ pub live snagged: Set<Cover> = if @fitting_log is some(log) and @inspection is s
 
 pub live has_any = @shown is some(shown) and not shown.is_empty()
 
-pub fn is_weak(column: Size, row: Size) -> Bool {
-  flown_crossing(column, row) is some(flown) and @weak_spots.has(flown)
+pub fn is_opened(column: Size, row: Size) -> Bool {
+  flown_crossing(column, row) is some(flown) and @opened_in_repeat.has(flown)
 }
 
 pub fn is_snagged(cover: Cover) -> Bool {

@@ -174,7 +174,7 @@ test "marks slide with their threads, through other mends, and come back with th
   expect text_of(tab, "#slid").starts_with("The marks have slid with their threads.")
   for label in ["Row 1 raises frame 6", "Slide forward", "Slide left"] { tab.click(label) }
   expect marked_spools(tab) == "1 | 4 | 5 | 8"
-  expect squares_with(tab, ".weak")
+  expect squares_with(tab, ".opened")
     == [(1, 3), (4, 3), (1, 4), (4, 4), (5, 7), (8, 7), (5, 8), (8, 8)]
   tab.click("Add a thread")
   expect marked_spools(tab) == "" and text_of(tab, "#slid") == ""
@@ -195,7 +195,7 @@ test "an inspected stop's rows and stretches slide too" {
   tab = open_thorn_valley()
   fly_to_end(tab)
   inspect_stop(tab, 4)
-  kinds = [".weak", " .along-warp.underside", " .along-weft.underside"]
+  kinds = [".opened", " .along-warp.underside", " .along-weft.underside"]
   before = kinds.map(kind => squares_with(tab, kind))
   rows = ".spool.lost:not(.warp)"
   expect text_of(tab, rows) == "4 | 6 | 7 | 9"

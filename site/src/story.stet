@@ -56,8 +56,8 @@ fn place(patch: Patch) -> Str {
 pub type Tone = success | warning | danger
 pub data Line { tone: Tone, text: Text }
 
-// Tells what has happened at one stop, given the steps that have been seen there so far.
-pub fn account(steps: [Step]) -> List<Line> {
+// The log's notes on one stop, given the steps that have been seen there so far.
+pub fn notes(steps: [Step]) -> List<Line> {
   last = steps.last() else return []
   var snagged = List<Stretch>(), freed = List<Thread>(), loosened = List<Thread>()
   for i, step in steps {
@@ -143,6 +143,12 @@ pub fn tell_entry(entry: Entry) -> Text {
 
 pub fn noun(way: Way) -> Str {
   if way == :warp { "thread" } else { "row" }
+}
+
+// Such as "Thread 3" or "Row 1".
+pub fn label(way: Way, index: Size) -> Text {
+  word = noun(way)
+  "{word[..1].upper_ascii()}{word[1..]} {index + 1}"
 }
 
 // Names threads of the carpet by their numbers in the draft, as in "threads 2, 7 and row 1".

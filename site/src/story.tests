@@ -3,7 +3,7 @@ import ./rules/notation { known }
 
 fn told(code: Str, route: [Obstacle]) -> List<Text> {
   steps = fly(known(code), route).log.steps
-  account(steps.filter(step => step.stop == route.size - 1)).map(line => line.text)
+  notes(steps.filter(step => step.stop == route.size - 1)).map(line => line.text)
 }
 
 test "threads are named by their places in the repeat, once each and in order" {

@@ -86,7 +86,7 @@ pub spec fn is_copy_of(pattern: Pattern, spot: Spot, column: Size, row: Size) ->
 }
 
 // The crossings of the repeat that were pulled open anywhere, each as its column and row.
-pub fn Damage.weak_spots(self) -> Set<(Size, Size)> {
+pub fn Damage.opened_in_repeat(self) -> Set<(Size, Size)> {
   claim every column: Size {
     every row: Size {
       result.has((column, row)) == (any spot: Spot {

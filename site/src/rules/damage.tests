@@ -13,7 +13,7 @@ test "a loss is counted against its place in the repeat, which needn't divide th
 test "open crossings fold onto the repeat" {
   var cloth = weave(known("r1r2r1-b1b2b1b2"))
   cloth.pull_open([Spot { column: 7, row: 10 }, Spot { column: 1, row: 2 }])
-  expect since_woven(cloth).weak_spots() == Set.of([(1, 2)])
+  expect since_woven(cloth).opened_in_repeat() == Set.of([(1, 2)])
 }
 
 test "a loss isn't blamed on another thread with the same settings" {

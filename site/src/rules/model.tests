@@ -53,7 +53,7 @@ fn Model.catches(self, thread: Int) -> Int {
   (word.replace("ou", "!") + word.replace("uo", "!")).bytes.count(letter => letter == '!')
 }
 
-fn Model.is_weak(self, thread: Int) -> Bool { @catches(thread) < 4 }
+fn Model.is_loose(self, thread: Int) -> Bool { @catches(thread) < 4 }
 
 // The crossings at the ends of each long run between `pin` letters, if the run passes a place
 // that's hit.
@@ -105,8 +105,8 @@ fn Model.suffer(edit self, obstacle: Obstacle) {
     pulled = @pulled_by(obstacle)
     for (x, y) in pulled { @grid[y][x].is_open = true }
     loop {
-      weak = @threads_left().first_where(thread => @is_weak(thread)) else break
-      @is_gone[weak] = true
+      loose = @threads_left().first_where(thread => @is_loose(thread)) else break
+      @is_gone[loose] = true
     }
   }
 }

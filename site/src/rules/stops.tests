@@ -9,7 +9,7 @@ fn first_flight(course: Course) -> Logbook { fly(starter(course).pattern(), cour
 // The crossings opened, the threads lost and the dots on the loom.
 fn counts(log: Logbook, stop: Size) -> (Size, Size, Size) {
   done = damage_at(log, stop)
-  (done.opened().size, done.lost().size, done.weak_spots().size)
+  (done.opened().size, done.lost().size, done.opened_in_repeat().size)
 }
 
 test "Thorn Valley's damage is divided among three stops" {

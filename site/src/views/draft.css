@@ -85,7 +85,7 @@
 .stretch.underside { background: repeating-linear-gradient(var(--along), var(--underside) 0 30%, var(--between, #1a0f22) 30% 50%); }
 .top.along-warp ~ .along-warp, .top.along-weft ~ .along-weft { --between: white; }
 
-.weak::after { content: ""; position: relative; width: 9px; height: 9px; border-radius: 50%; background: var(--alarm); box-shadow: 0 0 0 2px #1a0f22; }
+.opened::after { content: ""; position: relative; width: 9px; height: 9px; border-radius: 50%; background: var(--alarm); box-shadow: 0 0 0 2px #1a0f22; }
 
 .followed { z-index: 1; place-self: stretch; border-radius: 6px; box-shadow: 0 0 0 2px var(--followed), 0 0 0 3px #1a0f22, 0 0 10px 2px var(--followed); pointer-events: none; }
 .followed.across { align-self: end; height: var(--side); }

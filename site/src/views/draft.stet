@@ -145,15 +145,15 @@ view PaperButton(place: Place, square: Square, children: view(), ...button) {
 // change of size turns it from one into another.
 view SquareButton(place: Place, square: Square) {
   live look = look_of(workshop.pattern, square)
-  live is_weak = square is :crossing(column, row) and marks.is_weak(column, row)
+  live is_opened = square is :crossing(column, row) and marks.is_opened(column, row)
   live covers = covers_of(square)
-  live note = if @is_weak { ", pulled open" } else { "" }
+  live note = if @is_opened { ", pulled open" } else { "" }
 
   <PaperButton
     place={place}
     square={square}
     class="square {@look.kind}"
-    class.weak={@is_weak}
+    class.opened={@is_opened}
     style.grid-column="{line_before(place.x)}"
     style.grid-row="{line_before(place.y)}"
     style.--dye={@look.dye?.color}
@@ -241,24 +241,24 @@ data Look { kind: Literal, label: Text, dye: dye.Dye? = none, is_on: Bool? = non
 
 fn look_of(pattern: Pattern, square: Square) -> Look {
   match square {
-    :warp_yarn(column) => spool_look("Thread {column + 1}", pattern.warp(column).yarn)
-    :weft_yarn(row) => spool_look("Row {row + 1}", pattern.weft(row).yarn)
+    :warp_yarn(column) => spool_look(story.label(:warp, column), pattern.warp(column).yarn)
+    :weft_yarn(row) => spool_look(story.label(:weft, row), pattern.weft(row).yarn)
     :tie(column, frame) => Look {
       kind: "tie",
-      label: "Thread {column + 1} on frame {frame + 1}",
+      label: "{story.label(:warp, column)} on frame {frame + 1}",
       dye: dye.of(pattern.warp(column).yarn),
       is_on: pattern.warp(column).frame == frame,
     }
     :raise(row, frame) => Look {
       kind: "raise",
-      label: "Row {row + 1} raises frame {frame + 1}",
+      label: "{story.label(:weft, row)} raises frame {frame + 1}",
       is_on: pattern.weft(row).raises[frame],
     }
     :crossing(column, row) => {
       is_over = pattern.top_at(column, row) == :warp
       Look {
         kind: "crossing",
-        label: "Thread {column + 1} over row {row + 1}",
+        label: "{story.label(:warp, column)} over row {row + 1}",
         dye: dye.of(if is_over { pattern.warp(column).yarn } else { pattern.weft(row).yarn }),
         is_on: is_over,
       }

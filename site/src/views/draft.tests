@@ -17,7 +17,7 @@ test "lost threads and open crossings are marked on the draft" {
   expect labels(tab, ".spool.lost")
     == ["2: Red", "3: Magic", "6: Magic", "7: Red"].map(it => "Thread {it}, 2 of 3 pulled free")
   pins = [(2, 1), (7, 1), (3, 4), (6, 4), (3, 5), (6, 5), (2, 8), (7, 8)]
-  expect labels(tab, ".weak") == pins.map(((x, y)) => "Thread {x} over row {y}, pulled open")
+  expect labels(tab, ".opened") == pins.map(((x, y)) => "Thread {x} over row {y}, pulled open")
 }
 
 test "the marks stay while the pattern is mended, but not on another pattern" {
@@ -28,13 +28,13 @@ test "the marks stay while the pattern is mended, but not on another pattern" {
   tab.click("Row 1 raises frame 3")
   expect tab.count(css(".spool.lost")) == marked and tab.is_visible("Last flight:")
   tab.click("Add a row")
-  expect tab.count(css(".spool.lost, .weak")) == 0
+  expect tab.count(css(".spool.lost, .opened")) == 0
   tab.click("Undo")
   expect tab.count(css(".spool.lost")) == marked
   load(tab, "Coin chain")
   expect tab.count(css(".spool.lost")) == marked
   load(tab, "Set aside 1 (8 × 8)")
-  expect tab.count(css(".spool.lost, .weak")) == 0
+  expect tab.count(css(".spool.lost, .opened")) == 0
 }
 
 test "the carpet is painted as the draft says, in every repeat" {

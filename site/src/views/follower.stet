@@ -32,9 +32,7 @@ pub view Follower() {
   </div>
 }
 
-fn option_for(thread: Thread) -> Text {
-  "{if thread is :warp(_) { "Thread" } else { "Row" }} {thread.index() + 1}"
-}
+fn option_for(thread: Thread) -> Text { story.label(thread.way(), thread.index()) }
 
 fn choose(option: Str) {
   match all_threads().first_where(thread => option_for(thread) == option) {

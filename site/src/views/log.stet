@@ -31,9 +31,9 @@ fn watch(stop: Size) {
 }
 
 view Stop(stop: Size, obstacle: Obstacle) {
-  live lines = story.account(trial.steps_seen_at(stop))
+  live notes = story.notes(trial.steps_seen_at(stop))
 
-  <li class={@lines.last()?.tone.name}>
+  <li class={@notes.last()?.tone.name}>
     <span class="stop-number">"{stop + 1}"</span>
     <button
       class="plain icon watch"
@@ -45,7 +45,7 @@ view Stop(stop: Size, obstacle: Obstacle) {
     </button>
     <div>
       <p class="demand"><strong>{story.name(obstacle)}</strong>" {story.demand(obstacle)}"</p>
-      for i, line in @lines key i { <p class="note {line.tone.name}">{line.text}</p> }
+      for i, note in @notes key i { <p class="note {note.tone.name}">{note.text}</p> }
       if marks.can_inspect(stop) { <InspectButton stop={stop} obstacle={obstacle}/> }
     </div>
   </li>

@@ -39,8 +39,8 @@ pub view Loom() {
     <div class="tools">
       <Yarns/>
       <div class="sizes" role="group" aria-label="Size of the repeat">
-        <RepeatSize way={:warp} noun="thread"/>
-        <RepeatSize way={:weft} noun="row"/>
+        <RepeatSize way={:warp}/>
+        <RepeatSize way={:weft}/>
       </div>
       <Slides/>
     </div>
@@ -116,22 +116,23 @@ view Yarns() {
   </div>
 }
 
-view RepeatSize(way: Way, noun: Str) {
+view RepeatSize(way: Way) {
+  live noun = story.noun(way)
   live size = workshop.pattern.size(way)
 
   <div class="stepper">
     <button
       class="ghost icon small"
-      aria-label="Remove a {noun}"
+      aria-label="Remove a {@noun}"
       disabled={@size == min_repeat}
       on.click={workshop.mend(:shrink(way))}
     >
       <Icon name={icons.minus}/>
     </button>
-    <span><span class="count">"{@size}"</span>" {noun}s"</span>
+    <span><span class="count">"{@size}"</span>" {@noun}s"</span>
     <button
       class="ghost icon small"
-      aria-label="Add a {noun}"
+      aria-label="Add a {@noun}"
       disabled={@size == max_repeat}
       on.click={workshop.mend(:grow(way))}
     >
