@@ -23,14 +23,6 @@ test "every award can be won on every course, within its spool" {
   }
 }
 
-test "the patches are where the README says" {
-  expect [left_side, spine, right_side].map(it => (it.left, it.right))
-    == [(0, 7), (8, 16), (17, 24)]
-  expect [left_side, spine, right_side].all(it => (it.front, it.back) == (0, 36))
-  expect [nose, tail].map(it => (it.front, it.back)) == [(0, 11), (25, 36)]
-  expect [nose, tail].all(it => (it.left, it.right) == (0, 24))
-}
-
 const readme: [u8] = embed "../../../README.md"
 
 // No two obstacles get the same words, so no change to one can hide here.

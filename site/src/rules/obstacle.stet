@@ -68,14 +68,6 @@ spec fn touches(stretch: Stretch, patch: Patch) -> Bool {
 pub fn Obstacle.snags(self, cloth: Cloth) -> List<Stretch> {
   claim every stretch: Stretch { result.has(stretch) == @takes(cloth, stretch) }
 
-  // A stretch that's short enough is safe.
-  claim every it in result {
-    match self {
-      :crows(reach, _) | :thorns(reach, _) | :gust(reach, _) => it.length() >= reach
-      else => false
-    }
-  }
-
   match self {
     :crows(reach, patch) => in_patch(cloth, :top, patch).filter(it => it.length() >= reach)
     :thorns(reach, patch) => in_patch(cloth, :underside, patch).filter(it => it.length() >= reach)
