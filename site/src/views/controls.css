@@ -8,8 +8,9 @@ input { flex: 1 1 3rem; width: 3rem; min-width: 0; }
 .messages { grid-area: 1 / 2; }
 p { margin: 0; font-size: 0.92rem; }
 
-/* The card lies over the sky here, and the replay takes the briefing's place. */
+/* The card lies over the sky here, so it needs no room, and the replay takes the briefing's place. */
 @media (min-width: 900px) {
+  [role=status] :global(.unseen) { display: none; }
   .under-replay { visibility: hidden; }
 }
 
