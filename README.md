@@ -1,128 +1,179 @@
 # Test Flight for a Carpet
 
-Set up a loom's repeating pattern, weave a flying carpet from it, and find out in the air which
-threads were never properly caught. Magic yarn lifts wherever it shows on top, so you want it in long
-stretches, and long stretches are just what crows, thorns and gusts get hold of.
+This is a puzzle game for the browser. You set up a loom's repeating pattern, weave a flying carpet from
+it, and find out in the air which threads were never properly caught. Magic yarn lifts wherever it shows
+on top, so you want it in long stretches, but those are just what crows, thorns and gusts get hold of.
+
+## Running it
 
 It's a web page written in Stet, whose pages are experimental. It has only been tried in Chromium.
 
-    stet run --watch    # serves it at http://127.0.0.1:8080, with Node 22.15 or later
-    stet test           # the page's tests need Chromium
+    stet run --watch       # serves it at http://127.0.0.1:8080, with Node 22.15 or later
+    stet test --scripts    # needs Chromium, and Python 3.10 or later
     stet prove
-    stet release        # writes the site to site/dist
+    stet release           # writes the site to site/dist
 
-## How to play
+## A first flight
 
-1. Press **Weave and fly**. The first carpet on each of the five courses has a flaw.
-2. Look at the loom. It marks the threads that pulled free and the crossings that were pulled open,
-   and the log numbers the stops and says where each went. You can rewind, or replay any stop from it.
-   Point at a square, or move to it with the keys, to light up its threads in the carpet.
-   **Turn over** shows the underside, **Inspect** in the log shows one stop's damage, and **Follow a
-   thread** tells where its catches went.
-3. Mend the pattern. Tie threads to frames, choose the frames that rise for each row, change the
-   yarns and the size of the repeat, slide it along, or start from the pattern book. Then fly again.
+A new browser opens on Orchard Hop, the first of five courses. Each course's first carpet has a flaw.
 
-Each course has three awards: come home, lose no thread, and bring back the star. They're given as
-the carpet lands. The browser keeps your pattern and your best carpet for each course, and **Share**
-copies a link to the one on the loom.
+1. Press **Weave and fly**, and watch, or press **Skip to the end**. The result card says "Hit the wall
+   with only 216 lift. Lost 8 threads."
+2. Look at the loom. Each "−2" marks a thread that pulled free in two places on the carpet, and the pink
+   dots are where the crows pulled the weave open. Between the dots, the yarn ran too far on top.
+3. Tuck it under. In the block of arrows on the right of the loom, click the third square of row 1 and
+   the second square of row 4. A screen reader calls them "Row 1 raises frame 3" and "Row 4 raises frame 2".
+4. Fly again. The card says "Safely home" and "Landed with 294 lift."
 
-## The rules
+That wins two of the three awards that each course has: come home, and lose no thread. The third is to
+bring back the star, which takes more lift. Awards are given as the carpet lands.
 
-The carpet is 24 threads wide and 36 rows long. Nobody steers, and nothing is random.
+## The loom
 
-- **Crossings.** A lengthwise thread is over a row exactly when that row raises its frame.
+A carpet has 24 lengthwise **threads** and 36 crosswise **rows**. The rules for holding and losing a
+thread go for rows too. You set only the **repeat**, a block of 2 to 12 threads by 2 to 12 rows, and the
+loom fills the carpet with copies of it.
+
+Each lengthwise thread is tied to one of six **frames**, which lifts all of its threads together, and each
+row raises the frames that you choose. At a **crossing**, where a thread meets a row, the thread is on
+top exactly when that row raises its frame.
+
+The **draft** is the grid of squares on the loom that shows all this. The rings at its top tie threads to
+frames, the arrows on its right raise frames, and the block that they both line up with shows the crossings.
+Any of these changes is a **mend**:
+
+- Click a square to change it. A click on a crossing raises or lowers that thread's whole frame for that row.
+- Choose a yarn, and click a numbered spool to give it to that thread or row. Gold is magic, and the rest are wool.
+- Add or remove a thread or a row at the end of the repeat.
+- **Slide** the repeat, which changes only where it starts. Left and right move every thread one place,
+  with its yarn and frame. Forward and back move every row, with its yarn and raised frames. The one at
+  the end goes round to the other end. Left and right are the loom's, even while the carpet is turned over.
+
+You can also start from a weave in the **Pattern book**. Each change is one step for **Undo**, and one that
+leaves the pattern as it was does nothing at all. Each course keeps its last 1,000 steps, until the page
+is reloaded or another tab changes that course's loom.
+
+## The rules of a flight
+
+A course is a series of **stops**, and crows, thorns and gusts are its **hazards**. Nobody steers, and
+nothing is random.
+
+- **The spool.** Each course has only so much magic yarn, and a pattern that needs more can't be flown.
+  Each magic thread of the carpet takes 36, and each magic row 24. SPEC.md sets no such limit, but without
+  one an all-magic plain weave would win every course.
 - **Lift.** Each crossing where magic yarn shows on top gives 1 lift. Where the top thread has gone,
   the one below shows, so losing wool can add lift.
 - **Tilt.** Each such crossing raises its own side. Its leverage is how many more threads lie to one
   side of it than to the other: up to 23 across the carpet, and 35 along it. Opposite sides cancel.
   Each 100 left over across is 1° of roll, and each 150 along is 1° of pitch, both rounded toward 0.
   The tilt is the larger of the two.
+- **Snags.** A **stretch** is a run of crossings for which a thread stays on one face of the carpet. Each
+  hazard takes those that are as long as its reach, or longer. Crows take those on top and thorns those
+  underneath, if any part lies in their patch of the carpet. Gusts take those on both faces of the
+  outermost thread. A snag pulls open the crossing at each end, which then grips neither thread. Crows
+  and thorns strike once. A gust has three puffs, and loose threads go after each, so it can fray an
+  edge inward.
+- **Unraveling.** A thread has a **catch** each time that it changes between over and under, among the
+  crossings that still grip. With fewer than 4 catches it pulls free. The threads that it crossed
+  each lose a crossing, and may follow.
 - **Falls.** A carpet is judged once at each stop, after any damage there. It comes down below 150
   lift or past 20°, at a wall that needs more lift, or at a gate that allows less tilt. It picks the
   star if it has at least that much lift there.
-- **Snags.** Each hazard takes stretches that are as long as its reach, or longer. Crows take those
-  on top and thorns those underneath, if any part lies in their patch: the 7 threads on the left or
-  the right, the 8 in the middle, or the 11 rows at the front or the back. Gusts take those on both
-  faces of the outermost thread. A snag pulls open the crossing at each end, which then grips neither
-  thread. Crows and thorns strike once. A gust has three puffs, and loose threads go after each, so
-  it can fray an edge inward.
-- **Unraveling.** A thread is caught each time that it changes between over and under, among the
-  crossings that still grip. With fewer than 4 catches it pulls free. The threads that it crossed
-  each lose a crossing and may follow, and at an edge the next thread in is left open to the wind.
-- **The spool.** The brief sets no limit on magic yarn, but an all-magic plain weave would win every
-  course. So each course has a spool, and a pattern that needs more can't be flown. Each magic thread
-  of the carpet takes 36, and each magic row 24.
-- **Sliding** changes only where the repeat starts. Left and right move every lengthwise thread one
-  place, with its yarn and frame, and forward and back move every row, with its yarn and raised frames.
-  The one at the end goes round to the other end. Left and right are the loom's, even while the carpet
-  is turned over. A slide is a mend, and one that leaves the pattern as it was does nothing at all.
-- **The marks.** The last flight's marks and notes show only on the pattern that flew, and on those
-  that were mended from it. Going to any other, by Undo, Redo or the pattern book, only hides them.
-  Going back by Undo or Redo, or loading the very pattern that flew, shows them as they were, and on
-  that pattern the result card too. The marks also hide while the repeat has another size. Opening
-  another course drops the flight, and a new flight replaces it.
-- **Marks slide with their threads,** so that none comes to blame a neighbor. The log's notes keep the
-  numbers that they had in flight. On the very pattern that flew, the marks
-  are where that flight left them, however it was reached. A thread that's added in place of one that
-  was removed takes that one's marks, and the account that goes with them.
+
+## Finding out what went wrong
+
+A flight leaves **marks** on the loom, for the threads that pulled free and the crossings that were pulled
+open. It leaves **notes** in the log, which is the numbered list of stops. You can rewind, or replay any
+stop from the log.
+
+The result card gives advice. If a carpet lost threads and fell at a stop that it would also have failed
+undamaged, the advice says so first, with the woven lift or tilt and the limit that it misses.
+
+The carpet is also laid flat beside the loom, where you can look closer. None of this is saved, or changes
+a pattern, Undo, a flight or an award.
+
+- **Point** at a square of the draft, or move to it with the keys, to light up its threads in the carpet.
+- **Turn over** flips the flat carpet left to right, with its marks and highlights, and advice about thorns
+  points to it. Each crossing then shows its lower thread, or the other if that has gone. A new flight
+  turns it face up, and so does inspecting crows, while inspecting thorns turns it over. Nothing else
+  turns it, not even another course.
+- **Inspect** is offered in the log at each stop that did damage, once the replay has finished it. The loom
+  and the carpet then show only the crossings opened, the threads lost and the stretches taken there. The
+  flat carpet is drawn as it reached the stop, and the hazard's patch is outlined in place of the repeat.
+  For a gust, that's the outermost thread of the carpet that's drawn. Rewinding to before the stop
+  finished ends the inspection, as do **Whole flight**, a new flight and another course.
+- **Follow a thread** lights it on the carpet, and its source on the loom, until it's put down or another
+  course is opened. There are three ways to choose one:
+  - Pick it from the list under the carpet, where letters pick a thread and aren't shortcuts.
+  - Click a crossing of the carpet. That gives the thread that's marked as lost, or else the one that
+    shows, or the other if that one is already followed.
+  - Click a "−N" mark, which the arrow keys reach from its spool. That gives the first of those copies to
+    go, the leftmost or frontmost in a tie.
+- A followed thread's **account** gives its catches as woven, and a line for each stop that cost it catches
+  or freed it, as far as the replay has got, even partway through a stop. A catch goes either to a
+  crossing that was pulled open or to another thread that pulled free, and threads that go at the same
+  moment cost each other nothing.
+
+### The last flight, while you mend
+
+- **The result card** shows only on the very pattern that flew, and **the notes** on that pattern and those
+  that were mended from it. **The marks** show when the notes do, unless the repeat has another size. An
+  inspected stop, the offer to inspect one and an account's lines all come and go with the marks.
+- **Going to any other pattern only hides the flight.** It comes back as it was if you return by Undo or
+  Redo, or load the very pattern that flew. Opening another course drops it, and a new flight replaces it.
+- **On a mended pattern,** the flat carpet shows the new weave with no damage, though an inspected stop
+  keeps its outline. An account gives the catches both as flown and as woven now.
+- **Marks slide with their threads,** so that none comes to blame a neighbor, but the notes keep the
+  numbers that they had in flight. While slid marks show, the key under the draft says so. On the very
+  pattern that flew, the marks are where that flight left them, however it was reached.
+- **After a slide,** a followed thread keeps its place on the carpet. Its account tells the flight of the
+  same thread in the same copy of the repeat, and says where that flew if it was elsewhere. If no such
+  copy flew, it gives only the catches as woven. A "−N" mark leads to its own thread, in the copy of the
+  repeat where the first went, or to its last copy if that place is off the carpet.
+- **A thread that's added in place of one that was removed** takes that one's marks, and the account that
+  goes with them.
+
+## Sharing a carpet
+
+**Share** copies a link to the pattern on the loom. This one has the carpet that came home above:
+
+    http://127.0.0.1:8080/?course=orchard&pattern=r1r2g3g4g4g3r2r1-b14b234b123j14j124b123b234b134
+
+The course is `orchard`, `thicket`, `strait`, `bazaar` or `tour`, in the order of the list below. If it's
+missing or unknown, the link is for the course that was open last.
+
+The pattern gives the threads from left to right, a dash, and then the rows from front to back. Each
+begins with a letter for its yarn: `g` for magic gold, `r` for red, `b` for blue, `j` for green or `w` for
+gray. Then a thread has the frame that it's tied to, and a row has all the frames that it raises, if any.
+So `g3` is a magic thread on frame 3, and `b14` is a blue row that raises frames 1 and 4.
+
+A link puts its pattern on its course's loom, and then leaves the address. That holds for any number that
+are opened at once, and of several for one course, all but one are set aside in the pattern book. From
+then on it's like any pattern on the loom, which a mend or Undo replaces without setting it aside.
+
+## What the browser keeps
+
+- **Each course has its own loom,** whose pattern is saved as it changes.
+- **A carpet becomes your best** on a course only when it wins more awards than the best so far. A tie
+  leaves the best as it was, whichever awards each won. So a course's count of awards never goes down,
+  and a carpet that has once been its best can always be loaded from its pattern book.
+- **A pattern is set aside** when a link or the pattern book replaces it on a loom, or when it's beaten as a
+  best. It's added to the end of the course's pattern book, unless it's already there as a weave or set
+  aside. They all stay, with no limit and no way to remove one.
+- **Saving has limits.** If two tabs save at the same moment, a link is never lost, but a mend, a load
+  from the book or a new best can be. A browser that's killed can lose its last minute of saves, links
+  included. Each link that's loaded takes up to 250 characters of storage for good. If storage is full or
+  blocked, a link's pattern is shown, but the tab says that it couldn't keep it, and leaves the link in
+  its address.
+
+## On the screen
+
 - **The loom holds still.** What's pressed on it to change the pattern stays under the pointer or the
   finger. So its tools are above the draft, and after a press the page keeps the length that it needs
   to stay where it's scrolled. Under 900 pixels wide, where the result card is above the loom, the card's
-  room is kept from the start of a flight, and holds the briefing while the card doesn't show.
-- **High contrast.** With forced colors on, the draft, the yarns and the key keep their own colors. In any
-  colors, an award that's been won is a solid star, and one that hasn't is hollow.
-- **Undo.** Each course keeps its last 1,000 steps for Undo. They last until the page is reloaded, or
-  another tab changes that course's loom.
-- **Your best.** A carpet becomes a course's best only when it wins more awards than the best so far.
-  A tie leaves the best as it was, whichever awards each won. So a course's count of awards never goes
-  down, and a carpet that has once been its best can always be loaded from its pattern book.
-- **Set aside.** When a link or the pattern book replaces the pattern on a loom, or a best is beaten,
-  that one is added to the end of the course's pattern book, unless it's already there as a weave or
-  set aside. They all stay, with no limit and no way to remove one.
-- **Links.** A link puts its pattern on its course's loom, and then leaves the address. That holds for
-  any number that are opened at once, and of several for one course, all but one are set aside. From
-  then on it's like any pattern on the loom, which a mend or Undo replaces without setting it aside.
-  If the browser's storage is full or blocked, the pattern is shown, but the tab says that it couldn't
-  keep it, and leaves the link in its address. Each link that's loaded takes up to 250 characters of
-  that storage for good.
-- **Limits of saving.** If two tabs save at the same moment, a link is never lost, but a mend, a load
-  from the book or a new best can be. A browser that's killed can lose its last minute of saves, links
-  included.
-- **The advice.** If a carpet lost threads and fell at a stop that it would also have failed undamaged,
-  the card's advice says so first, with the woven lift or tilt and the limit that it misses. Advice
-  about thorns points to **Turn over**.
-
-## Looking closer
-
-Nothing here changes a pattern, Undo, a flight or an award, and none of it is saved.
-
-- **Turning over** flips the flat carpet left to right, with its marks and highlights. Each crossing
-  then shows its lower thread, or the other if that has gone. A new flight turns it face up, and so
-  does inspecting crows, while inspecting thorns turns it over. Nothing else turns it, not even
-  another course.
-- **Inspecting** is offered at each stop that did damage, once the replay has finished it. The loom and
-  the carpet then show only the crossings opened, the threads lost and the stretches taken there. Each
-  opened crossing and lost thread belongs to exactly one stop. The flat carpet is drawn as it reached
-  the stop, and the hazard's patch is outlined in place of the repeat. For a gust, that's the outermost
-  thread of the carpet that's drawn. Rewinding to before the stop finished ends the inspection, as do
-  a new flight and another course.
-- **Following** a thread lights it on the carpet, and its source on the loom, until it's put down or
-  another course is opened. Choose it from the list under the carpet, where letters pick a thread and
-  aren't shortcuts, or on the carpet itself. There a crossing gives the thread that's marked as lost,
-  or else the one that shows, or the other if that one is already followed. A "−N" mark on the loom
-  gives the first of those copies to go, the leftmost or frontmost in a tie. After a slide it gives its
-  own thread in the repeat where that copy went, or its last copy if that place is off the carpet. The
-  arrow keys reach a mark from its spool. Through a slide, a followed thread keeps its place on the carpet.
-- **An account** gives a thread's catches as woven, and a line for each stop that cost it catches or
-  freed it, as far as the replay has got, even partway through a stop. A catch goes either to a
-  crossing that was pulled open or to another thread that pulled free, and threads that go in the same
-  wave cost each other nothing. The woven catches, less those listed as gone, are exactly what the
-  thread has, or had when it pulled free.
-- **While mending,** a stop's damage, the offer to inspect it and an account's lines stay, hide and
-  return as the marks do. On a mended pattern the flat carpet shows the new weave with the outline and
-  no damage, and the account gives the catches both as flown and as woven now. After a slide, it tells
-  the flight of the same thread in the same repeat, and says where that flew if it was elsewhere. If no
-  such copy flew, it gives only the catches as woven.
+  room is kept from the start of a flight, and holds the course's briefing while the card doesn't show.
+- **In high contrast,** the draft, the yarns and the key keep their own colors. In any colors, an award
+  that's been won is a solid star, and one that hasn't is hollow.
 
 ## Known flaws
 
@@ -274,28 +325,27 @@ pattern, is listed in the pattern book and outlasts a reload is only tested.
 - Whole flights agree with a second, plain version of the rules, on generated patterns: the lost
   threads, open crossings, lift and tilt at each stop, and the fall and the awards.
 - All 60 threads' accounts agree with that version too, line by line.
-- That turning over, inspecting and following change no pattern, Undo, flight or award. When each is
-  offered, hides and ends, what's outlined, and which thread a click on the carpet gives.
-- The courses themselves: that their spools and stops are as listed above, that all three awards can
-  be won on each, and that no first carpet comes home.
-- That the page remembers what each pattern was mended from, through Undo, Redo, loads and another
-  tab's changes, and shows the marks and notes by that.
-- That each slide button slides its own way, by pointer, touch and keys, and is saved as one step for
-  Undo. A flight is worked out from the pattern and the route alone, and a test flies the same pattern
-  both slid and set by hand.
-- That what's pressed on the loom stays where it is, on six screens, at every size of repeat, and
-  before, during and after a flight.
-- That the page asks for the right thread's account after a slide, against labels tied to the threads.
-- That links which are opened at once are all kept, in simulated races and in tabs that really race.
-- That the loom, its key and the awards show in light and dark high contrast. That's with Chromium's
+- Turning over, inspecting and following change no pattern, Undo, flight or award. Tests also cover when
+  each is offered, hides and ends, what's outlined, and which thread a click on the carpet gives.
+- The courses' spools and stops are as listed above, all three awards can be won on each, and no first
+  carpet comes home. The first flight above goes as it's told.
+- The page remembers what each pattern was mended from, through Undo, Redo, loads and another tab's
+  changes, and shows the marks and notes by that.
+- Each slide button slides its own way, by pointer, touch and keys, and is saved as one step for Undo.
+  A pattern flies the same whether it was slid or set by hand.
+- What's pressed on the loom stays where it is, on six screens, at every size of repeat, and before,
+  during and after a flight.
+- The page asks for the right thread's account after a slide, going by labels tied to the threads.
+- Links that are opened at once are all kept, in simulated races and in tabs that really race.
+- The loom, its key and the awards show in light and dark high contrast. That's with Chromium's
   emulation of it, and no real system's theme has been tried.
-- Undo and Redo, against a plain model of two tabs on two courses.
-- The bests, the awards and the order of what's set aside, against another such model.
-- That a carpet which has been seen to land has its awards. Each page test checks it after every event.
-- Which setting each square of the draft changes, the notation for links, saving and the replay.
-- What the page shows. Tests read back the gauges, the log, the marks on the loom and some pixels of
-  both canvases. The rest of the artwork was checked by eye. The sound runs in a test, but nobody has
-  listened to it.
+- Undo and Redo agree with a plain model of two tabs on two courses. The bests, the awards and the order
+  of what's set aside agree with another.
+- A carpet that has been seen to land has its awards. Each page test checks that after every event.
+- Each square of the draft changes its own setting, a pattern reads back from its link or its save, and
+  a flight can be paused, rewound and replayed.
+- Tests read back the gauges, the log, the marks on the loom and some pixels of both canvases. The rest
+  of the artwork was checked by eye. The sound runs in a test, but nobody has listened to it.
 
 ## The code
 
@@ -303,12 +353,14 @@ pattern, is listed in the pattern book and outlasts a reload is only tested.
 |-|-|
 | rules/ | The pattern, its lineage, the saved looms and bests, the cloth, the flight and its accounts, with no vars or views |
 | timeline, story, verdict | A flight as movement and as words |
-| workshop, brush, history, saving, trial, marks, inspector, trophies, sharing, sound | The page's state |
+| workshop, brush, history | The open course and its pattern, the chosen yarn, and Undo |
+| saving, trophies, sharing | The saved looms, the bests, and links. saving.stet says why a link can't be lost |
+| trial, marks, inspector, sound | The last flight, what it left on the loom, how the carpet is looked at, and the sound |
 | paint/ | The two canvases |
-| views/ | The markup and its styles |
+| views/ | The markup and its styles. Read steady.stet before you add anything above the loom |
 
 The scripts in test/ drive the built site in Chromium, since a page test can't force colors or have
-tabs race. `stet test --scripts` runs them, with Python 3.10 or later.
+tabs race.
 
 The page uses Stet's look, icons, tabs, menus, dialog, toasts, shortcuts and undo. The loom's grid is
 its own: extra/data_table is for rows of records and widgets/list_keys moves along one axis, where a
